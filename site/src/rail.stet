@@ -1,0 +1,54 @@
+// The lamp's stand slides along a rail that runs parallel to the wall, and its pole goes up and
+// down. So each direction from which the heap can be lit, or looked at, is a pair of whole
+// centimeters.
+
+pub const rail_end = 200
+pub const lowest = 40
+pub const highest = 170
+
+// Negative numbers are to the left of someone who faces the wall.
+pub type Along = Int where -rail_end <= it <= rail_end
+pub type Height = Int where lowest <= it <= highest
+
+pub data Spot { along: Along, height: Height }
+
+pub const middle = Spot { along: 0, height: 105 }
+
+// The closest that the lamp can get to a place that may be out of its range.
+pub fn Spot.nearest(along: Int, height: Int) -> Spot {
+  claim if -rail_end <= along <= rail_end { result.along == along }
+  claim if lowest <= height <= highest { result.height == height }
+
+  Spot { along: along.clamp(-rail_end, rail_end), height: height.clamp(lowest, highest) }
+}
+
+pub fn Spot.describe(self) -> Text {
+  place = if @along == 0 {
+    "in the middle"
+  } else if @along < 0 {
+    "{-@along} cm left"
+  } else {
+    "{@along} cm right"
+  }
+
+  "{place}, {@height} cm high"
+}
+
+// The directions that the heap can be inspected from: a box around the middle spot.
+pub data Peephole { half_width: Int, half_height: Int }
+  where 0 <= half_width <= 100 and 0 <= half_height <= 60
+
+pub fn Peephole.has(self, spot: Spot) -> Bool {
+  spot.along.abs() <= @half_width and (spot.height - middle.height).abs() <= @half_height
+}
+
+pub fn Peephole.nearest(self, along: Int, height: Int) -> Spot {
+  claim @has(result)
+  claim if along.abs() <= @half_width { result.along == along }
+  claim if (height - middle.height).abs() <= @half_height { result.height == height }
+
+  Spot {
+    along: along.clamp(-@half_width, @half_width),
+    height: height.clamp(middle.height - @half_height, middle.height + @half_height),
+  }
+}
