@@ -2,6 +2,7 @@
 import random { Rng }
 import vectors { Vec2, vec2 }
 import ./cells { Grid }
+import ./chance
 import ./poses { Costume, Limb, Pose, Prop }
 
 // Every dancer's lowest point is at this height on the poster.
@@ -68,7 +69,7 @@ fn loosen(pose: Pose, edit rng: Rng) -> Pose {
 }
 
 fn sway(limb: Limb, most: F64, edit rng: Rng) -> Limb {
-  by = (rng.float() * 2.0 - 1.0) * most
+  by = chance.within(most, edit rng)
   (limb.0 + by, limb.1 + by, limb.2 + by * 1.5)
 }
 
@@ -94,7 +95,7 @@ fn fit_to_poster(strokes: [Stroke], is_mirrored: Bool) -> List<Stroke> {
 // A figure that's being drawn, with its hips at the origin.
 type Sketch { strokes: List<Stroke> = [] }
 
-fn toward(degrees: F64, length: F64) -> Vec2<F64> {
+pub fn toward(degrees: F64, length: F64) -> Vec2<F64> {
   vec2(degrees.to_radians().cos(), degrees.to_radians().sin()) * length
 }
 

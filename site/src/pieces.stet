@@ -1,6 +1,7 @@
 // A piece of scrap is a convex solid, made by joining the corners of two rims. The same corners
 // are drawn on the stage and projected for the shadow.
 import math { tau }
+import random { Rng }
 import vectors { Vec3, vec3 }
 
 // A place in the studio, in centimeters from the floor under the heap. x goes right, y goes up,
@@ -11,6 +12,7 @@ pub table Kind | sides: Int {
   pipe         | 10
   can          | 14
   board        | 4
+  drum         | 36
 }
 
 // Only an act's sights are red.
@@ -28,10 +30,20 @@ pub type Paint =
   | slate
   | red
 
+pub fn paint_for(kind: Kind, edit rng: Rng) -> Paint {
+  choices: List<Paint> = match kind {
+    :pipe => [:copper, :copper, :brass, :steel, :steel, :rust]
+    :can => [:tin, :tin, :teal, :mustard, :cream, :rust]
+    :board | :drum => [:pine, :pine, :oak, :oak, :slate, :teal]
+  }
+
+  choices[rng.below(choices.size)]
+}
+
 // Both rims go counterclockwise when they're seen from beyond the head.
 pub data Piece { kind: Kind, paint: Paint, foot: List<Point>, head: List<Point> }
 
-// A pipe or a can, with a radius for each end.
+// A pipe, a can or a drum, with a radius for each end.
 pub fn Piece.round(kind: Kind, paint: Paint, from: Point, to: Point, radii: (F64, F64)) -> Piece {
   axis = (to - from).normalize_or_zero()
   across = square_to(axis)
