@@ -4,7 +4,6 @@ test "the sculptor's lamp casts the dancer, and no view of the heap does" (
   show: ShowNumber,
   act: Act,
 ) {
-  set_time_limit(120s)
   puzzle = Puzzle(show, act)
   par = puzzle.par
   expect par.covered * 100 >= (par.covered + par.missed) * 85

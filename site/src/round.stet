@@ -1,0 +1,61 @@
+// One act as it's played: the player turns the heap, places the lamp, and switches it on once.
+import ./acts { least_gap }
+import ./puzzle { Puzzle }
+import ./rail { Spot }
+import ./scoring { Points, Tally }
+
+// Where the lamp stood when it was switched on, and what its shadow earned.
+pub data Mark { spot: Spot, tally: Tally, points: Points }
+
+pub type Round {
+  pub readonly puzzle: Puzzle,
+  // The direction that the heap is inspected from.
+  pub readonly eye: Spot,
+  // This is none until the player has placed the lamp.
+  pub readonly lamp: Spot?,
+  // This is none while the lamp is unlit.
+  pub readonly mark: Mark?,
+}
+  claim @puzzle.act.peephole().has(@eye)
+  // However the heap is turned, the view stays well away from the winning direction.
+  claim (@puzzle.answer.along - @eye.along).abs() >= least_gap
+
+pub fn Round.new(puzzle: Puzzle) -> Round {
+  claim identical(result.puzzle, puzzle) and result.lamp is none and result.mark is none
+
+  Round { puzzle, eye: rail.middle, lamp: none, mark: none }
+}
+
+pub fn Round.look_from(edit self, along: Int, height: Int) {
+  claim @eye == @puzzle.act.peephole().nearest(along, height)
+  claim identical(self, Round { ..old self, eye: @eye })
+
+  @eye = @puzzle.act.peephole().nearest(along, height)
+}
+
+// A lit lamp can still be moved, to see other shadows, but that doesn't change the mark.
+pub fn Round.place_lamp(edit self, spot: Spot) {
+  claim identical(self, Round { ..old self, lamp: spot })
+
+  @lamp = spot
+}
+
+// Returns false if the lamp hasn't been placed, or is on already.
+pub fn Round.switch_on(edit self) -> Bool {
+  claim result == (old @lamp is not none and old @mark is none)
+  claim if not result { identical(self, old self) }
+  claim identical(self, Round { ..old self, mark: @mark })
+  claim if result {
+    @mark is some(mark)
+      and @lamp == mark.spot
+      and mark.points == scoring.points(mark.tally, @puzzle.par)
+  }
+
+  spot = @lamp else return false
+  if @mark is not none { return false }
+  tally = @puzzle.tally_from(spot)
+  @mark = Mark { spot, tally, points: scoring.points(tally, @puzzle.par) }
+  true
+}
+
+pub fn Round.points(self) -> Points { @mark?.points else 0 }
