@@ -8,11 +8,11 @@ import ./dancer { Dancer, ground }
 import ./light { Light }
 import ./pieces { Kind, Piece, Point, paint_for, square_to }
 
-pub const drum_top = 42.0
-pub const drum_radius = 60.0
+const drum_top = 42.0
+const drum_radius = 60.0
 
-const peak = 80.0
-const attempts = 260
+pub const peak = 80.0
+const attempts = 190
 
 pub fn pile_up(figure: Dancer, light: Light, edit rng: Rng) -> List<Piece> {
   var heap = cable_drum()
@@ -60,7 +60,7 @@ fn toss(edit rng: Rng) -> Piece {
     (flat_direction(edit rng) + vec3(0.0, chance.within(0.8, edit rng), 0.0)).normalize_or_zero()
   kind = [Kind.pipe, :can, :board][rng.below(3)]
   paint = paint_for(kind, edit rng)
-  size = chance.between(0.7, 1.3, edit rng)
+  size = chance.between(0.65, 1.1, edit rng)
   (half_length, width) = match kind {
     :pipe => (14.0, 1.7)
     :can => (5.5, 4.0)

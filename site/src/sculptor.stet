@@ -37,7 +37,8 @@ pub fn scatter(figure: Dancer, light: Light, has_sights: Bool, edit rng: Rng) ->
     material = material_for(stroke.part)
     for part in cut_up(stroke, material.cut) {
       heap.push(place_anywhere(part, material, light, edit rng))
-      if part.from_radius > 2.2 { heap.push(decoy(part, light, edit rng)) }
+      heap.push(decoy_pipe(part, light, edit rng))
+      if part.to_radius > 2.4 and rng.chance(0.6) { heap.push(decoy_can(part, light, edit rng)) }
     }
   }
 
@@ -68,9 +69,24 @@ fn place_anywhere(stroke: Stroke, material: Material, light: Light, edit rng: Rn
   fit(stroke, material.kind, light, (depth - slant, depth + slant), edit rng)
 }
 
-// A long thin pipe that hides inside a stroke's shadow, and only adds to the tangle.
-fn decoy(stroke: Stroke, light: Light, edit rng: Rng) -> Piece {
-  radius = chance.between(0.7, 1.3, edit rng)
+// A decoy hides inside a stroke's shadow, and only adds to the tangle.
+fn decoy_can(stroke: Stroke, light: Light, edit rng: Rng) -> Piece {
+  center = stroke.center_at(0.5)
+  radius = stroke.radius_at(0.5) * 0.85
+  half = (stroke.to - stroke.from).normalize_or_zero() * radius
+  short = Stroke {
+    ..stroke,
+    from: center - half,
+    to: center + half,
+    from_radius: radius,
+    to_radius: radius,
+  }
+
+  place_anywhere(short, :tins, light, edit rng)
+}
+
+fn decoy_pipe(stroke: Stroke, light: Light, edit rng: Rng) -> Piece {
+  radius = min(chance.between(0.7, 1.4, edit rng), stroke.to_radius * 0.7)
   thin = Stroke { ..stroke, from_radius: radius, to_radius: radius }
   depth = chance.within(deepest - 10.0, edit rng)
   slant = chance.within(20.0, edit rng)

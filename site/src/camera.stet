@@ -1,0 +1,53 @@
+// Turns places in the studio into pixels. A camera always faces the heap's center, from the
+// direction of a viewpoint on the lamp's rail.
+import vectors { Vec2, vec2, vec3 }
+import ./light { heap_center }
+import ./pieces { Point }
+
+pub data Shot {
+  viewpoint: Point,
+  // At 1 the camera is at the viewpoint, and sees the outline that a lamp there would cast.
+  distance: F64,
+  // The middle and the size of what has to fit on screen, in centimeters at the heap's center.
+  focus: Vec2<F64>,
+  span: Vec2<F64>,
+}
+
+pub fn Shot.close_up(viewpoint: Point) -> Shot {
+  Shot { viewpoint, distance: 1.0, focus: vec2(0.0, -17.0), span: vec2(160.0, 176.0) }
+}
+
+pub type Camera {
+  pub readonly eye: Point,
+  right: Point,
+  up: Point,
+  forward: Point,
+  // The pixel that the heap's center is drawn at.
+  origin: Vec2<F64>,
+  focal_length: F64,
+}
+
+pub fn Camera.new(shot: Shot, size: Vec2<F64>) -> Camera {
+  eye = heap_center.mix(shot.viewpoint, shot.distance)
+  forward = (heap_center - eye).normalize_or_zero()
+  right = forward.cross(vec3(0.0, 1.0, 0.0)).normalize_or_zero()
+  scale = min(size.x / shot.span.x, size.y / shot.span.y)
+  Camera {
+    eye,
+    right,
+    up: right.cross(forward),
+    forward,
+    origin: size / 2.0 + vec2(-shot.focus.x, shot.focus.y) * scale,
+    focal_length: scale * (heap_center - eye).length(),
+  }
+}
+
+pub fn Camera.depth_of(self, point: Point) -> F64 { (point - @eye).dot(@forward) }
+
+// How many pixels a centimeter takes up at a point.
+pub fn Camera.scale_at(self, point: Point) -> F64 { @focal_length / @depth_of(point) }
+
+pub fn Camera.project(self, point: Point) -> Vec2<F64> {
+  offset = point - @eye
+  @origin + vec2(offset.dot(@right), -offset.dot(@up)) * @scale_at(point)
+}
