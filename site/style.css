@@ -4,20 +4,45 @@
 
 :root {
   --font-heading: "Iowan Old Style", "Palatino Linotype", Palatino, Georgia, serif;
-  --night: #12151b;
+  --night: #101319;
+  --dusk: #1a1e27;
+  --seam: #303745;
+  --faint: #9aa4b5;
+  --glow: #f0b24a;
+  --sky: #86c5dd;
+  --paper: #efe2c4;
+  --ink: #1c1a20;
 }
 
-body { background: var(--night) }
+/* The frame */
 
 .studio {
   display: grid;
-  grid-template: "header header" auto "stage side" minmax(0, 1fr) / minmax(0, 1fr) 23rem;
+  grid-template:
+    "header header" auto
+    "stage bill" minmax(13rem, 1fr)
+    "stage panel" auto
+    / minmax(0, 1fr) clamp(21rem, 30vw, 30rem);
   height: 100dvh;
+  min-height: 38rem;
+  background: var(--dusk);
 }
 
-.studio > header { grid-area: header }
+.studio > header {
+  grid-area: header;
+  display: flex;
+  align-items: center;
+  gap: 0.5rem 1rem;
+  padding: 0.6rem 1.25rem;
+  background: var(--night);
+  border-bottom: 1px solid var(--seam);
+}
 
-.stage { grid-area: stage; position: relative }
+h1 { margin: 0; font-size: 1.4rem; color: var(--paper) }
+
+/* The stage */
+
+.stage { grid-area: stage; position: relative; background: var(--night) }
 
 #stage {
   position: absolute;
@@ -29,3 +54,61 @@ body { background: var(--night) }
 }
 
 #stage:active { cursor: grabbing }
+
+/* The poster, which is as large as the room that the panel leaves. */
+
+.bill {
+  grid-area: bill;
+  container-type: size;
+  display: grid;
+  place-items: center;
+  margin: 1.1rem 1.25rem 0;
+}
+
+.poster {
+  --width: min(100cqw, 76cqh);
+  width: var(--width);
+  margin: 0;
+  padding: calc(var(--width) * 0.045);
+  background: var(--paper);
+  color: var(--ink);
+  outline: 1px solid var(--ink);
+  outline-offset: calc(var(--width) * -0.025);
+  box-shadow: 0 0.4rem 1.2rem #0008;
+}
+
+.poster canvas { display: block; width: 100%; height: auto; aspect-ratio: 100 / 108 }
+
+.poster figcaption {
+  margin: 0;
+  padding-block: calc(var(--width) * 0.035) calc(var(--width) * 0.015);
+  border-top: calc(var(--width) * 0.012) solid;
+  color: inherit;
+  font: 700 calc(var(--width) * 0.1) / 1.1 var(--font-heading);
+  letter-spacing: 0.06em;
+  text-align: center;
+  text-transform: uppercase;
+  white-space: nowrap;
+}
+
+/* The panel, and its chart of the rail */
+
+.panel { grid-area: panel; display: grid; gap: 0.5rem; padding: 1rem 1.25rem 1.25rem }
+.panel h2 { margin: 0; font-size: 1.2rem; color: var(--paper) }
+.panel p { margin: 0 }
+.reading { color: var(--faint); font-variant-numeric: tabular-nums }
+
+.chart { width: 100%; cursor: crosshair; touch-action: none; user-select: none }
+.chart text { font-size: 13px; text-anchor: middle; fill: var(--faint) }
+
+.ruler rect { fill: var(--night); stroke: var(--seam) }
+.ruler path { stroke: var(--seam); stroke-width: 0.7 }
+.ruler .track { stroke: #5b6577; stroke-width: 3; stroke-linecap: round }
+
+.peephole rect { fill: #86c5dd18; stroke: var(--sky); stroke-dasharray: 4 3 }
+.peephole text { fill: var(--sky) }
+.eye path { fill: var(--night); stroke: var(--sky); stroke-width: 1.5 }
+.eye circle { fill: var(--sky) }
+
+.lamp { fill: var(--night); stroke: var(--glow); stroke-width: 2.5; stroke-linecap: round }
+.lamp .bulb { fill: #5b6577; stroke: none }

@@ -1,7 +1,9 @@
 // What a player does, for the page tests to share.
 import test_tabs { BrowserTab, css }
+import ./rail { Spot }
 
 pub const studio = css("#stage")
+pub const rail_chart = css(".chart")
 
 pub fn drag_heap(tab: BrowserTab, x: F64, y: F64) {
   tab.point_at(studio, 400.0, 300.0)
@@ -9,3 +11,15 @@ pub fn drag_heap(tab: BrowserTab, x: F64, y: F64) {
   tab.point_at(studio, 400.0 + x, 300.0 + y)
   tab.pointer_up()
 }
+
+pub fn point_at_spot(tab: BrowserTab, spot: Spot) {
+  tab.point_at(rail_chart, F64(spot.along), F64(186 - spot.height))
+}
+
+pub fn place_lamp(tab: BrowserTab, spot: Spot) {
+  point_at_spot(tab, spot)
+  tab.pointer_down()
+  tab.pointer_up()
+}
+
+pub fn reading(tab: BrowserTab) -> Text { tab.texts(css(".reading")).join("") }

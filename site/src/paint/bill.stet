@@ -1,0 +1,48 @@
+// Paints the picture on the poster. The sheet has the poster's own proportions.
+import browser
+import math { pi }
+import vectors { Vec2, vec2 }
+import ../cells { poster_height, poster_width }
+import ../dancer { Dancer, Stroke }
+import ./sheet { Sheet }
+
+const paper = "#efe2c4"
+const ink = "#1c1a20"
+const sun = "#e2913c"
+
+pub fn paint_dancer(sheet: Sheet, figure: Dancer) {
+  use_poster_coordinates(sheet)
+  sheet.fill(sun, () => sheet.trace_circle(vec2(0.0, 8.0), 39.0))
+  sheet.stroke(paper, 0.7, () => {
+    for ray in 0..24 {
+      sheet.trace_line(vec2(0.0, 8.0), vec2(0.0, 8.0) + dancer.toward(F64(ray) * 15.0, 40.0))
+    }
+  })
+
+  sheet.fill(ink, () => {
+    for stroke in figure.strokes { trace_stroke(sheet, stroke) }
+  })
+}
+
+// Also lays down the paper.
+fn use_poster_coordinates(sheet: Sheet) {
+  sheet.fill(paper, () => sheet.pen.rect(0, 0, sheet.size.x, sheet.size.y))
+  sheet.pen.translate(sheet.size.x / 2.0, sheet.size.y / 2.0)
+  sheet.pen.scale(sheet.size.x / poster_width, -sheet.size.y / poster_height)
+}
+
+fn trace_stroke(sheet: Sheet, stroke: Stroke) {
+  line = stroke.to - stroke.from
+  angle = line.y.atan2(line.x)
+  start = stroke.from + vec2(-angle.sin(), angle.cos()) * stroke.from_radius
+  sheet.pen.move_to(start.x, start.y)
+  sheet.pen.arc(
+    stroke.from.x,
+    stroke.from.y,
+    stroke.from_radius,
+    angle + pi / 2.0,
+    angle + pi * 1.5,
+  )
+  sheet.pen.arc(stroke.to.x, stroke.to.y, stroke.to_radius, angle - pi / 2.0, angle + pi / 2.0)
+  sheet.pen.close_path()
+}

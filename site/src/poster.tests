@@ -1,0 +1,29 @@
+import test_tabs { BrowserTab, css, open_tab, wait }
+import ./cells
+import ./puzzle { Puzzle }
+
+with test_tabs
+
+fn color_of_cell(tab: BrowserTab, cell: Int) -> (Int, Int, Int) {
+  box = tab.bounding_box(css("#poster"))
+  place = cells.center_of(cell)
+  color = tab.color_at(
+    css("#poster"),
+    (place.x + 50.0) / 100.0 * box.width,
+    (54.0 - place.y) / 108.0 * box.height,
+  )
+  (color.r, color.g, color.b)
+}
+
+test "the poster shows the dancer that shadows are scored against" {
+  tab = open_tab("/")
+  wait(100ms)
+  expect tab.texts(css(".poster figcaption")) == ["Rain Dance"]
+
+  // A cell on the dancer's edge is partly inked, so only those among like neighbors are read.
+  is_dark = Puzzle(7, :rehearsal).poster.is_dark
+  for cell in 51..2640 by 13 {
+    if [-50, -1, 1, 50].any(step => is_dark[cell + step] != is_dark[cell]) { continue }
+    expect (color_of_cell(tab, cell).0 < 128) == is_dark[cell]
+  }
+}
