@@ -51,3 +51,18 @@ pub fn Camera.project(self, point: Point) -> Vec2<F64> {
   offset = point - @eye
   @origin + vec2(offset.dot(@right), -offset.dot(@up)) * @scale_at(point)
 }
+
+// The camera draws nothing that's closer to it than this.
+const nearest_depth = 20.0
+
+// The part of a line that's in front of the camera, if any is.
+pub fn Camera.project_line(self, from: Point, to: Point) -> (Vec2<F64>, Vec2<F64>)? {
+  if max(@depth_of(from), @depth_of(to)) <= nearest_depth { return none }
+  (@project(@clip(from, to)), @project(@clip(to, from)))
+}
+
+fn Camera.clip(self, end: Point, other: Point) -> Point {
+  short_by = nearest_depth - @depth_of(end)
+  if short_by <= 0.0 { return end }
+  end.mix(other, short_by / (@depth_of(other) - @depth_of(end)))
+}

@@ -22,3 +22,10 @@ test "what lines up in a close-up would share a shadow from a lamp there" (spot:
   far = Light.at(spot).ray_point(vec2(12.0, 40.0), -35.0)
   expect (camera.project(near) - camera.project(far)).length() < 0.001
 }
+
+test "a line is cut off where it passes behind the camera" {
+  camera = Camera(Shot.close_up(vec3(0.0, 130.0, 200.0)), screen)
+  ends = camera.project_line(heap_center, vec3(100.0, 130.0, 360.0))
+  expect ends == (camera.project(heap_center), camera.project(vec3(50.0, 130.0, 180.0)))
+  expect camera.project_line(vec3(0.0, 0.0, 300.0), vec3(9.0, 9.0, 190.0)) is none
+}

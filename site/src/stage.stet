@@ -2,12 +2,9 @@
 import browser
 import vectors { Vec2, vec2 }
 import extra/gestures
-import ./camera { Camera, Shot }
 import ./game
-import ./light { position_of }
-import ./paint/scrap { Painter }
-import ./paint/shading { Lighting }
 import ./paint/sheet { Sheet }
+import ./paint/studio { paint_studio }
 
 // How far the view moves, in centimeters, for a drag across the stage's shorter side.
 const drag_reach = 190.0
@@ -31,14 +28,11 @@ pub view Stage() {
   }
 
   task paint {
-    restart on sheet.resizes, game.round.eye
+    restart on sheet.resizes, game.round.eye, game.round.lamp
 
     await next_draw()
     canvas = Sheet.open("stage") else return
-    camera = Camera(Shot.close_up(position_of(game.round.eye)), canvas.size)
-    Painter { sheet: canvas, camera, lighting: Lighting { eye: camera.eye } }.paint_all(
-      game.round.puzzle.heap
-    )
+    paint_studio(canvas, game.round)
   }
 
   <canvas
