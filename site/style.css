@@ -112,3 +112,7 @@ h1 { margin: 0; font-size: 1.4rem; color: var(--paper) }
 
 .lamp { fill: var(--night); stroke: var(--glow); stroke-width: 2.5; stroke-linecap: round }
 .lamp .bulb { fill: #5b6577; stroke: none }
+
+.actions { display: flex; gap: 0.5rem }
+.actions button { min-height: 2.75rem }
+.actions .primary { flex: 1 }

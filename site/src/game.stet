@@ -3,8 +3,74 @@ import ./puzzle { Puzzle }
 import ./rail { Spot }
 import ./round { Round }
 
+// The reveal has three parts: the camera pulls back, the lamp shows the player's shadow, and then
+// it glides to the answer. After that the player may move the lit lamp for fun.
+pub type Phase = studying | pulling_back | showing | gathering | exploring
+
 pub var round = Round(Puzzle(7, :rehearsal))
+pub var phase = Phase.studying
 
-pub fn look_from(along: Int, height: Int) { @round.look_from(along, height) }
+// How far the camera has pulled back, and how bright the lamp is, each from 0 to 1.
+pub var pulled_back = 0.0
+pub var glow = 0.0
 
-pub fn place_lamp(spot: Spot) { @round.place_lamp(spot) }
+pub live is_revealing = @phase is :pulling_back | :showing | :gathering
+
+pub fn look_from(along: Int, height: Int) {
+  if @phase is :studying { @round.look_from(along, height) }
+}
+
+pub fn place_lamp(spot: Spot) {
+  if not @is_revealing { @round.place_lamp(spot) }
+}
+
+pub fn switch_on() {
+  if @round.switch_on() { play_reveal() }
+}
+
+action play_reveal() {
+  restart if running
+
+  @phase = :pulling_back
+  await animate(1.4, progress => @pulled_back = progress)
+  await sleep(250ms)
+  @phase = :showing
+  await animate(0.25, progress => @glow = progress)
+  await sleep(2s)
+  @phase = :gathering
+  await glide(@round.puzzle.answer, 3.0)
+  @phase = :exploring
+}
+
+pub fn skip_reveal() {
+  if not @is_revealing { return }
+  play_reveal.stop()
+  @pulled_back = 1.0
+  @glow = 1.0
+  @round.place_lamp(@round.puzzle.answer)
+  @phase = :exploring
+}
+
+// A glide of a meter takes `pace` seconds, and a shorter one takes less.
+fn glide(to: Spot, pace: F64) {
+  from = @round.lamp else return
+  meters = F64(to.along - from.along).hypot(F64(to.height - from.height)) / 100.0
+  await animate(pace * meters.sqrt(), progress => @round.place_lamp(from.toward(to, progress)))
+}
+
+// Calls `step` on each frame, with a number that eases up to 1.
+fn animate(seconds: F64, step: fn(F64)) {
+  var last_frame = await Window.next_frame(), elapsed = 0.0
+  while elapsed < seconds {
+    step(ease(elapsed / seconds))
+    now = await Window.next_frame()
+
+    // A hidden tab gets no frames, so a long gap counts as a short one.
+    elapsed += min(now - last_frame, 250.0) / 1000.0
+    last_frame = now
+  }
+
+  step(1.0)
+}
+
+fn ease(progress: F64) -> F64 { progress * progress * (3.0 - 2.0 * progress) }

@@ -1,5 +1,5 @@
 // What a player does, for the page tests to share.
-import test_tabs { BrowserTab, css }
+import test_tabs { BrowserTab, css, open_tab }
 import ./rail { Spot }
 
 pub const studio = css("#stage")
@@ -23,3 +23,15 @@ pub fn place_lamp(tab: BrowserTab, spot: Spot) {
 }
 
 pub fn reading(tab: BrowserTab) -> Text { tab.texts(css(".reading")).join("") }
+
+// A few frames a second are enough to play the reveal.
+pub fn open_show() -> BrowserTab {
+  tab = open_tab("/")
+  tab.set_frame_rate(5)
+  tab
+}
+
+pub fn light_from(tab: BrowserTab, spot: Spot) {
+  place_lamp(tab, spot)
+  tab.click("Switch on the lamp")
+}

@@ -1,30 +1,11 @@
 import ./cells
-import ./pieces { normal_of }
+import ./ray_model { blocks }
 
 test "a point halfway to the lamp is thrown away from it, at twice the size" {
   light = Light.at(Spot { along: 40, height: 100 })
   expect light.cast(vec3(10.0, 130.0, 100.0)) == vec2(-20.0, 30.0)
   expect light.ray_point(vec2(-20.0, 30.0), 100.0) == vec3(10.0, 130.0, 100.0)
   expect light.ray_point(vec2(0.0, 0.0), wall_z) == vec3(-32.0, 154.0, -160.0)
-}
-
-// A slow model that uses no outlines. It clips the line from the lamp to the wall by each face.
-pub fn blocks(piece: Piece, lamp: Point, on_wall: Point) -> Bool {
-  var enters = 0.0, leaves = 1.0
-  for face in piece.faces() {
-    normal = normal_of(face)
-    outside_by = normal.dot(lamp - face[0])
-    rate = normal.dot(on_wall - lamp)
-    if rate < 0.0 {
-      enters = max(enters, -outside_by / rate)
-    } else if rate > 0.0 {
-      leaves = min(leaves, -outside_by / rate)
-    } else if outside_by > 0.0 {
-      return false
-    }
-  }
-
-  enters <= leaves
 }
 
 type Offset = Int where -45 <= it <= 45

@@ -13,5 +13,17 @@ pub view Panel() {
         "Press on the chart to place the lamp."
       }
     </p>
+    <div class="actions">
+      if game.is_revealing {
+        <button class="ghost" on.click={game.skip_reveal()}>"Skip"</button>
+      }
+      <button
+        class="primary"
+        disabled={game.round.lamp is none or game.phase is not :studying}
+        on.click={game.switch_on()}
+      >
+        "Switch on the lamp"
+      </button>
+    </div>
   </section>
 }

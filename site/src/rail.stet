@@ -22,6 +22,18 @@ pub fn Spot.nearest(along: Int, height: Int) -> Spot {
   Spot { along: along.clamp(-rail_end, rail_end), height: height.clamp(lowest, highest) }
 }
 
+// The spot that's a fraction of the way to another.
+pub fn Spot.toward(self, other: Spot, fraction: F64) -> Spot {
+  Spot.nearest(
+    @along + part_of(other.along - @along, fraction),
+    @height + part_of(other.height - @height, fraction),
+  )
+}
+
+fn part_of(distance: Int, fraction: F64) -> Int {
+  (F64(distance) * fraction).round().to_int_clamped(-1000, 1000)
+}
+
 pub fn Spot.describe(self) -> Text {
   place = if @along == 0 {
     "in the middle"

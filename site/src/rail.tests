@@ -11,3 +11,9 @@ test "a view stops at the peephole's edges" {
   expect peephole.nearest(-400, 126) == Spot { along: -50, height: 125 }
   expect not peephole.has(Spot { along: 51, height: 105 })
 }
+
+test "a glide starts and ends exactly on its spots" (from: Spot, to: Spot) {
+  expect from.toward(to, 0.0) == from and from.toward(to, 1.0) == to
+}
+
+expect middle.toward(Spot { along: -100, height: 145 }, 0.25) == Spot { along: -25, height: 115 }

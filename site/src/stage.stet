@@ -28,11 +28,11 @@ pub view Stage() {
   }
 
   task paint {
-    restart on sheet.resizes, game.round.eye, game.round.lamp
+    restart on sheet.resizes, game.round.eye, game.round.lamp, game.pulled_back, game.glow
 
     await next_draw()
     canvas = Sheet.open("stage") else return
-    paint_studio(canvas, game.round)
+    paint_studio(canvas, game.round, game.pulled_back, game.glow)
   }
 
   <canvas

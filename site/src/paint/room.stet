@@ -72,13 +72,13 @@ pub fn Room.paint_aim(self, lamp: Point, depths: (F64, F64), strength: F64) {
   @sheet.pen.set_line_dash([])
 }
 
-pub fn Room.darken_corners(self) {
+pub fn Room.darken_corners(self, strength: F64) {
   center = @sheet.size / 2.0
   reach = center.length()
   gradient =
     @sheet.pen.create_radial_gradient(center.x, center.y, reach * 0.55, center.x, center.y, reach)
   gradient.add_color_stop(0, "rgb(4 5 8 / 0)")
-  gradient.add_color_stop(1, "rgb(4 5 8 / 0.6)")
+  gradient.add_color_stop(1, "rgb(4 5 8 / {strength})")
   @sheet.pen.fill_style = gradient
   @sheet.pen.fill_rect(0, 0, @sheet.size.x, @sheet.size.y)
 }

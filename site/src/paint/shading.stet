@@ -17,7 +17,7 @@ pub table color_of(paint: Paint) -> Color {
   :pine    => vec3(196.0, 160.0, 110.0)
   :oak     => vec3(140.0, 102.0, 66.0)
   :slate   => vec3(92.0, 112.0, 138.0)
-  :red     => vec3(255.0, 44.0, 40.0)
+  :red     => vec3(400.0, 52.0, 44.0)  // This is brighter than any paint, so that the sights stand out.
 }
 
 pub fn css(color: Color) -> Text {
@@ -26,15 +26,20 @@ pub fn css(color: Color) -> Text {
 
 fn channel(value: F64) -> Int { value.to_int_clamped(0, 255) }
 
-pub data Lighting { eye: Point }
+// The skylight fades as the lamp's `glow` rises from 0 to 1.
+pub data Lighting { eye: Point, lamp: Point, glow: F64 }
 
 const toward_skylight: Point = vec3(-0.42, 0.72, 0.55)
+const lamplight: Color = vec3(1.2, 1.0, 0.72)
 const haze: Color = vec3(30.0, 36.0, 46.0)
 
 // `gloss` is 0 for wood and 1 for bright metal.
 pub fn Lighting.shade(self, color: Color, at: Point, normal: Point, gloss: F64) -> Color {
   toward_eye = (@eye - at).normalize_or_zero()
-  lit = color * 0.36 + reflected(color, normal, toward_skylight, toward_eye, gloss) * 0.78
+  by_day = color * 0.36 + reflected(color, normal, toward_skylight, toward_eye, gloss) * 0.78
+  toward_lamp = (@lamp - at).normalize_or_zero()
+  by_lamp = color * 0.32 + reflected(color, normal, toward_lamp, toward_eye, gloss).times(lamplight)
+  lit = by_day.mix(by_lamp, @glow)
 
   // What's farther off fades a little, which helps the eye to judge depth.
   behind = (heap_center - at).dot(toward_eye)

@@ -1,0 +1,27 @@
+import ./acts { Act }
+import ./puzzle { Puzzle }
+
+fn round_with(act: Act, eye: Spot, lamp: Spot) -> Round {
+  var round = Round(Puzzle(7, act))
+  round.look_from(eye.along, eye.height)
+  round.place_lamp(lamp)
+  round
+}
+
+test "the camera keeps to the peephole all the way back" (act: Act, eye: Spot, lamp: Spot) {
+  round = round_with(act, eye, lamp)
+  for step in 0..=10 {
+    viewpoint = shot_for(round, F64(step) / 10.0).viewpoint
+    expect viewpoint.x.abs() <= F64(act.turn) + 0.001
+    expect (viewpoint.y - 105.0).abs() <= F64(act.tilt) + 0.001
+  }
+}
+
+test "the wide shot has room for the lamp and the whole figure" (act: Act, lamp: Spot) {
+  camera = Camera(shot_for(round_with(act, rail.middle, lamp), 1.0), vec2(900.0, 700.0))
+  corners = [vec2(-46.0, 52.0), vec2(46.0, 52.0), vec2(-46.0, -52.0), vec2(46.0, -52.0)]
+  for point in corners.map(at => Light.at(lamp).ray_point(at, wall_z)) + [position_of(lamp)] {
+    pixel = camera.project(point)
+    expect 0.0 < pixel.x < 900.0 and 0.0 < pixel.y < 700.0
+  }
+}

@@ -1,0 +1,119 @@
+import test_tabs { BrowserTab, open_tab, wait }
+import ./camera { Camera }
+import ./cells
+import ./framing
+import ./helpers { drag_heap, light_from, open_show, place_lamp, reading, studio }
+import ./light { Light, wall_z }
+import ./puzzle { Puzzle }
+import ./rail { Spot }
+import ./ray_model { blocks }
+import ./round { Round }
+
+with test_tabs
+
+test "dragging turns the heap, but only as far as the peephole allows" {
+  tab = open_tab("/")
+  expect tab.name_of(studio) == "The heap. Your viewpoint is in the middle, 105 cm high."
+  drag_heap(tab, 390.0, 290.0)
+  drag_heap(tab, 390.0, 290.0)
+  expect tab.name_of(studio) == "The heap. Your viewpoint is 65 cm left, 140 cm high."
+}
+
+test "a drag that's interrupted lets go of the heap" {
+  tab = open_tab("/")
+  tab.finger_down(studio, 400.0, 300.0)
+  tab.finger_move(studio, 340.0, 300.0)
+  turned = tab.name_of(studio)
+  expect turned.contains("cm right")
+  tab.cancel_touch()
+  tab.point_at(studio, 100.0, 100.0)
+  expect tab.name_of(studio) == turned
+}
+
+fn camera_for(tab: BrowserTab, played: Round, pulled_back: F64) -> Camera {
+  box = tab.bounding_box(studio)
+  Camera(framing.shot_for(played, pulled_back), vec2(box.width, box.height))
+}
+
+test "the stage shows the heap's own pieces, and turns them with the view" {
+  tab = open_tab("/")
+  var played = Round(Puzzle(7, :rehearsal))
+  near_sight = played.puzzle.heap.first_where(piece => piece.paint is :red) else panic("no sights")
+  for (drag, along) in [(0.0, 0), (390.0, -65)] {
+    drag_heap(tab, drag, 0.0)
+    played.look_from(along, 105)
+    pixel = camera_for(tab, played, 0.0).project(near_sight.center())
+    color = tab.color_at(studio, pixel.x, pixel.y)
+    expect color.r > 120 and color.r > 2 * color.g
+  }
+}
+
+// Reads the wall where the heap isn't in front of it, and compares that with rays traced through
+// the pieces. A pixel on a shadow's edge is part lit, so it takes five rays that agree.
+fn expect_shadow_from(tab: BrowserTab, spot: Spot) {
+  var played = Round(Puzzle(7, :rehearsal))
+  played.place_lamp(spot)
+  lens = camera_for(tab, played, 1.0)
+  lamp = Light.at(spot)
+  var dark_places = 0
+  for cell in 0..cells.cell_count by 7 {
+    place = cells.center_of(cell)
+    if place.x < -10.0 or place.y < -20.0 { continue }
+    blocked = [(0.0, 0.0), (0.6, 0.6), (0.6, -0.6), (-0.6, 0.6), (-0.6, -0.6)].count(((x, y)) => {
+      on_wall = lamp.ray_point(place + vec2(x, y), wall_z)
+      played.puzzle.heap.any(piece => blocks(piece, lamp.source, on_wall))
+    })
+
+    if 0 < blocked < 5 { continue }
+    pixel = lens.project(lamp.ray_point(place, wall_z))
+    expect (tab.color_at(studio, pixel.x, pixel.y).r < 110) == (blocked == 5)
+    if blocked == 5 { dark_places += 1 }
+  }
+
+  expect dark_places >= 8
+}
+
+test "the lamp shows the player's shadow, and then glides to the dancer's" {
+  set_time_limit(120s)
+  tab = open_show()
+  guess = Spot { along: -170, height: 70 }
+  light_from(tab, guess)
+  wait(3s)
+  expect reading(tab) == "The lamp is 170 cm left, 70 cm high."
+  expect_shadow_from(tab, guess)
+
+  wait(3s)
+  expect reading(tab) != "The lamp is 170 cm left, 70 cm high."
+  expect reading(tab) != "The lamp is 131 cm left, 108 cm high."
+
+  wait(3s)
+  expect reading(tab) == "The lamp is 131 cm left, 108 cm high."
+  expect_shadow_from(tab, Spot { along: -131, height: 108 })
+}
+
+test "the wall stays dark until the lamp is switched on, even if it's on the right spot" {
+  tab = open_show()
+  place_lamp(tab, Spot { along: -131, height: 108 })
+  wait(2s)
+  for x in 20..880 by 40 { expect tab.color_at(studio, F64(x), 30.0).r < 70 }
+  expect tab.color_at(studio, 760.0, 280.0).r < 70
+
+  tab.click("Switch on the lamp")
+  wait(3s)
+  expect tab.color_at(studio, 760.0, 220.0).r > 200
+}
+
+test "neither the lamp nor the heap can be moved during the reveal, but it can be skipped" {
+  tab = open_show()
+  expect tab.is_disabled("Switch on the lamp")
+  light_from(tab, Spot { along: 100, height: 60 })
+  place_lamp(tab, rail.middle)
+  drag_heap(tab, 200.0, 0.0)
+  expect reading(tab) == "The lamp is 100 cm right, 60 cm high."
+
+  tab.click("Skip")
+  expect reading(tab) == "The lamp is 131 cm left, 108 cm high."
+  place_lamp(tab, rail.middle)
+  wait(10s)
+  expect reading(tab) == "The lamp is in the middle, 105 cm high."
+}
