@@ -55,6 +55,35 @@ h1 { margin: 0; font-size: 1.4rem; color: var(--paper) }
 
 #stage:active { cursor: grabbing }
 
+.skip { position: absolute; top: 1rem; right: 1rem }
+
+.caption {
+  grid-area: stage;
+  z-index: 1;
+  place-self: end center;
+  max-width: 40rem;
+  margin: 1.25rem;
+  pointer-events: none;
+}
+
+.caption > * {
+  margin: 0;
+  padding: 0.8rem 1.2rem;
+  border: 1px solid var(--seam);
+  border-radius: 0.6rem;
+  background: #101319e0;
+}
+
+.hint { color: var(--paper); font-size: 1rem; text-align: center; text-wrap: balance }
+
+.verdict { display: flex; align-items: center; gap: 1.25rem }
+.verdict h2 { margin: 0 0 0.2rem; font: 700 1.35rem var(--font-heading); color: var(--paper) }
+.verdict p { margin: 0 }
+.working { color: var(--faint) }
+
+.points { display: grid; min-width: 3.5rem; text-align: center }
+.points b { font: 700 3rem / 1 var(--font-heading); font-variant-numeric: lining-nums; color: var(--glow) }
+
 /* The poster, which is as large as the room that the panel leaves. */
 
 .bill {
@@ -94,9 +123,28 @@ h1 { margin: 0; font-size: 1.4rem; color: var(--paper) }
 /* The panel, and its chart of the rail */
 
 .panel { grid-area: panel; display: grid; gap: 0.5rem; padding: 1rem 1.25rem 1.25rem }
-.panel h2 { margin: 0; font-size: 1.2rem; color: var(--paper) }
+.panel h2 { margin: 0; font: 700 1.25rem var(--font-heading); color: var(--paper) }
 .panel p { margin: 0 }
-.reading { color: var(--faint); font-variant-numeric: tabular-nums }
+
+.readings { min-height: 2lh; color: var(--faint); font-variant-numeric: tabular-nums }
+.reading { color: var(--paper) }
+
+.tally { display: flex; gap: 0.6rem; margin: 0; padding: 0; list-style: none; white-space: nowrap }
+.tally li { margin: 0; font-size: 0.75rem; line-height: 1.3rem }
+.tally .worth { margin-inline-start: auto; color: var(--glow) }
+.tally .covered { --key: var(--ink) }
+.tally .missed { --key: #7fb0c4 }
+.tally .spilled { --key: #dc5430 }
+
+.tally li:not(.worth)::before {
+  content: "";
+  display: inline-block;
+  width: 0.6rem;
+  height: 0.6rem;
+  margin-inline-end: 0.25rem;
+  border: 1px solid var(--paper);
+  background: var(--key);
+}
 
 .chart { width: 100%; cursor: crosshair; touch-action: none; user-select: none }
 .chart text { font-size: 13px; text-anchor: middle; fill: var(--faint) }
@@ -112,6 +160,11 @@ h1 { margin: 0; font-size: 1.4rem; color: var(--paper) }
 
 .lamp { fill: var(--night); stroke: var(--glow); stroke-width: 2.5; stroke-linecap: round }
 .lamp .bulb { fill: #5b6577; stroke: none }
+.lamp.lit .bulb { fill: #fff3d2; filter: drop-shadow(0 0 6px var(--glow)) }
+
+.miss { stroke: var(--paper); stroke-dasharray: 2 3 }
+.pin circle { fill: var(--paper) }
+.pin text { fill: var(--paper); stroke: var(--night); stroke-width: 4; paint-order: stroke }
 
 .actions { display: flex; gap: 0.5rem }
 .actions button { min-height: 2.75rem }

@@ -38,6 +38,9 @@ pub view Chart() {
   >
     <Ruler/>
     <Viewpoint peephole={game.round.puzzle.act.peephole()} eye={game.round.eye}/>
+    if game.round.mark is some(mark) and game.phase is :gathering | :exploring {
+      <Pins guess={mark.spot} answer={game.round.puzzle.answer}/>
+    }
     if game.round.lamp is some(spot) { <Lamp spot={spot}/> }
   </svg>
 }
@@ -81,10 +84,29 @@ view Viewpoint(peephole: Peephole, eye: Spot) {
   </g>
 }
 
+// The higher pin has its label above it and the lower one below, so that they never collide.
+view Pins(guess: Spot, answer: Spot) {
+  <path class="miss" d="M{guess.along} {y_of(guess)}L{answer.along} {y_of(answer)}"/>
+  <Pin spot={guess} label="yours" is_above={guess.height > answer.height}/>
+  <Pin spot={answer} label="sculptor's" is_above={guess.height <= answer.height}/>
+}
+
+view Pin(spot: Spot, label: Str, is_above: Bool) {
+  <g class="pin">
+    <circle cx={spot.along} cy={y_of(spot)} r="4"/>
+    <text
+      x={spot.along.clamp(-185, 185)}
+      y={max(y_of(spot) + (if is_above { -16 } else { 25 }), 10)}
+    >
+      {label}
+    </text>
+  </g>
+}
+
 view Lamp(spot: Spot) {
   drop = track - y_of(spot)
 
-  <g class="lamp" transform="translate({spot.along} {y_of(spot)})">
+  <g class="lamp" class.lit={game.is_lit} transform="translate({spot.along} {y_of(spot)})">
     <path d="M0 0V{drop - 3}m-9 0h18"/>
     <circle r="10"/>
     <circle class="bulb" r="5"/>

@@ -15,13 +15,36 @@ pub var pulled_back = 0.0
 pub var glow = 0.0
 
 pub live is_revealing = @phase is :pulling_back | :showing | :gathering
+pub live is_lit = @phase is :showing | :gathering | :exploring
 
-pub fn look_from(along: Int, height: Int) {
-  if @phase is :studying { @round.look_from(along, height) }
+// The cells that the lamp's shadow darkens just now.
+pub live shadow = if @is_lit and @round.lamp is some(spot) {
+  some(@round.puzzle.shadow_from(spot))
+} else {
+  none
+}
+
+pub fn move_eye(right: Int, up: Int) {
+  if @phase is :studying {
+    @round.look_from(@round.eye.along + right, @round.eye.height + up)
+  }
+}
+
+pub fn move_lamp(right: Int, up: Int) {
+  from = @round.lamp else rail.middle
+  place_lamp(Spot.nearest(from.along + right, from.height + up))
 }
 
 pub fn place_lamp(spot: Spot) {
-  if not @is_revealing { @round.place_lamp(spot) }
+  if @is_revealing { return }
+  send_lamp_to.stop()
+  @round.place_lamp(spot)
+}
+
+pub action send_lamp_to(spot: Spot) {
+  restart if running
+
+  await glide(spot, 1.2)
 }
 
 pub fn switch_on() {

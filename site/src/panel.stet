@@ -1,29 +1,55 @@
 // The controls beside the stage.
 import ./chart { Chart }
-import ./game
+import ./game { Phase }
+import ./scoring
+
+table heading(phase: Phase) -> Str {
+  :studying                 => "Where does the lamp stand?"
+  :pulling_back or :showing => "Here's your shadow"
+  :gathering                => "And here's the sculptor's"
+  :exploring                => "Now try the lamp anywhere"
+}
 
 pub view Panel() {
   <section class="panel" aria-label="The lamp">
-    <h2>"Where does the lamp stand?"</h2>
+    <h2>{heading(game.phase)}</h2>
     <Chart/>
-    <p class="reading" role="status">
-      if game.round.lamp is some(spot) {
-        "The lamp is {spot.describe()}."
-      } else {
-        "Press on the chart to place the lamp."
-      }
-    </p>
-    <div class="actions">
-      if game.is_revealing {
-        <button class="ghost" on.click={game.skip_reveal()}>"Skip"</button>
-      }
-      <button
-        class="primary"
-        disabled={game.round.lamp is none or game.phase is not :studying}
-        on.click={game.switch_on()}
-      >
-        "Switch on the lamp"
-      </button>
-    </div>
+    <Readings/>
+    <div class="actions"><Actions/></div>
   </section>
+}
+
+view Readings() {
+  <div class="readings" aria-live={if game.phase is :studying { "polite" } else { "off" }}>
+    if game.round.lamp is some(spot) {
+      <p class="reading">"The lamp is {spot.describe()}."</p>
+      if game.phase is :studying { <p>"The dashed line shows its aim."</p> }
+    } else {
+      <p class="reading">"Press on the chart to place the lamp."</p>
+      <p>"The right spot is outside your view."</p>
+    }
+
+    if game.shadow is some(shadow) {
+      tally = scoring.compare(game.round.puzzle.poster, shadow)
+      <ul class="tally">
+        <li class="covered">"{tally.covered} covered"</li>
+        <li class="missed">"{tally.missed} missed"</li>
+        <li class="spilled">"{tally.spilled} spilled"</li>
+        <li class="worth">"worth {scoring.points(tally, game.round.puzzle.par)}"</li>
+      </ul>
+    }
+  </div>
+}
+
+view Actions() {
+  if game.round.mark is some(mark) {
+    <button disabled={game.is_revealing} on.click={game.send_lamp_to(mark.spot)}>"Yours"</button>
+    <button disabled={game.is_revealing} on.click={game.send_lamp_to(game.round.puzzle.answer)}>
+      "Sculptor's"
+    </button>
+  } else {
+    <button class="primary" disabled={game.round.lamp is none} on.click={game.switch_on()}>
+      "Switch on the lamp"
+    </button>
+  }
 }

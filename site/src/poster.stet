@@ -5,18 +5,27 @@ import ./paint/sheet { Sheet }
 
 pub view Poster() {
   task paint {
-    restart on sheet.resizes
+    restart on sheet.resizes, game.shadow
 
     await next_draw()
     canvas = Sheet.open("poster") else return
-    bill.paint_dancer(canvas, game.round.puzzle.dancer)
+    match game.shadow {
+      some(shadow) => bill.paint_cells(canvas, game.round.puzzle.poster, shadow)
+      none => bill.paint_dancer(canvas, game.round.puzzle.dancer)
+    }
   }
 
   <figure class="poster">
     <canvas
       id="poster"
       role="img"
-      aria-label="The dancer on the poster"
+      aria-label={
+        if game.is_lit {
+          "The shadow, laid over the poster's cells"
+        } else {
+          "The dancer on the poster"
+        }
+      }
       on.mount={sheet.watch_size(element)}
     ></canvas>
     <figcaption>{game.round.puzzle.dancer.name}</figcaption>

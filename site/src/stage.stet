@@ -1,4 +1,4 @@
-// The big picture of the studio, where dragging turns the heap.
+// The big picture of the studio, where dragging turns the heap, or later moves the lit lamp.
 import browser
 import vectors { Vec2, vec2 }
 import extra/gestures
@@ -15,16 +15,21 @@ pub view Stage() {
   // The view moves in whole centimeters, and this is what's left over from a drag.
   var slack: Vec2<F64> = vec2(0.0, 0.0)
 
+  live description = if game.is_lit {
+    "The lamp casts the heap's shadow on the wall."
+  } else {
+    "The heap. Your viewpoint is {game.round.eye.describe()}."
+  }
+
   fn drag(event: PointerEvent) {
     motion = @pointers.move(event) else return
-    moved = @slack + vec2(-motion.dx, motion.dy) * (drag_reach / min(event.width, event.height))
+    moved = @slack + vec2(motion.dx, -motion.dy) * (drag_reach / min(event.width, event.height))
     whole = moved.map(F64.round)
     @slack = moved - whole
-    eye = game.round.eye
-    game.look_from(
-      eye.along + whole.x.to_int_clamped(-500, 500),
-      eye.height + whole.y.to_int_clamped(-500, 500),
-    )
+    (right, up) = (whole.x.to_int_clamped(-500, 500), whole.y.to_int_clamped(-500, 500))
+
+    // Pulling the heap's front to the right shows more of its left side.
+    if game.phase is :studying { game.move_eye(-right, -up) } else { game.move_lamp(right, up) }
   }
 
   task paint {
@@ -38,11 +43,16 @@ pub view Stage() {
   <canvas
     id="stage"
     role="img"
-    aria-label="The heap. Your viewpoint is {game.round.eye.describe()}."
+    aria-label={@description}
     on.mount={sheet.watch_size(element)}
     on.pointerdown={if event.button == 0 { @pointers.press(event) }}
     on.pointermove={drag(event)}
     on.pointerup={@pointers.lift(event)}
     on.pointercancel={@pointers.cancel(event)}
   ></canvas>
+
+  // This is far from the other buttons, so that a double click on one of them can't land on it.
+  if game.is_revealing {
+    <button class="skip" on.click={game.skip_reveal()}>"Skip"</button>
+  }
 }

@@ -2,8 +2,9 @@
 import browser
 import math { pi }
 import vectors { Vec2, vec2 }
-import ../cells { poster_height, poster_width }
+import ../cells { Grid, cell_size, poster_height, poster_width }
 import ../dancer { Dancer, Stroke }
+import ../scoring { Verdict, judge }
 import ./sheet { Sheet }
 
 const paper = "#efe2c4"
@@ -22,6 +23,24 @@ pub fn paint_dancer(sheet: Sheet, figure: Dancer) {
   sheet.fill(ink, () => {
     for stroke in figure.strokes { trace_stroke(sheet, stroke) }
   })
+}
+
+// The key under the chart has the same colors, in style.css.
+table color_of(verdict: Verdict) -> Str {
+  :covered => ink
+  :missed  => "#7fb0c4"
+  :spilled => "#dc5430"
+  :blank   => "#e8d9b7"
+}
+
+pub fn paint_cells(sheet: Sheet, poster: Grid, shadow: Grid) {
+  use_poster_coordinates(sheet)
+  side = cell_size * 0.9
+  for cell, is_dancer in poster.is_dark {
+    center = cells.center_of(cell)
+    sheet.pen.fill_style = color_of(judge(is_dancer, shadow.is_dark[cell]))
+    sheet.pen.fill_rect(center.x - side / 2.0, center.y - side / 2.0, side, side)
+  }
 }
 
 // Also lays down the paper.

@@ -1,0 +1,86 @@
+import test_tabs { css, wait }
+import ./cells
+import ./helpers { drag_heap, light_from, open_show, place_lamp, reading }
+import ./light { Light, wall_z }
+import ./puzzle { Puzzle }
+import ./rail { Spot }
+import ./ray_model { blocks }
+
+with test_tabs
+
+const answer = Spot { along: -131, height: 108 }
+const guess = Spot { along: -111, height: 118 }
+
+// The cells that are covered, missed and spilled, found by tracing a ray to each.
+fn count_by_rays(spot: Spot) -> (Int, Int, Int) {
+  played = Puzzle(7, :rehearsal)
+  lamp = Light.at(spot)
+  pairs = List.filled_by(cells.cell_count, cell => {
+    place = cells.center_of(cell)
+    is_dancer = played.dancer.strokes.any(stroke => stroke.covers(place))
+    (is_dancer, played.heap.any(piece => blocks(piece, lamp.source, lamp.ray_point(place, wall_z))))
+  })
+
+  (
+    pairs.count(it => it == (true, true)),
+    pairs.count(it => it == (true, false)),
+    pairs.count(it => it == (false, true)),
+  )
+}
+
+test "the verdict and the key give the counts that tracing rays does" {
+  set_time_limit(120s)
+  (covered, missed, spilled) = count_by_rays(guess)
+  (par_covered, _, par_spilled) = count_by_rays(answer)
+  points = 100 * (covered - spilled) / (par_covered - par_spilled)
+  expect 50 < points < 90
+
+  tab = open_show()
+  light_from(tab, guess)
+  wait(3s)
+  expect tab.texts(css(".points b")) == ["{points}"]
+  expect tab.texts(css(".working")) == [
+    "Your shadow covered {covered} cells of the dancer and spilled onto {spilled}, "
+      + "which leaves {covered - spilled}. The sculptor's leaves {par_covered - par_spilled}.",
+  ]
+  expect tab.texts(css(".tally li"))
+    == ["{covered} covered", "{missed} missed", "{spilled} spilled", "worth {points}"]
+}
+
+test "nothing is scored or pinned on the chart until the lamp is on" {
+  tab = open_show()
+  place_lamp(tab, answer)
+  expect tab.count(css(".verdict, .tally, .pin")) == 0
+  tab.click("Switch on the lamp")
+  tab.click("Skip")
+  expect tab.count(css(".verdict, .tally, .pin")) == 4
+  expect tab.texts(css(".points b")) == ["100"] and tab.is_visible("As good as the sculptor's")
+}
+
+test "the wrong side earns nothing, and moving the lit lamp doesn't change that" {
+  tab = open_show()
+  light_from(tab, Spot { along: 131, height: 60 })
+  tab.click("Skip")
+  expect tab.texts(css(".worth")) == ["worth 100"]
+  drag_heap(tab, 40.0, 0.0)
+  expect reading(tab) == "The lamp is 121 cm left, 108 cm high."
+  expect tab.texts(css(".points b")) == ["0"] and tab.has_text(css(".working"), "leaves nothing")
+  expect tab.attribute(css(".miss"), "d") == "M131 126L-131 78"
+}
+
+test "the lamp can be sent between the two spots, and caught on the way" {
+  tab = open_show()
+  light_from(tab, guess)
+  tab.click("Skip")
+  tab.click("Yours")
+  wait(2s)
+  expect reading(tab) == "The lamp is 111 cm left, 118 cm high."
+  tab.click("Sculptor's")
+  wait(2s)
+  expect reading(tab) == "The lamp is 131 cm left, 108 cm high."
+
+  tab.click("Yours")
+  place_lamp(tab, rail.middle)
+  wait(2s)
+  expect reading(tab) == "The lamp is in the middle, 105 cm high."
+}
