@@ -40,6 +40,14 @@
 
 h1 { margin: 0; font-size: 1.4rem; color: var(--paper) }
 
+.acts { display: flex; gap: 0.3rem; margin: 0 0 0 auto; padding: 0; list-style: none }
+.acts li { margin: 0; padding: 0.2rem 0.65rem; border: 1px solid transparent; border-radius: 1rem; color: var(--faint) }
+.acts li[aria-current] { border-color: var(--glow); color: var(--paper) }
+.acts b { color: var(--paper) }
+
+.total { margin: 0; color: var(--faint); white-space: nowrap }
+.total b { color: var(--glow); font-size: 1.1rem }
+
 /* The stage */
 
 .stage { grid-area: stage; position: relative; background: var(--night) }

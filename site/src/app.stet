@@ -1,11 +1,12 @@
 import ./caption { Caption }
+import ./masthead { Masthead }
 import ./panel { Panel }
 import ./poster { Poster }
 import ./stage { Stage }
 
 view Page() {
   <main class="studio dark">
-    <header><h1>"Shadow of the Junk Pile"</h1></header>
+    <Masthead/>
     <div class="stage"><Stage/></div>
     <Caption/>
     <div class="bill"><Poster/></div>

@@ -1,10 +1,10 @@
 import test_tabs { css, open_tab }
-import ./helpers { drag_heap, place_lamp, point_at_spot, rail_chart, reading }
+import ./helpers { drag_heap, open_show, place_lamp, point_at_spot, rail_chart, reading }
 
 with test_tabs
 
 test "the lamp goes where the chart is pressed, and stays when the pointer moves on" {
-  tab = open_tab("/")
+  tab = open_show()
   expect reading(tab) == "Press on the chart to place the lamp."
   place_lamp(tab, Spot { along: -120, height: 60 })
   point_at_spot(tab, Spot { along: 50, height: 150 })
@@ -13,7 +13,7 @@ test "the lamp goes where the chart is pressed, and stays when the pointer moves
 }
 
 test "a lamp that's dragged off the chart stops at the end of the rail" {
-  tab = open_tab("/")
+  tab = open_show()
   point_at_spot(tab, rail.middle)
   tab.pointer_down()
   tab.point_at(rail_chart, 225.0, -40.0)
@@ -22,7 +22,7 @@ test "a lamp that's dragged off the chart stops at the end of the rail" {
 }
 
 test "a touch that's interrupted lets go of the lamp" {
-  tab = open_tab("/")
+  tab = open_show()
   tab.finger_down(rail_chart, 10.0, 86.0)
   tab.finger_move(rail_chart, 100.0, 86.0)
   tab.cancel_touch()
@@ -31,7 +31,7 @@ test "a touch that's interrupted lets go of the lamp" {
 }
 
 test "the chart's eye follows the view" {
-  tab = open_tab("/")
+  tab = open_show()
   expect tab.attribute(css(".eye"), "transform") == "translate(0 81)"
   drag_heap(tab, -390.0, -290.0)
   expect tab.attribute(css(".eye"), "transform") == "translate(65 116)"

@@ -1,13 +1,17 @@
 // The state of play, and the only code that changes it.
-import ./puzzle { Puzzle }
+import router
+import ./acts { Act }
+import ./puzzle { Puzzle, ShowNumber, last_show }
 import ./rail { Spot }
 import ./round { Round }
+import ./scorecard { Scorecard }
 
 // The reveal has three parts: the camera pulls back, the lamp shows the player's shadow, and then
 // it glides to the answer. After that the player may move the lit lamp for fun.
 pub type Phase = studying | pulling_back | showing | gathering | exploring
 
-pub var round = Round(Puzzle(7, :rehearsal))
+pub var card = Scorecard(linked_show() else random_show())
+pub var round = Round(Puzzle(@card.show, :rehearsal))
 pub var phase = Phase.studying
 
 // How far the camera has pulled back, and how bright the lamp is, each from 0 to 1.
@@ -22,6 +26,24 @@ pub live shadow = if @is_lit and @round.lamp is some(spot) {
   some(@round.puzzle.shadow_from(spot))
 } else {
   none
+}
+
+fn linked_show() -> ShowNumber? { ShowNumber.of(try router.query("show")?.to_int()) }
+
+fn random_show() -> ShowNumber { 1 + Random.below(last_show) }
+
+pub fn go_on() {
+  if @phase is not :exploring { return }
+  act = @card.next_act() else return
+  begin(act)
+}
+
+fn begin(act: Act) {
+  send_lamp_to.stop()
+  @round = Round(Puzzle(@card.show, act))
+  @phase = :studying
+  @pulled_back = 0.0
+  @glow = 0.0
 }
 
 pub fn move_eye(right: Int, up: Int) {
@@ -58,6 +80,7 @@ action play_reveal() {
   await animate(1.4, progress => @pulled_back = progress)
   await sleep(250ms)
   @phase = :showing
+  @card.record(@round)
   await animate(0.25, progress => @glow = progress)
   await sleep(2s)
   @phase = :gathering
@@ -68,6 +91,7 @@ action play_reveal() {
 pub fn skip_reveal() {
   if not @is_revealing { return }
   play_reveal.stop()
+  @card.record(@round)
   @pulled_back = 1.0
   @glow = 1.0
   @round.place_lamp(@round.puzzle.answer)

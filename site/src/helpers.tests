@@ -26,7 +26,7 @@ pub fn reading(tab: BrowserTab) -> Text { tab.texts(css(".reading")).join("") }
 
 // A few frames a second are enough to play the reveal.
 pub fn open_show() -> BrowserTab {
-  tab = open_tab("/")
+  tab = open_tab("/?show=7")
   tab.set_frame_rate(5)
   tab
 }

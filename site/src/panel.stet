@@ -47,6 +47,14 @@ view Actions() {
     <button disabled={game.is_revealing} on.click={game.send_lamp_to(game.round.puzzle.answer)}>
       "Sculptor's"
     </button>
+    <button
+      class="primary"
+      disabled={game.is_revealing}
+      autofocus={not game.is_revealing}
+      on.click={game.go_on()}
+    >
+      "Next heap"
+    </button>
   } else {
     <button class="primary" disabled={game.round.lamp is none} on.click={game.switch_on()}>
       "Switch on the lamp"

@@ -18,8 +18,8 @@ fn color_of_cell(tab: BrowserTab, cell: Int) -> (Int, Int, Int) {
 }
 
 test "the poster shows the dancer that shadows are scored against" {
-  tab = open_tab("/")
-  wait(100ms)
+  tab = open_show()
+  wait(400ms)
   expect tab.texts(css(".poster figcaption")) == ["Rain Dance"]
 
   // A cell on the dancer's edge is partly inked, so only those among like neighbors are read.

@@ -11,7 +11,9 @@ import ./rail { Spot }
 import ./scoring { Points, Tally }
 import ./sculptor
 
-pub type ShowNumber = Int where 1 <= it <= 99_999
+pub const last_show = 99_999
+
+pub type ShowNumber = Int where 1 <= it <= last_show
 
 pub type Puzzle {
   pub readonly act: Act,

@@ -33,7 +33,12 @@ pub view Stage() {
   }
 
   task paint {
-    restart on sheet.resizes, game.round.eye, game.round.lamp, game.pulled_back, game.glow
+    restart on sheet.resizes,
+      game.round.puzzle.act,
+      game.round.eye,
+      game.round.lamp,
+      game.pulled_back,
+      game.glow
 
     await next_draw()
     canvas = Sheet.open("stage") else return

@@ -12,7 +12,7 @@ import ./round { Round }
 with test_tabs
 
 test "dragging turns the heap, but only as far as the peephole allows" {
-  tab = open_tab("/")
+  tab = open_show()
   expect tab.name_of(studio) == "The heap. Your viewpoint is in the middle, 105 cm high."
   drag_heap(tab, 390.0, 290.0)
   drag_heap(tab, 390.0, 290.0)
@@ -20,7 +20,7 @@ test "dragging turns the heap, but only as far as the peephole allows" {
 }
 
 test "a drag that's interrupted lets go of the heap" {
-  tab = open_tab("/")
+  tab = open_show()
   tab.finger_down(studio, 400.0, 300.0)
   tab.finger_move(studio, 340.0, 300.0)
   turned = tab.name_of(studio)
@@ -36,7 +36,7 @@ fn camera_for(tab: BrowserTab, played: Round, pulled_back: F64) -> Camera {
 }
 
 test "the stage shows the heap's own pieces, and turns them with the view" {
-  tab = open_tab("/")
+  tab = open_show()
   var played = Round(Puzzle(7, :rehearsal))
   near_sight = played.puzzle.heap.first_where(piece => piece.paint is :red) else panic("no sights")
   for (drag, along) in [(0.0, 0), (390.0, -65)] {

@@ -1,0 +1,50 @@
+import test_tabs { css, open_tab, wait }
+import ./helpers { drag_heap, light_from, open_show, place_lamp, reading, studio }
+import ./rail { Spot }
+
+with test_tabs
+
+const first_answer = Spot { along: -131, height: 108 }
+
+test "the next act starts afresh, with its own poster and a narrower view" {
+  tab = open_show()
+  drag_heap(tab, 100.0, 0.0)
+  light_from(tab, first_answer)
+  expect tab.is_disabled("Next heap")
+  wait(5s)
+  expect tab.is_focused("Next heap")
+  tab.double_click("Next heap")
+
+  expect tab.texts(css(".acts [aria-current]")) == ["Matinee –"]
+  expect tab.texts(css(".poster figcaption")) == ["Soft Shoe"]
+  expect tab.name_of(studio) == "The heap. Your viewpoint is in the middle, 105 cm high."
+  expect tab.attribute(css(".peephole rect"), "width") == "110"
+  expect tab.is_disabled("Switch on the lamp") and tab.count(css(".verdict, .tally, .pin")) == 0
+}
+
+test "an act counts once, even if its reveal is skipped after the points are shown" {
+  tab = open_show()
+  place_lamp(tab, first_answer)
+  tab.double_click("Switch on the lamp")
+  expect tab.texts(css(".total")) == ["Total 0"]
+  wait(3s)
+  expect tab.texts(css(".total")) == ["Total 100"]
+  tab.click("Skip")
+  expect tab.texts(css(".total")) == ["Total 100"]
+  expect tab.texts(css(".acts b")) == ["100", "–", "–", "–", "–"]
+}
+
+test "a lamp that's still gliding doesn't carry over into the next act" {
+  tab = open_show()
+  light_from(tab, Spot { along: 150, height: 60 })
+  tab.click("Skip")
+  tab.click("Yours")
+  tab.click("Next heap")
+  wait(3s)
+  expect reading(tab) == "Press on the chart to place the lamp."
+}
+
+test "an address with no real show in it gets one at random" {
+  tab = open_tab(each("/", "/?show=0", "/?show=100000", "/?show=waltz"))
+  expect tab.texts(css(".acts [aria-current]")) == ["Rehearsal –"]
+}

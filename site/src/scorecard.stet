@@ -1,0 +1,35 @@
+// The rounds of one show that have been marked so far.
+import ./acts { Act }
+import ./puzzle { ShowNumber }
+import ./round { Round }
+import ./scoring { full_marks }
+
+pub const act_count = 5
+pub const most_points = act_count * full_marks
+
+pub type Scorecard { pub readonly show: ShowNumber, pub readonly rounds: List<Round> }
+  // Each act counts once, in order, and only after its lamp was switched on.
+  claim @rounds.size <= act_count
+  claim every i in 0..@rounds.size {
+    Int(@rounds[i].puzzle.act) == i and @rounds[i].mark is not none
+  }
+
+pub fn Scorecard.new(show: ShowNumber) -> Scorecard { Scorecard { show, rounds: [] } }
+
+// This is none once the show is over.
+pub fn Scorecard.next_act(self) -> Act? { Act.all.get(@rounds.size) }
+
+// Ignores a round that's unlit, or isn't the next act's.
+pub fn Scorecard.record(edit self, round: Round) {
+  spec counts = round.mark is not none and Int(round.puzzle.act) == old @rounds.size
+  claim @total() == old @total() + (if counts { round.points() } else { 0 })
+  claim @rounds.size == old @rounds.size + (if counts { 1 } else { 0 })
+
+  if round.mark is not none and @next_act() == round.puzzle.act { @rounds.push(round) }
+}
+
+pub fn Scorecard.total(self) -> Int {
+  claim 0 <= result <= most_points
+
+  @rounds.sum(round => Int(round.points()))
+}
