@@ -177,3 +177,27 @@ h1 { margin: 0; font-size: 1.4rem; color: var(--paper) }
 .actions { display: flex; gap: 0.5rem }
 .actions button { min-height: 2.75rem }
 .actions .primary { flex: 1 }
+
+/* The curtain call */
+
+.finale {
+  grid-area: 2 / 1 / -1 / -1;
+  display: grid;
+  place-content: safe center;
+  justify-items: center;
+  grid-template-columns: minmax(0, 84rem);
+  gap: 1.75rem;
+  padding: 1.5rem;
+  overflow-y: auto;
+  background: radial-gradient(ellipse at 50% 55%, #33281f, var(--night) 70%);
+  text-align: center;
+}
+
+.finale h2 { margin: 0 0 0.4rem; font: 700 clamp(2rem, 5vw, 3.2rem) var(--font-heading); color: var(--paper); outline: none }
+.finale hgroup p { color: var(--faint); font-size: 1.1rem }
+
+.cameos { display: flex; flex-wrap: wrap; justify-content: center; gap: 1rem; width: 100% }
+.cameos figure { width: max(6.4rem, (100% - 4.1rem) / 5); margin: 0 }
+.cameos canvas { display: block; width: 100%; height: auto; aspect-ratio: 100 / 108; border-radius: 0.6rem }
+.cameos figcaption { margin-top: 0.5rem; font: 1.1rem var(--font-heading); color: var(--paper) }
+.cameos b { display: block; color: var(--glow); font-size: 1.5rem }

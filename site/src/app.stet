@@ -1,4 +1,7 @@
+import widgets/toasts
 import ./caption { Caption }
+import ./finale { Finale }
+import ./game
 import ./masthead { Masthead }
 import ./panel { Panel }
 import ./poster { Poster }
@@ -7,9 +10,14 @@ import ./stage { Stage }
 view Page() {
   <main class="studio dark">
     <Masthead/>
-    <div class="stage"><Stage/></div>
-    <Caption/>
-    <div class="bill"><Poster/></div>
-    <Panel/>
+    if game.phase is :bowing {
+      <Finale/>
+    } else {
+      <div class="stage"><Stage/></div>
+      <Caption/>
+      <div class="bill"><Poster/></div>
+      <Panel/>
+    }
+    <toasts.ToastList/>
   </main>
 }

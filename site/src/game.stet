@@ -1,14 +1,17 @@
 // The state of play, and the only code that changes it.
 import router
 import ./acts { Act }
+import ./motion { animate }
+import ./preferences
 import ./puzzle { Puzzle, ShowNumber, last_show }
 import ./rail { Spot }
 import ./round { Round }
 import ./scorecard { Scorecard }
 
 // The reveal has three parts: the camera pulls back, the lamp shows the player's shadow, and then
-// it glides to the answer. After that the player may move the lit lamp for fun.
-pub type Phase = studying | pulling_back | showing | gathering | exploring
+// it glides to the answer. After that the player may move the lit lamp for fun. The
+// show ends with the dancers bowing.
+pub type Phase = studying | pulling_back | showing | gathering | exploring | bowing
 
 pub var card = Scorecard(linked_show() else random_show())
 pub var round = Round(Puzzle(@card.show, :rehearsal))
@@ -34,8 +37,14 @@ fn random_show() -> ShowNumber { 1 + Random.below(last_show) }
 
 pub fn go_on() {
   if @phase is not :exploring { return }
-  act = @card.next_act() else return
-  begin(act)
+  if @card.next_act() is some(act) { begin(act) } else { @phase = :bowing }
+}
+
+pub fn start_show() {
+  // A reload shouldn't go back to the show that a link named.
+  if linked_show() is not none { router.replace("?") }
+  @card = Scorecard(random_show())
+  begin(:rehearsal)
 }
 
 fn begin(act: Act) {
@@ -80,7 +89,7 @@ action play_reveal() {
   await animate(1.4, progress => @pulled_back = progress)
   await sleep(250ms)
   @phase = :showing
-  @card.record(@round)
+  record_round()
   await animate(0.25, progress => @glow = progress)
   await sleep(2s)
   @phase = :gathering
@@ -91,11 +100,16 @@ action play_reveal() {
 pub fn skip_reveal() {
   if not @is_revealing { return }
   play_reveal.stop()
-  @card.record(@round)
+  record_round()
   @pulled_back = 1.0
   @glow = 1.0
   @round.place_lamp(@round.puzzle.answer)
   @phase = :exploring
+}
+
+fn record_round() {
+  @card.record(@round)
+  if @card.next_act() is none { preferences.note_total(@card.total()) }
 }
 
 // A glide of a meter takes `pace` seconds, and a shorter one takes less.
@@ -104,20 +118,3 @@ fn glide(to: Spot, pace: F64) {
   meters = F64(to.along - from.along).hypot(F64(to.height - from.height)) / 100.0
   await animate(pace * meters.sqrt(), progress => @round.place_lamp(from.toward(to, progress)))
 }
-
-// Calls `step` on each frame, with a number that eases up to 1.
-fn animate(seconds: F64, step: fn(F64)) {
-  var last_frame = await Window.next_frame(), elapsed = 0.0
-  while elapsed < seconds {
-    step(ease(elapsed / seconds))
-    now = await Window.next_frame()
-
-    // A hidden tab gets no frames, so a long gap counts as a short one.
-    elapsed += min(now - last_frame, 250.0) / 1000.0
-    last_frame = now
-  }
-
-  step(1.0)
-}
-
-fn ease(progress: F64) -> F64 { progress * progress * (3.0 - 2.0 * progress) }

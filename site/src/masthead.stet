@@ -7,7 +7,7 @@ pub view Masthead() {
     <h1>"Shadow of the Junk Pile"</h1>
     <ol class="acts" aria-label="Acts">
       for act in Act.all {
-        <li aria-current={if act == game.round.puzzle.act { "step" }}>
+        <li aria-current={if act == game.round.puzzle.act and game.phase is not :bowing { "step" }}>
           <span>{act.title}</span>
           " "
           <b>

@@ -7,7 +7,7 @@ table heading(phase: Phase) -> Str {
   :studying                 => "Where does the lamp stand?"
   :pulling_back or :showing => "Here's your shadow"
   :gathering                => "And here's the sculptor's"
-  :exploring                => "Now try the lamp anywhere"
+  :exploring or :bowing     => "Now try the lamp anywhere"
 }
 
 pub view Panel() {
@@ -53,7 +53,7 @@ view Actions() {
       autofocus={not game.is_revealing}
       on.click={game.go_on()}
     >
-      "Next heap"
+      if game.round.puzzle.act is :encore { "Curtain call" } else { "Next heap" }
     </button>
   } else {
     <button class="primary" disabled={game.round.lamp is none} on.click={game.switch_on()}>

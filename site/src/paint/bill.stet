@@ -1,9 +1,11 @@
-// Paints the picture on the poster. The sheet has the poster's own proportions.
+// Paints the poster, and other pictures in its frame. The sheet has the poster's own proportions.
 import browser
 import math { pi }
 import vectors { Vec2, vec2 }
 import ../cells { Grid, cell_size, poster_height, poster_width }
 import ../dancer { Dancer, Stroke }
+import ../light { Light }
+import ../pieces { Piece }
 import ../scoring { Verdict, judge }
 import ./sheet { Sheet }
 
@@ -41,6 +43,20 @@ pub fn paint_cells(sheet: Sheet, poster: Grid, shadow: Grid) {
     sheet.pen.fill_style = color_of(judge(is_dancer, shadow.is_dark[cell]))
     sheet.pen.fill_rect(center.x - side / 2.0, center.y - side / 2.0, side, side)
   }
+}
+
+// A heap's shadow in a spotlight of its own.
+pub fn paint_cameo(sheet: Sheet, heap: [Piece], light: Light) {
+  use_poster_coordinates(sheet)
+  pool = sheet.pen.create_radial_gradient(0, 4, 0, 0, 4, 76)
+  pool.add_color_stop(0, "#fff3d2")
+  pool.add_color_stop(0.55, "#fcdc9c")
+  pool.add_color_stop(1, "#d88a3c")
+  sheet.pen.fill_style = pool
+  sheet.pen.fill_rect(-poster_width / 2.0, -poster_height / 2.0, poster_width, poster_height)
+  sheet.fill(ink, () => {
+    for piece in heap { sheet.trace(light.shadow_of(piece).corners) }
+  })
 }
 
 // Also lays down the paper.

@@ -1,0 +1,97 @@
+// The curtain call: the show's five shadows side by side, which gather into their dancers.
+import browser
+import widgets/toasts
+import ./game
+import ./light { Light }
+import ./motion { animate }
+import ./paint/bill
+import ./paint/sheet { Sheet }
+import ./preferences
+import ./round { Round }
+import ./scorecard { most_points }
+
+table review(total: Int) -> Str {
+  425..=500 => "A standing ovation"
+  325..=424 => "Bravo!"
+  200..=324 => "Warm applause"
+  75..=199  => "Polite applause"
+  else      => "A puzzled silence"
+}
+
+pub view Finale() {
+  var shows_dancers = false
+
+  // At 0 each lamp is where the player stood it, and at 1 where the sculptor did.
+  var gathered = 0.0
+
+  task gather {
+    restart on @shows_dancers
+
+    from = @gathered
+    to = if @shows_dancers { 1.0 } else { 0.0 }
+    await animate(1.6 * (to - from).abs(), progress => @gathered = from + (to - from) * progress)
+  }
+
+  total = game.card.total()
+
+  <section class="finale" aria-label="Curtain call">
+    <hgroup>
+      <h2 tabindex="-1" autofocus>{review(total)}</h2>
+      <p>
+        "You scored {total} of {most_points} in show {game.card.show}. Your best is {max(total, preferences.best_total)}."
+      </p>
+    </hgroup>
+    <div class="segmented" role="group" aria-label="Whose shadows">
+      <button aria-pressed={not @shows_dancers} on.click={@shows_dancers = false}>
+        "Your shadows"
+      </button>
+      <button aria-pressed={@shows_dancers} on.click={@shows_dancers = true}>
+        "The sculptor's"
+      </button>
+    </div>
+    <div class="cameos">
+      for i, round in game.card.rounds key i { <Cameo round={round} gathered={@gathered}/> }
+    </div>
+    <div class="actions">
+      <button on.click={await copy_challenge()}>"Copy a challenge"</button>
+      <button class="primary" on.click={game.start_show()}>"Start a new show"</button>
+    </div>
+  </section>
+}
+
+view Cameo(round: Round, gathered: F64) {
+  task paint {
+    restart on sheet.resizes, gathered
+
+    await next_draw()
+    canvas = Sheet.open("cameo-{round.puzzle.act.name}") else return
+    mark = round.mark else return
+    bill.paint_cameo(
+      canvas,
+      round.puzzle.heap,
+      Light.at(mark.spot.toward(round.puzzle.answer, gathered)),
+    )
+  }
+
+  name = round.puzzle.dancer.name
+
+  <figure>
+    <canvas
+      id="cameo-{round.puzzle.act.name}"
+      role="img"
+      aria-label="The shadow for {name}"
+      on.mount={sheet.watch_size(element)}
+    ></canvas>
+    <figcaption>{name} " " <b>{round.points()}</b></figcaption>
+  </figure>
+}
+
+fn copy_challenge() {
+  link = "{window.location.origin}{window.location.pathname}?show={game.card.show}"
+  words = "I scored {game.card.total()} of {most_points} in Shadow of the Junk Pile. Try the same heaps: {link}"
+  if await Clipboard.write(words) {
+    toasts.show("Copied your score, and a link to these five heaps.", kind: :success)
+  } else {
+    toasts.show("This browser wouldn't copy it. The link is {link}", kind: :error, duration: 0s)
+  }
+}
