@@ -48,6 +48,13 @@ h1 { margin: 0; font-size: 1.4rem; color: var(--paper) }
 .total { margin: 0; color: var(--faint); white-space: nowrap }
 .total b { color: var(--glow); font-size: 1.1rem }
 
+.tools { display: flex }
+
+.help { width: min(38rem, 100vw - 2rem); max-width: none; background: var(--dusk) }
+.help h2 { font: 700 1.5rem var(--font-heading); color: var(--paper); outline: none }
+.help b { color: var(--glow) }
+.help .shortcuts { display: block; columns: 14rem; column-gap: 2rem }
+
 /* The stage */
 
 .stage { grid-area: stage; position: relative; background: var(--night) }

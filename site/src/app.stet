@@ -2,13 +2,14 @@ import widgets/toasts
 import ./caption { Caption }
 import ./finale { Finale }
 import ./game
+import ./keys
 import ./masthead { Masthead }
 import ./panel { Panel }
 import ./poster { Poster }
 import ./stage { Stage }
 
 view Page() {
-  <main class="studio dark">
+  <main class="studio dark" on.keydown={keys.press(event)}>
     <Masthead/>
     if game.phase is :bowing {
       <Finale/>

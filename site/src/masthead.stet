@@ -1,8 +1,12 @@
 // The bar along the top, with the points for each act.
+import icons { Icon }
 import ./acts { Act }
 import ./game
+import ./help { Help }
 
 pub view Masthead() {
+  var shows_help = false
+
   <header>
     <h1>"Shadow of the Junk Pile"</h1>
     <ol class="acts" aria-label="Acts">
@@ -17,5 +21,11 @@ pub view Masthead() {
       }
     </ol>
     <p class="total">"Total " <b>{game.card.total()}</b></p>
+    <div class="tools">
+      <button class="ghost icon" aria-label="How to play" on.click={@shows_help = true}>
+        <Icon name={icons.circle_question_mark}/>
+      </button>
+    </div>
   </header>
+  if @shows_help { <Help on.close={@shows_help = false}/> }
 }

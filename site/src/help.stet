@@ -1,0 +1,28 @@
+import widgets/dialog
+import widgets/shortcuts
+import ./keys
+
+pub view Help(on.close) {
+  <dialog.Dialog class="help dark" aria-label="How to play" on.close={on.close()}>
+    <h2 tabindex="-1" autofocus>"How to play"</h2>
+    <p>"Lit from just one spot, this heap casts the dancer on the poster."</p>
+    <ol>
+      <li>
+        <b>"Turn the heap"</b>
+        " by dragging it. You can never turn it far enough to see the dancer, "
+        "but the pieces gather as you get closer."
+      </li>
+      <li>
+        <b>"Stand the lamp"</b>
+        " on the chart, where you think they'd all come together. Its height matters too."
+      </li>
+      <li><b>"Switch it on."</b> " You get one try for each of the five heaps."</li>
+    </ol>
+    <p>
+      "Your shadow gains a cell for each cell of the dancer that it covers, and loses one for each "
+      "that it spills outside. Do as well as the sculptor's shadow, from any spot, for 100 points."
+    </p>
+    <shortcuts.Sheet commands={keys.commands}/>
+    <footer><button class="primary" on.click={on.close()}>"Got it"</button></footer>
+  </dialog.Dialog>
+}

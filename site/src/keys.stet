@@ -1,0 +1,37 @@
+// The whole game can be played from the keyboard.
+import widgets/shortcuts { Command }
+import ./game
+
+pub type Order = move_lamp(right: Int, up: Int) | move_eye(right: Int, up: Int) | switch_on | skip
+
+pub const commands: List<Command<Order>> = [
+  Command { id: :move_eye(-1, 0), label: "Look from the left", keys: "a" },
+  Command { id: :move_eye(1, 0), label: "Look from the right", keys: "d" },
+  Command { id: :move_eye(0, 1), label: "Look from higher", keys: "w" },
+  Command { id: :move_eye(0, -1), label: "Look from lower", keys: "s" },
+  Command { id: :skip, label: "Skip the reveal", keys: "escape" },
+  Command { id: :move_lamp(-1, 0), label: "Slide the lamp left", keys: "left" },
+  Command { id: :move_lamp(1, 0), label: "Slide the lamp right", keys: "right" },
+  Command { id: :move_lamp(0, 1), label: "Raise the lamp", keys: "up" },
+  Command { id: :move_lamp(0, -1), label: "Lower the lamp", keys: "down" },
+  Command { id: :switch_on, label: "Switch on the lamp", keys: "l" },
+]
+
+const stride = 4
+
+var listener = shortcuts.Listener()
+
+pub fn press(event: KeyEvent) {
+  // At the curtain call the arrows are left to scroll the page.
+  if game.phase is :bowing { return }
+  order = @listener.press(event, commands) else return
+
+  // A tap moves the lamp by a centimeter, so that every spot can be reached.
+  lamp_stride = if event.repeat { stride } else { 1 }
+  match order {
+    :move_lamp(right, up) => game.move_lamp(right * lamp_stride, up * lamp_stride)
+    :move_eye(right, up) => game.move_eye(right * stride, up * stride)
+    :switch_on => game.switch_on()
+    :skip => game.skip_reveal()
+  }
+}

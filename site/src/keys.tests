@@ -1,0 +1,37 @@
+import test_tabs { css, role }
+import ./helpers { open_show, reading, studio }
+
+with test_tabs
+
+test "an act can be played with the keys alone" {
+  tab = open_show()
+  tab.press("l")
+  expect not tab.is_visible("Skip")
+  for key in ["a", "a", "a", "d", "w", "w", "s"] { tab.press(key) }
+  expect tab.name_of(studio) == "The heap. Your viewpoint is 8 cm left, 109 cm high."
+
+  tab.key_down("left")
+  for _ in 0..33 { tab.key_repeat("left") }
+  tab.key_up("left")
+  for key in ["right", "right", "up", "up", "up", "up", "down"] { tab.press(key) }
+  expect reading(tab) == "The lamp is 131 cm left, 108 cm high."
+
+  tab.press("l")
+  expect tab.is_visible("Skip")
+  tab.press("escape")
+  expect tab.texts(css(".points b")) == ["100"]
+  tab.press("l")
+  expect not tab.is_visible("Skip")
+  tab.press("enter")
+  expect tab.texts(css(".acts [aria-current]")) == ["Matinee –"]
+}
+
+test "the help lists the keys, which do nothing while it's open" {
+  tab = open_show()
+  tab.click(role(:button, "How to play"))
+  expect tab.has_text(role(:dialog), "Raise the lamp")
+  tab.press("up")
+  tab.press("escape")
+  expect tab.count(role(:dialog)) == 0
+  expect reading(tab) == "Press on the chart to place the lamp."
+}
