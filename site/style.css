@@ -22,7 +22,7 @@
     "header header" auto
     "stage bill" minmax(13rem, 1fr)
     "stage panel" auto
-    / minmax(0, 1fr) clamp(21rem, 30vw, 30rem);
+    / minmax(0, 1fr) clamp(23rem, 30vw, 30rem);
   height: 100dvh;
   min-height: 38rem;
   background: var(--dusk);
@@ -89,11 +89,12 @@ h1 { margin: 0; font-size: 1.4rem; color: var(--paper) }
   background: #101319e0;
 }
 
-.hint { color: var(--paper); font-size: 1rem; text-align: center; text-wrap: balance }
+.caption h2 { margin: 0 0 0.2rem; font: 700 1.3rem / 1.2 var(--font-heading); color: var(--paper) }
+.caption p { margin: 0 }
+
+.hint { color: #c3cad6; text-align: center; text-wrap: balance }
 
 .verdict { display: flex; align-items: center; gap: 1.25rem }
-.verdict h2 { margin: 0 0 0.2rem; font: 700 1.35rem var(--font-heading); color: var(--paper) }
-.verdict p { margin: 0 }
 .working { color: var(--faint) }
 
 .points { display: grid; min-width: 3.5rem; text-align: center }
@@ -208,3 +209,57 @@ h1 { margin: 0; font-size: 1.4rem; color: var(--paper) }
 .cameos canvas { display: block; width: 100%; height: auto; aspect-ratio: 100 / 108; border-radius: 0.6rem }
 .cameos figcaption { margin-top: 0.5rem; font: 1.1rem var(--font-heading); color: var(--paper) }
 .cameos b { display: block; color: var(--glow); font-size: 1.5rem }
+
+/* Small screens */
+
+@media (max-width: 64rem) {
+  .acts li:not([aria-current]) span { display: none }
+}
+
+/* On a phone, the poster and the caption share a row under the stage. */
+@media (max-width: 46rem), (max-height: 32rem) {
+  .studio {
+    grid-template:
+      "header header" auto
+      "stage stage" minmax(16rem, 1fr)
+      "bill caption" minmax(8.75rem, auto)
+      "panel panel" auto
+      / 7rem minmax(0, 1fr);
+    height: auto;
+    min-height: 100dvh;
+  }
+
+  .studio > header { gap: 0.5rem; padding: 0.25rem 0.25rem 0.25rem 0.75rem }
+  h1 { font-size: 1.05rem }
+  .acts, .panel h2 { display: none }
+  .total { margin-inline-start: auto }
+
+  .bill { margin: 0.6rem 0 0 0.75rem }
+  .caption { grid-area: caption; place-self: center start; margin: 0.6rem 0.75rem 0; font-size: 0.8rem }
+  .caption > * { padding: 0; border: 0; background: none }
+  .caption h2 { font-size: 1.05rem }
+  .hint { text-align: start; text-wrap: wrap }
+  .verdict { display: block }
+  .points { display: block; text-align: start }
+  .points b { font-size: 1.75rem }
+
+  .panel { justify-self: center; width: min(100%, 30rem); gap: 0.3rem; padding: 0 0.75rem 0.75rem }
+  .finale { gap: 1.25rem; padding: 1.25rem 0.75rem }
+  .cameos figcaption { font-size: 0.95rem }
+}
+
+/* If it's on its side, the stage goes beside them. */
+@media (max-height: 32rem) and (min-width: 40rem) {
+  .studio {
+    grid-template:
+      "header header header" auto
+      "stage bill panel" minmax(8rem, 1fr)
+      "stage caption caption" auto
+      / minmax(0, 1fr) 8rem 21.5rem;
+  }
+
+  .caption { min-height: 5rem; margin-block: 0 0.4rem }
+  .verdict { display: flex; gap: 0.75rem }
+  .points { display: grid; text-align: center }
+  .panel { align-content: center; padding-bottom: 0.4rem }
+}

@@ -48,3 +48,17 @@ test "an address with no real show in it gets one at random" {
   tab = open_tab(each("/", "/?show=0", "/?show=100000", "/?show=waltz"))
   expect tab.texts(css(".acts [aria-current]")) == ["Rehearsal –"]
 }
+
+test "a phone shows the heap, the poster and the controls at once" {
+  tab = open_show()
+  (width, height) = each((390, 760), (844, 390))
+  tab.resize(width, height)
+  light_from(tab, Spot { along: -100, height: 120 })
+  tab.click("Skip")
+  expect not tab.overflows_horizontally(css("html, .studio > header, .tally"))
+  boxes = tab.bounding_boxes(css("#stage, .poster, .caption, .chart, .actions"))
+  for i, box in boxes {
+    expect box.y + box.height <= F64(height)
+    expect not boxes[..i].any(other => other.overlaps(box))
+  }
+}

@@ -4,17 +4,23 @@ import ./game
 import ./round { Mark }
 import ./scoring { Points, Tally }
 
+table lead(act: Act) -> Str {
+  :rehearsal => "From one spot, this heap casts the poster's dancer"
+  :matinee   => "Second act: mind the height"
+  :premiere  => "Third act: no red paint"
+  :gala      => "Fourth act: a narrower view"
+  :encore    => "Last act: barely a glimpse"
+}
+
 fn hint(act: Act) -> Text {
   match act {
-    :rehearsal => "Drag to turn the heap. Both red cans make the dancer's head, so from the right "
-      + "spot one hides the other. You can't turn that far, so judge where they'd meet."
-    :matinee => "Drag up and down until the red cans are level. Then see how fast they close as "
-      + "you turn, and carry that on along the rail."
-    :premiere => "There's no red paint now. Three big cans make the head, pipes make the limbs, "
-      + "and boards make the costume."
-    :gala => "The view is narrower. Many of the long, thin pipes point almost straight at the "
-      + "right spot."
-    :encore => "You get barely a glimpse. See which way the pieces gather, and trust your eye."
+    :rehearsal => "Drag to turn it. From that spot, one red can hides the other. "
+      + "You can't turn so far, so judge where they'd meet, and stand the lamp there."
+    :matinee => "Drag up and down, toward where the red cans are level. "
+      + "Then see how fast they close as you turn, and carry that on."
+    :premiere => "Three big cans make the head. Pipes make the limbs, and boards the costume."
+    :gala => "Many of the long, thin pipes point almost straight at the winning spot."
+    :encore => "See which way the pieces gather, and trust your eye."
   }
 }
 
@@ -32,7 +38,7 @@ pub view Caption() {
 
   <div class="caption" role="status">
     if game.phase is :studying {
-      <p class="hint">{hint(puzzle.act)}</p>
+      <div class="hint"><h2>{lead(puzzle.act)}</h2><p>{hint(puzzle.act)}</p></div>
     } else if game.is_lit and game.round.mark is some(mark) {
       <Verdict mark={mark} par={puzzle.par}/>
     }

@@ -38,10 +38,10 @@ pub view Chart() {
   >
     <Ruler/>
     <Viewpoint peephole={game.round.puzzle.act.peephole()} eye={game.round.eye}/>
+    if game.round.lamp is some(spot) { <Lamp spot={spot}/> }
     if game.round.mark is some(mark) and game.phase is :gathering | :exploring {
       <Pins guess={mark.spot} answer={game.round.puzzle.answer}/>
     }
-    if game.round.lamp is some(spot) { <Lamp spot={spot}/> }
   </svg>
 }
 

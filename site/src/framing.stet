@@ -9,11 +9,12 @@ import ./round { Round }
 // The pool of light on the wall, in the poster's coordinates. It reaches every cell that's scored.
 pub const pool_radius = 79.0
 
-// `pulled_back` goes from 0 for the close-up to 1 for the whole studio.
-pub fn shot_for(round: Round, pulled_back: F64) -> Shot {
+// `pulled_back` goes from 0 for the close-up to 1 for the whole studio. A small stage leaves
+// the lamp out of frame, so that the dancer isn't tiny.
+pub fn shot_for(round: Round, pulled_back: F64, is_small: Bool = false) -> Shot {
   close_up = Shot.close_up(position_of(round.eye))
   if pulled_back == 0.0 { return close_up }
-  wide = wide_shot(round, round.lamp else rail.middle)
+  wide = wide_shot(round, round.lamp else rail.middle, is_small)
   Shot {
     viewpoint: close_up.viewpoint.mix(wide.viewpoint, pulled_back),
     distance: close_up.distance + (wide.distance - close_up.distance) * pulled_back,
@@ -24,21 +25,25 @@ pub fn shot_for(round: Round, pulled_back: F64) -> Shot {
 
 // The camera keeps to the peephole, on the side away from the lamp, where the heap hides the least
 // of its shadow. It leaves room for the answer too, so that it's nearly still during the glide.
-fn wide_shot(round: Round, lamp: Spot) -> Shot {
+fn wide_shot(round: Round, lamp: Spot, is_small: Bool) -> Shot {
   peephole = round.puzzle.act.peephole()
   along = -F64(peephole.half_width) * (F64(lamp.along) / 50.0).tanh()
   viewpoint = vec3(along, F64(rail.middle.height + peephole.half_height), light.rail_z)
-  fitted_to(viewpoint, extremes(lamp) + extremes(round.puzzle.answer))
+  spots = [lamp, round.puzzle.answer]
+  scenery = heap_bounds + spots.flat_map(pool_bounds)
+  fitted_to(viewpoint, if is_small { scenery } else { scenery + spots.flat_map(lamp_bounds) })
 }
 
-// The lamp, the foot of its stand, and the edges of its pool.
-fn extremes(lamp: Spot) -> List<Point> {
-  beam = Light.at(lamp)
+const heap_bounds: List<Point> = [vec3(-85.0, -10.0, 0.0), vec3(85.0, -10.0, 0.0)]
+
+fn pool_bounds(lamp: Spot) -> List<Point> {
   edges = [vec2(-1.0, 0.0), vec2(1.0, 0.0), vec2(0.0, 1.0)]
-  edges.map(edge => beam.ray_point(edge * pool_radius, wall_z)) + [
-    beam.source + vec3(-42.0, 20.0, 0.0),
-    Point { ..beam.source, x: beam.source.x + 42.0, y: 0.0 },
-  ]
+  edges.map(edge => Light.at(lamp).ray_point(edge * pool_radius, wall_z))
+}
+
+fn lamp_bounds(lamp: Spot) -> List<Point> {
+  source = position_of(lamp)
+  [source + vec3(-42.0, 20.0, 0.0), vec3(source.x + 42.0, 0.0, source.z)]
 }
 
 fn fitted_to(viewpoint: Point, points: [Point]) -> Shot {

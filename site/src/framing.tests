@@ -1,5 +1,5 @@
 import ./acts { Act }
-import ./puzzle { Puzzle }
+import ./puzzle { Puzzle, ShowNumber }
 
 fn round_with(act: Act, eye: Spot, lamp: Spot) -> Round {
   var round = Round(Puzzle(7, act))
@@ -22,6 +22,21 @@ test "the wide shot has room for the lamp and the whole figure" (act: Act, lamp:
   corners = [vec2(-46.0, 52.0), vec2(46.0, 52.0), vec2(-46.0, -52.0), vec2(46.0, -52.0)]
   for point in corners.map(at => Light.at(lamp).ray_point(at, wall_z)) + [position_of(lamp)] {
     pixel = camera.project(point)
+    expect 0.0 < pixel.x < 900.0 and 0.0 < pixel.y < 700.0
+  }
+}
+
+test "the close-up has room for the sculpture, from any view" (
+  show: ShowNumber,
+  act: Act,
+  eye: Spot,
+) {
+  var round = Round(Puzzle(show, act))
+  round.look_from(eye.along, eye.height)
+  camera = Camera(shot_for(round, 0.0), vec2(900.0, 700.0))
+  for piece in round.puzzle.heap {
+    if piece.center().y < 85.0 { continue }
+    pixel = camera.project(piece.center())
     expect 0.0 < pixel.x < 900.0 and 0.0 < pixel.y < 700.0
   }
 }

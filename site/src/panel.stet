@@ -26,7 +26,7 @@ view Readings() {
       if game.phase is :studying { <p>"The dashed line shows its aim."</p> }
     } else {
       <p class="reading">"Press on the chart to place the lamp."</p>
-      <p>"The right spot is outside your view."</p>
+      <p>"The winning spot is outside your view."</p>
     }
 
     if game.shadow is some(shadow) {

@@ -99,7 +99,7 @@ fn head_cans(head: Stroke, light: Light, has_sights: Bool, edit rng: Rng) -> Lis
   radius = head.to_radius * 0.8
   var cans = List<Piece>()
   for i, depth in [sight_depth, -sight_depth, chance.within(15.0, edit rng)] {
-    half = toward(55.0 + 60.0 * F64(i), head.to_radius * 0.75)
+    half = toward([64.0, 116.0, 90.0][i], head.to_radius * 0.85)
     stroke = Stroke {
       ..head,
       from: center - half,

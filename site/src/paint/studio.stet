@@ -12,7 +12,7 @@ import ./sheet { Sheet }
 
 // `pulled_back` and `glow` each go from 0 to 1 during the reveal.
 pub fn paint_studio(sheet: Sheet, round: Round, pulled_back: F64, glow: F64) {
-  camera = Camera(framing.shot_for(round, pulled_back), sheet.size)
+  camera = Camera(framing.shot_for(round, pulled_back, is_small: sheet.size.x < 560.0), sheet.size)
   lamp = Light.at(round.lamp else rail.middle)
   heap = round.puzzle.heap
   room = Room { sheet, camera }
