@@ -62,3 +62,37 @@ test "a phone shows the heap, the poster and the controls at once" {
     expect not boxes[..i].any(other => other.overlaps(box))
   }
 }
+
+test "the sound stays off after a reload" {
+  tab = open_show()
+  light_from(tab, first_answer)
+  wait(2s)
+  tab.click("Turn the sound off")
+  tab.reload()
+  tab.click("Turn the sound on")
+  expect tab.is_visible("Turn the sound off")
+}
+
+test "with reduced motion, the camera cuts to the wide shot" {
+  tab = open_show()
+  is_reduced = each(false, true)
+  tab.set_reduced_motion(is_reduced)
+  light_from(tab, first_answer)
+  wait(1s)
+  expect tab.is_visible(css(".verdict")) == is_reduced
+}
+
+test "a reveal waits while its tab is hidden" {
+  tab = open_show()
+  light_from(tab, Spot { along: 100, height: 60 })
+  tab.hide()
+  wait(1m)
+  tab.show()
+  wait(3s)
+  expect reading(tab) == "The lamp is 100 cm right, 60 cm high." and tab.is_visible(css(".verdict"))
+}
+
+test "nothing that a person does at random breaks the page" {
+  set_time_limit(120s)
+  open_show().run_random_steps(60)
+}

@@ -7,6 +7,7 @@ import ./puzzle { Puzzle, ShowNumber, last_show }
 import ./rail { Spot }
 import ./round { Round }
 import ./scorecard { Scorecard }
+import ./sound
 
 // The reveal has three parts: the camera pulls back, the lamp shows the player's shadow, and then
 // it glides to the answer. After that the player may move the lit lamp for fun. The
@@ -75,7 +76,7 @@ pub fn place_lamp(spot: Spot) {
 pub action send_lamp_to(spot: Spot) {
   restart if running
 
-  await glide(spot, 1.2)
+  await glide(spot, 1.2 * glide_length(spot))
 }
 
 pub fn switch_on() {
@@ -86,20 +87,24 @@ action play_reveal() {
   restart if running
 
   @phase = :pulling_back
-  await animate(1.4, progress => @pulled_back = progress)
+  await animate(if motion.is_reduced() { 0.0 } else { 1.4 }, progress => @pulled_back = progress)
   await sleep(250ms)
   @phase = :showing
+  sound.click_switch()
   record_round()
   await animate(0.25, progress => @glow = progress)
   await sleep(2s)
   @phase = :gathering
-  await glide(@round.puzzle.answer, 3.0)
+  seconds = 3.0 * glide_length(@round.puzzle.answer)
+  sound.play_waltz(seconds)
+  await glide(@round.puzzle.answer, seconds)
   @phase = :exploring
 }
 
 pub fn skip_reveal() {
   if not @is_revealing { return }
   play_reveal.stop()
+  sound.hush()
   record_round()
   @pulled_back = 1.0
   @glow = 1.0
@@ -112,9 +117,13 @@ fn record_round() {
   if @card.next_act() is none { preferences.note_total(@card.total()) }
 }
 
-// A glide of a meter takes `pace` seconds, and a shorter one takes less.
-fn glide(to: Spot, pace: F64) {
+// How long a glide should take, compared with one of a meter. A longer one goes faster.
+fn glide_length(to: Spot) -> F64 {
+  from = @round.lamp else return 0.0
+  (F64(to.along - from.along).hypot(F64(to.height - from.height)) / 100.0).sqrt()
+}
+
+fn glide(to: Spot, seconds: F64) {
   from = @round.lamp else return
-  meters = F64(to.along - from.along).hypot(F64(to.height - from.height)) / 100.0
-  await animate(pace * meters.sqrt(), progress => @round.place_lamp(from.toward(to, progress)))
+  await animate(seconds, progress => @round.place_lamp(from.toward(to, progress)))
 }

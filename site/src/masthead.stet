@@ -3,6 +3,8 @@ import icons { Icon }
 import ./acts { Act }
 import ./game
 import ./help { Help }
+import ./preferences
+import ./sound
 
 pub view Masthead() {
   var shows_help = false
@@ -22,10 +24,26 @@ pub view Masthead() {
     </ol>
     <p class="total">"Total " <b>{game.card.total()}</b></p>
     <div class="tools">
+      <SoundSwitch/>
       <button class="ghost icon" aria-label="How to play" on.click={@shows_help = true}>
         <Icon name={icons.circle_question_mark}/>
       </button>
     </div>
   </header>
   if @shows_help { <Help on.close={@shows_help = false}/> }
+}
+
+view SoundSwitch() {
+  fn toggle() {
+    preferences.set_sound(not preferences.has_sound)
+    sound.hush()
+  }
+
+  <button
+    class="ghost icon"
+    aria-label={if preferences.has_sound { "Turn the sound off" } else { "Turn the sound on" }}
+    on.click={toggle()}
+  >
+    <Icon name={if preferences.has_sound { icons.volume_2 } else { icons.volume_x }}/>
+  </button>
 }

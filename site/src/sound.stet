@@ -1,0 +1,61 @@
+// A click for the lamp's switch, and a music box that plays as the dancer appears.
+import browser
+import ./preferences
+
+// A browser allows sound only after a click or a key press, so this is made for the first note.
+var audio: AudioContext? = none
+
+// Each note has the beat that it falls on, and its pitch in semitones above middle C.
+const waltz: List<(F64, F64)> = [
+  (0.0, 0.0),
+  (0.0, 16.0),
+  (1.0, 19.0),
+  (2.0, 24.0),
+  (3.0, 2.0),
+  (3.0, 23.0),
+  (4.0, 21.0),
+  (4.5, 19.0),
+  (5.0, 17.0),
+  (6.0, 4.0),
+  (6.0, 19.0),
+  (7.0, 24.0),
+  (8.0, 26.0),
+]
+
+const last_chord: List<F64> = [0.0, 16.0, 19.0, 28.0]
+
+// The tune is stretched over the glide, within limits, so that it tends to end as the lamp stops.
+pub fn play_waltz(seconds: F64) {
+  beat = (seconds / 9.0).clamp(0.16, 0.5)
+  for (at, pitch) in waltz { pluck(pitch, at * beat, 1.4) }
+  for pitch in last_chord { pluck(pitch, 9.0 * beat, 2.6) }
+}
+
+pub fn click_switch() {
+  pluck(-17.0, 0.0, 0.16)
+  pluck(31.0, 0.0, 0.03)
+}
+
+// Cuts off every note, including those that are still to come.
+pub action hush() {
+  overlap if running
+
+  context = @audio.take() else return
+  await context.close() catch _ { return }
+}
+
+fn pluck(pitch: F64, delay: F64, ring: F64) {
+  if not preferences.has_sound or not window.supports("AudioContext") { return }
+  context = @audio else AudioContext()
+  @audio = context
+  start = context.current_time + delay
+  tone = OscillatorNode(context, frequency: 261.63 * (pitch / 12.0).exp2(), type: :triangle)
+  volume = GainNode(context, gain: 0.0)
+  volume.gain.set_value_at_time(0.0, start)
+  volume.gain.linear_ramp_to_value_at_time(0.1, start + 0.005)
+  volume.gain.exponential_ramp_to_value_at_time(0.0005, start + ring)
+  tone.connect(volume)
+  volume.connect(context.destination)
+  tone.start(start)
+  tone.stop(start + ring)
+}
