@@ -31,7 +31,9 @@ pub fn Sheet.trace(self, corners: [Vec2<F64>]) {
   first = corners.first() else return
   @pen.move_to(first.x, first.y)
   for corner in corners[1..] { @pen.line_to(corner.x, corner.y) }
-  @pen.close_path()
+
+  // `close_path` gets slower with each shape that the path has, and a shadow has hundreds.
+  @pen.line_to(first.x, first.y)
 }
 
 pub fn Sheet.trace_line(self, from: Vec2<F64>, to: Vec2<F64>) {
