@@ -25,6 +25,7 @@ pub type Puzzle {
   pub readonly par: Tally,
 }
   claim @answer.along.abs() >= @act.peephole().half_width + least_gap
+  claim @par == scoring.compare(@poster, Light.at(@answer).shadow_cells(@heap))
 
 pub fn Puzzle.new(show: ShowNumber, act: Act) -> Puzzle {
   claim result.act == act
@@ -51,3 +52,24 @@ pub fn Puzzle.shadow_from(self, lamp: Spot) -> Grid { Light.at(lamp).shadow_cell
 pub fn Puzzle.tally_from(self, lamp: Spot) -> Tally { scoring.compare(@poster, @shadow_from(lamp)) }
 
 pub fn Puzzle.points_from(self, lamp: Spot) -> Points { scoring.points(@tally_from(lamp), @par) }
+
+pub proof fn every_puzzle_can_be_won(puzzle: Puzzle) {
+  claim puzzle.points_from(puzzle.answer) == scoring.full_marks
+}
+
+// Where a lamp stands counts for nothing, apart from the cells that its shadow matches.
+pub proof fn only_the_figure_counts(puzzle: Puzzle, one: Spot, other: Spot) {
+  spec one_matches = scoring.matching(puzzle.poster, puzzle.shadow_from(one), cells.cell_count)
+  spec other_matches = scoring.matching(puzzle.poster, puzzle.shadow_from(other), cells.cell_count)
+  claim if one_matches == other_matches { puzzle.points_from(one) == puzzle.points_from(other) }
+  claim if one_matches > other_matches { puzzle.points_from(one) >= puzzle.points_from(other) }
+
+  if one_matches > other_matches {
+    scoring.as_good_earns_as_much(
+      puzzle.poster,
+      puzzle.shadow_from(one),
+      puzzle.shadow_from(other),
+      puzzle.par,
+    )
+  }
+}

@@ -19,6 +19,11 @@ pub type Round {
   claim @puzzle.act.peephole().has(@eye)
   // However the heap is turned, the view stays well away from the winning direction.
   claim (@puzzle.answer.along - @eye.along).abs() >= least_gap
+  // A mark is for the shadow that the heap casts from the marked spot.
+  claim if @mark is some(mark) {
+    mark.tally == @puzzle.tally_from(mark.spot)
+      and mark.points == scoring.points(mark.tally, @puzzle.par)
+  }
 
 pub fn Round.new(puzzle: Puzzle) -> Round {
   claim identical(result.puzzle, puzzle) and result.lamp is none and result.mark is none
@@ -45,11 +50,7 @@ pub fn Round.switch_on(edit self) -> Bool {
   claim result == (old @lamp is not none and old @mark is none)
   claim if not result { identical(self, old self) }
   claim identical(self, Round { ..old self, mark: @mark })
-  claim if result {
-    @mark is some(mark)
-      and @lamp == mark.spot
-      and mark.points == scoring.points(mark.tally, @puzzle.par)
-  }
+  claim if result { @mark is some(mark) and @lamp == mark.spot }
 
   spot = @lamp else return false
   if @mark is not none { return false }
