@@ -66,6 +66,8 @@ test "the wrong side earns nothing, and moving the lit lamp doesn't change that"
   expect reading(tab) == "The lamp is 121 cm left, 108 cm high."
   expect tab.texts(css(".points b")) == ["0"] and tab.has_text(css(".working"), "leaves nothing")
   expect tab.attribute(css(".miss"), "d") == "M131 126L-131 78"
+  expect tab.attribute(css(".pin text", text: "yours"), "x") == "131"
+  expect tab.attribute(css(".pin text", text: "sculptor's"), "x") == "-131"
 }
 
 test "the lamp can be sent between the two spots, and caught on the way" {

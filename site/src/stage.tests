@@ -117,3 +117,36 @@ test "neither the lamp nor the heap can be moved during the reveal, but it can b
   wait(10s)
   expect reading(tab) == "The lamp is in the middle, 105 cm high."
 }
+
+test "the next act's whole heap is shown from close up" {
+  tab = open_show()
+  light_from(tab, rail.middle)
+  tab.click("Skip")
+  tab.click("Next heap")
+  played = Round(Puzzle(7, :matinee))
+  lens = camera_for(tab, played, 0.0)
+  bottom = tab.bounding_box(studio).height - 1.0
+  pixels = played.puzzle.heap.map(piece => lens.project(piece.center())).filter(at => at.y < bottom)
+
+  // The wall's red is 26. A few pieces are as dark as that, where the mouth of a pipe shows.
+  expect pixels.count(at => tab.color_at(studio, at.x, at.y).r > 32) * 100 > pixels.size * 90
+}
+
+test "the dashed line and the lamp are drawn where the player put the lamp" {
+  tab = open_show()
+  guess = Spot { along: 140, height: 160 }
+  var played = Round(Puzzle(7, :rehearsal))
+  played.place_lamp(guess)
+  source = Light.at(guess).source
+  place_lamp(tab, guess)
+  close_up = camera_for(tab, played, 0.0)
+  on_line =
+    List.filled_by(40, i => close_up.project(light.heap_center.mix(source, 0.3 + F64(i) * 0.002)))
+  expect on_line.count(pixel => tab.color_at(studio, pixel.x, pixel.y).r > 110) > 10
+
+  tab.click("Switch on the lamp")
+  wait(3s)
+  housing = camera_for(tab, played, 1.0).project(light.heap_center.mix(source, 1.07))
+  teal = tab.color_at(studio, housing.x, housing.y)
+  expect teal.g > teal.r + 20 and teal.g > 55
+}
