@@ -217,7 +217,7 @@ h1 { margin: 0; font-size: 1.4rem; color: var(--paper) }
 }
 
 /* On a phone, the poster and the caption share a row under the stage. */
-@media (max-width: 46rem), (max-height: 32rem) {
+@media (max-width: 46rem), (max-height: 32rem), (max-width: 64rem) and (orientation: portrait) {
   .studio {
     grid-template:
       "header header" auto
@@ -248,7 +248,21 @@ h1 { margin: 0; font-size: 1.4rem; color: var(--paper) }
   .cameos figcaption { font-size: 0.95rem }
 }
 
-/* If it's on its side, the stage goes beside them. */
+/* An upright tablet has room for the poster beside both the caption and the panel. */
+@media (min-width: 46.01rem) and (max-width: 64rem) and (orientation: portrait) {
+  .studio {
+    grid-template:
+      "header header" auto
+      "stage stage" minmax(16rem, 1fr)
+      "bill caption" minmax(7.5rem, auto)
+      "bill panel" auto
+      / minmax(0, 1fr) 28rem;
+  }
+
+  .bill { margin: 1rem }
+}
+
+/* If a phone is on its side, the stage goes beside them. */
 @media (max-height: 32rem) and (min-width: 40rem) {
   .studio {
     grid-template:

@@ -1,4 +1,5 @@
 import widgets/toasts
+import widgets/tooltips
 import ./caption { Caption }
 import ./finale { Finale }
 import ./game
@@ -20,5 +21,6 @@ view Page() {
       <Panel/>
     }
     <toasts.ToastList/>
+    <tooltips.Tooltips/>
   </main>
 }

@@ -49,9 +49,9 @@ test "an address with no real show in it gets one at random" {
   expect tab.texts(css(".acts [aria-current]")) == ["Rehearsal –"]
 }
 
-test "a phone shows the heap, the poster and the controls at once" {
+test "a small screen shows the heap, the poster and the controls at once" {
   tab = open_show()
-  (width, height) = each((390, 760), (844, 390))
+  (width, height) = each((390, 760), (844, 390), (820, 1100))
   tab.resize(width, height)
   light_from(tab, Spot { along: -100, height: 120 })
   tab.click("Skip")

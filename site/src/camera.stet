@@ -14,7 +14,7 @@ pub data Shot {
 }
 
 pub fn Shot.close_up(viewpoint: Point) -> Shot {
-  Shot { viewpoint, distance: 1.0, focus: vec2(0.0, -17.0), span: vec2(160.0, 176.0) }
+  Shot { viewpoint, distance: 1.0, focus: vec2(0.0, -17.0), span: vec2(176.0, 176.0) }
 }
 
 pub type Camera {

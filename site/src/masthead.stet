@@ -25,7 +25,12 @@ pub view Masthead() {
     <p class="total">"Total " <b>{game.card.total()}</b></p>
     <div class="tools">
       <SoundSwitch/>
-      <button class="ghost icon" aria-label="How to play" on.click={@shows_help = true}>
+      <button
+        class="ghost icon"
+        aria-label="How to play"
+        data-tip="How to play"
+        on.click={@shows_help = true}
+      >
         <Icon name={icons.circle_question_mark}/>
       </button>
     </div>
@@ -42,6 +47,7 @@ view SoundSwitch() {
   <button
     class="ghost icon"
     aria-label={if preferences.has_sound { "Turn the sound off" } else { "Turn the sound on" }}
+    data-tip="Sound"
     on.click={toggle()}
   >
     <Icon name={if preferences.has_sound { icons.volume_2 } else { icons.volume_x }}/>

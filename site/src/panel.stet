@@ -43,8 +43,18 @@ view Readings() {
 
 view Actions() {
   if game.round.mark is some(mark) {
-    <button disabled={game.is_revealing} on.click={game.send_lamp_to(mark.spot)}>"Yours"</button>
-    <button disabled={game.is_revealing} on.click={game.send_lamp_to(game.round.puzzle.answer)}>
+    <button
+      disabled={game.is_revealing}
+      data-tip="Send the lamp to your spot"
+      on.click={game.send_lamp_to(mark.spot)}
+    >
+      "Yours"
+    </button>
+    <button
+      disabled={game.is_revealing}
+      data-tip="Send the lamp to the sculptor's spot"
+      on.click={game.send_lamp_to(game.round.puzzle.answer)}
+    >
       "Sculptor's"
     </button>
     <button
