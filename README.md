@@ -59,7 +59,7 @@ The proofs are about calls that return. Nothing checks how the music sounds.
 
 ## The code
 
-It's all in site/src, with each file's tests beside it.
+It's all in site/src, with the tests beside the code.
 
 | Part | Files |
 |-|-|

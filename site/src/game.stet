@@ -10,8 +10,8 @@ import ./scorecard { Scorecard }
 import ./sound
 
 // The reveal has three parts: the camera pulls back, the lamp shows the player's shadow, and then
-// it glides to the answer. After that the player may move the lit lamp for fun. The
-// show ends with the dancers bowing.
+// it glides to the answer. After that the player may move the lit lamp for fun. After the last
+// act comes the curtain call, where the dancers are bowing.
 pub type Phase = studying | pulling_back | showing | gathering | exploring | bowing
 
 pub var card = Scorecard(linked_show() else random_show())

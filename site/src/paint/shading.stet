@@ -17,7 +17,7 @@ pub table color_of(paint: Paint) -> Color {
   :pine    => vec3(196.0, 160.0, 110.0)
   :oak     => vec3(140.0, 102.0, 66.0)
   :slate   => vec3(92.0, 112.0, 138.0)
-  :red     => vec3(400.0, 52.0, 44.0)  // This is brighter than any paint, so that the sights stand out.
+  :red     => vec3(400.0, 52.0, 44.0)  // This is past 255, so that the sights stand out.
 }
 
 pub fn css(color: Color) -> Text {
