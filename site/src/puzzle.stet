@@ -16,6 +16,7 @@ pub const last_show = 99_999
 pub type ShowNumber = Int where 1 <= it <= last_show
 
 pub type Puzzle {
+  pub readonly show: ShowNumber,
   pub readonly act: Act,
   pub readonly dancer: Dancer,
   pub readonly poster: Grid,
@@ -28,7 +29,7 @@ pub type Puzzle {
   claim @par == scoring.compare(@poster, Light.at(@answer).shadow_cells(@heap))
 
 pub fn Puzzle.new(show: ShowNumber, act: Act) -> Puzzle {
-  claim result.act == act
+  claim result.show == show and result.act == act
 
   var rng = random.stream(show, Int(act) + 1)
   answer = act.choose_answer(edit rng)
@@ -38,7 +39,7 @@ pub fn Puzzle.new(show: ShowNumber, act: Act) -> Puzzle {
   heap = sculptor.scatter(dancer, light, act.has_sights, edit rng)
     + mound.pile_up(dancer, light, edit rng)
   par = scoring.compare(poster, light.shadow_cells(heap))
-  Puzzle { act, dancer, poster, heap, answer, par }
+  Puzzle { show, act, dancer, poster, heap, answer, par }
 }
 
 // No pose comes up twice in a show.

@@ -59,4 +59,8 @@ pub fn Round.switch_on(edit self) -> Bool {
   true
 }
 
-pub fn Round.points(self) -> Points { @mark?.points else 0 }
+pub fn Round.points(self) -> Points {
+  claim if @mark is some(mark) { result == @puzzle.points_from(mark.spot) } else { result == 0 }
+
+  @mark?.points else 0
+}

@@ -13,19 +13,28 @@ pub type Scorecard { pub readonly show: ShowNumber, pub readonly rounds: List<Ro
   claim every i in 0..@rounds.size {
     Int(@rounds[i].puzzle.act) == i and @rounds[i].mark is not none
   }
+  // A total is shared with a link to its show, so it has to come from that show's heaps.
+  claim every round in @rounds { round.puzzle.show == @show }
 
-pub fn Scorecard.new(show: ShowNumber) -> Scorecard { Scorecard { show, rounds: [] } }
+pub fn Scorecard.new(show: ShowNumber) -> Scorecard {
+  claim result.show == show and result.rounds.is_empty()
+
+  Scorecard { show, rounds: [] }
+}
 
 // This is none once the show is over.
 pub fn Scorecard.next_act(self) -> Act? { Act.all.get(@rounds.size) }
 
-// Ignores a round that's unlit, or isn't the next act's.
+// Ignores a round that's unlit, or isn't the next act of this show.
 pub fn Scorecard.record(edit self, round: Round) {
-  spec counts = round.mark is not none and Int(round.puzzle.act) == old @rounds.size
+  spec is_next = round.puzzle.show == old @show and Int(round.puzzle.act) == old @rounds.size
+  spec counts = is_next and round.mark is not none
   claim @total() == old @total() + (if counts { round.points() } else { 0 })
-  claim @rounds.size == old @rounds.size + (if counts { 1 } else { 0 })
+  claim identical(@rounds, if counts { old @rounds + [round] } else { old @rounds })
+  claim @show == old @show
 
-  if round.mark is not none and @next_act() == round.puzzle.act { @rounds.push(round) }
+  if round.mark is none or round.puzzle.show != @show { return }
+  if @next_act() == round.puzzle.act { @rounds.push(round) }
 }
 
 pub fn Scorecard.total(self) -> Int {

@@ -2,8 +2,8 @@ import ./puzzle { Puzzle }
 
 expect Act.all.size == act_count
 
-fn perfect(act: Act) -> Round {
-  var round = Round(Puzzle(7, act))
+fn perfect(show: ShowNumber, act: Act) -> Round {
+  var round = Round(Puzzle(show, act))
   round.place_lamp(round.puzzle.answer)
   expect round.switch_on()
   round
@@ -12,13 +12,22 @@ fn perfect(act: Act) -> Round {
 test "an act counts once, in its turn, and only when it's lit" {
   var card = Scorecard(7)
   card.record(Round(Puzzle(7, :rehearsal)))
-  card.record(perfect(:matinee))
+  card.record(perfect(7, :matinee))
   expect card.total() == 0 and card.next_act() == Act.rehearsal
 
   for act in Act.all {
-    card.record(perfect(act))
-    card.record(perfect(act))
+    card.record(perfect(7, act))
+    card.record(perfect(7, act))
   }
 
   expect card.total() == 500 and card.next_act() is none
+}
+
+test "a round from another show doesn't count, and doesn't use up the act" {
+  var card = Scorecard(7)
+  card.record(perfect(8, :rehearsal))
+  expect card.total() == 0 and card.next_act() == Act.rehearsal
+
+  card.record(perfect(7, :rehearsal))
+  expect card.total() == 100 and card.next_act() == Act.matinee
 }
