@@ -28,6 +28,8 @@ pub type Camera {
 }
 
 pub fn Camera.new(shot: Shot, size: Vec2<F64>) -> Camera {
+  claim identical(result.eye, heap_center.mix(shot.viewpoint, shot.distance))
+
   eye = heap_center.mix(shot.viewpoint, shot.distance)
   forward = (heap_center - eye).normalize_or_zero()
   right = forward.cross(vec3(0.0, 1.0, 0.0)).normalize_or_zero()

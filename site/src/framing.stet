@@ -12,9 +12,27 @@ pub const pool_radius = 79.0
 // `pulled_back` goes from 0 for the close-up to 1 for the whole studio. A small stage leaves
 // the lamp out of frame, so that the dancer isn't tiny.
 pub fn shot_for(round: Round, pulled_back: F64, is_small: Bool = false) -> Shot {
+  // On a stage of any size, the close-up is taken from the player's own viewpoint.
+  claim if pulled_back == 0.0 {
+    result.viewpoint == vec3(F64(round.eye.along), F64(round.eye.height), light.rail_z)
+      and result.distance == 1.0
+  }
+
+  // No frame of the way back is taken from the winning direction. The slack is for rounding.
+  claim if 0.0 <= pulled_back <= 1.0 {
+    (result.viewpoint.x - F64(round.puzzle.answer.along)).abs() >= 39.999
+  }
+
   close_up = Shot.close_up(position_of(round.eye))
   if pulled_back == 0.0 { return close_up }
   wide = wide_shot(round, round.lamp else rail.middle, is_small)
+  proof stays_within(
+    close_up.viewpoint,
+    wide.viewpoint,
+    pulled_back,
+    round.puzzle.act.peephole().half_width,
+    round.puzzle.answer.along,
+  )
   Shot {
     viewpoint: close_up.viewpoint.mix(wide.viewpoint, pulled_back),
     distance: close_up.distance + (wide.distance - close_up.distance) * pulled_back,
@@ -23,15 +41,34 @@ pub fn shot_for(round: Round, pulled_back: F64, is_small: Bool = false) -> Shot 
   }
 }
 
+// What's between two views through a peephole is as far from the answer as the peephole is.
+proof fn stays_within(from: Point, to: Point, fraction: F64, reach: Int, answer: rail.Along) {
+  require 0 <= reach <= 100, from.x.abs() <= F64(reach), to.x.abs() <= F64(reach)
+  require answer.abs() >= reach + 40
+  claim if 0.0 <= fraction <= 1.0 { (from.mix(to, fraction).x - F64(answer)).abs() >= 39.999 }
+
+  if 0.0 <= fraction <= 1.0 { prove from.mix(to, fraction).x.abs() <= F64(reach) + 0.0001 }
+}
+
 // The camera keeps to the peephole, on the side away from the lamp, where the heap hides the least
 // of its shadow. It leaves room for the answer too, so that it's nearly still during the glide.
 fn wide_shot(round: Round, lamp: Spot, is_small: Bool) -> Shot {
+  claim result.viewpoint.x.abs() <= F64(round.puzzle.act.peephole().half_width)
+
   peephole = round.puzzle.act.peephole()
-  along = -F64(peephole.half_width) * (F64(lamp.along) / 50.0).tanh()
+  along = -F64(peephole.half_width) * side_of(lamp)
   viewpoint = vec3(along, F64(rail.middle.height + peephole.half_height), light.rail_z)
   spots = [lamp, round.puzzle.answer]
   scenery = heap_bounds + spots.flat_map(pool_bounds)
   fitted_to(viewpoint, if is_small { scenery } else { scenery + spots.flat_map(lamp_bounds) })
+}
+
+// This eases from -1 for a lamp on the left to 1 for a lamp on the right.
+fn side_of(lamp: Spot) -> F64 {
+  claim result.abs() <= 1.0
+
+  // tanh keeps to these limits by itself, but the prover doesn't know that.
+  (F64(lamp.along) / 50.0).tanh().max_ignoring_nan(-1.0).min_ignoring_nan(1.0)
 }
 
 const heap_bounds: List<Point> = [vec3(-85.0, -10.0, 0.0), vec3(85.0, -10.0, 0.0)]
@@ -47,6 +84,8 @@ fn lamp_bounds(lamp: Spot) -> List<Point> {
 }
 
 fn fitted_to(viewpoint: Point, points: [Point]) -> Shot {
+  claim identical(result.viewpoint, viewpoint)
+
   // In this shot a pixel is a centimeter, and the heap's center is at half a pixel each way.
   unit = Shot { viewpoint, distance: 3.6, focus: vec2(0.0, 0.0), span: vec2(1.0, 1.0) }
   camera = Camera(unit, unit.span)

@@ -10,8 +10,9 @@ fn round_with(act: Act, eye: Spot, lamp: Spot) -> Round {
 
 test "the camera keeps to the peephole all the way back" (act: Act, eye: Spot, lamp: Spot) {
   round = round_with(act, eye, lamp)
+  is_small = each(false, true)
   for step in 0..=10 {
-    viewpoint = shot_for(round, F64(step) / 10.0).viewpoint
+    viewpoint = shot_for(round, F64(step) / 10.0, is_small: is_small).viewpoint
     expect viewpoint.x.abs() <= F64(act.turn) + 0.001
     expect (viewpoint.y - 105.0).abs() <= F64(act.tilt) + 0.001
   }
@@ -23,6 +24,15 @@ test "the wide shot has room for the lamp and the whole figure" (act: Act, lamp:
   for point in corners.map(at => Light.at(lamp).ray_point(at, wall_z)) + [position_of(lamp)] {
     pixel = camera.project(point)
     expect 0.0 < pixel.x < 900.0 and 0.0 < pixel.y < 700.0
+  }
+}
+
+test "a small stage has room for the whole figure" (act: Act, lamp: Spot) {
+  shot = shot_for(round_with(act, rail.middle, lamp), 1.0, is_small: true)
+  camera = Camera(shot, vec2(390.0, 315.0))
+  for corner in [vec2(-46.0, 52.0), vec2(46.0, 52.0), vec2(-46.0, -52.0), vec2(46.0, -52.0)] {
+    pixel = camera.project(Light.at(lamp).ray_point(corner, wall_z))
+    expect 0.0 < pixel.x < 390.0 and 0.0 < pixel.y < 315.0
   }
 }
 

@@ -12,6 +12,15 @@ import ./sheet { Sheet }
 
 // `pulled_back` and `glow` each go from 0 to 1 during the reveal.
 pub fn paint_studio(sheet: Sheet, round: Round, pulled_back: F64, glow: F64) {
+  // The heap is only seen through the shot for this round, which keeps off the winning direction.
+  claim before Painter.paint(painter, _) {
+    any framing.shot_for(framed, how_far) returned shot {
+      identical(framed, round)
+        and identical(how_far, pulled_back)
+        and identical(painter.camera.eye, light.heap_center.mix(shot.viewpoint, shot.distance))
+    }
+  }
+
   camera = Camera(framing.shot_for(round, pulled_back, is_small: sheet.size.x < 560.0), sheet.size)
   lamp = Light.at(round.lamp else rail.middle)
   heap = round.puzzle.heap
