@@ -24,12 +24,33 @@ pub fn center_of(cell: Int) -> Vec2<F64> {
 
 // Darkens each cell whose center a shape covers. The shape lies between `low` and `high`.
 pub fn Grid.darken(edit self, low: Vec2<F64>, high: Vec2<F64>, covers: fn(Vec2<F64>) -> Bool) {
+  claim every cell in 0..cell_count {
+    @is_dark[cell]
+      == (old @is_dark[cell] or (is_in_box(cell, low, high) and covers(center_of(cell))))
+  }
+
   for row in row_at(high.y)..=row_at(low.y) {
+    invariant every at in 0..cell_count {
+      is_done = at < row * columns and is_in_box(at, low, high)
+      @is_dark[at] == (old @is_dark[at] or (is_done and covers(center_of(at))))
+    }
+
     for column in column_at(low.x)..=column_at(high.x) {
+      invariant every at in 0..cell_count {
+        is_done = at < row * columns + column and is_in_box(at, low, high)
+        @is_dark[at] == (old @is_dark[at] or (is_done and covers(center_of(at))))
+      }
+
       cell = row * columns + column
       if not @is_dark[cell] and covers(center_of(cell)) { @is_dark[cell] = true }
     }
   }
+}
+
+// Whether a cell is one of those that the box from `low` to `high` reaches.
+pub spec fn is_in_box(cell: Int, low: Vec2<F64>, high: Vec2<F64>) -> Bool {
+  row_at(high.y) <= cell / columns <= row_at(low.y)
+    and column_at(low.x) <= cell % columns <= column_at(high.x)
 }
 
 fn column_at(x: F64) -> Int {

@@ -38,7 +38,17 @@ pub fn Light.shadow_of(self, piece: Piece) -> Outline {
   Outline.around(piece.corners().map(corner => @cast(corner)))
 }
 
+spec fn darkens(shadow: Outline, cell: Int) -> Bool {
+  (low, high) = shadow.bounds()
+  cells.is_in_box(cell, low, high) and shadow.covers(cells.center_of(cell))
+}
+
 pub fn Light.shadow_cells(self, heap: [Piece]) -> Grid {
+  // Every piece counts toward the score, and nothing else darkens a cell.
+  claim every cell in 0..cells.cell_count {
+    result.is_dark[cell] == (any piece in heap { darkens(@shadow_of(piece), cell) })
+  }
+
   var grid = Grid()
   for piece in heap {
     shadow = @shadow_of(piece)

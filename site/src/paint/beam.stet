@@ -32,11 +32,21 @@ pub fn Beam.paint_pool(self) {
 }
 
 // Each piece's shadow is the very outline that its cells are counted from.
+fn Beam.shadow_on_wall(self, piece: Piece) -> List<Vec2<F64>> {
+  claim identical(result, @light.shadow_of(piece).corners.map(corner => @on_wall(corner)))
+
+  @light.shadow_of(piece).corners.map(corner => @on_wall(corner))
+}
+
 pub fn Beam.paint_shadow(self, heap: [Piece]) {
+  // The shadow has every piece's outline, and no other shape.
+  claim every piece in heap { Sheet.trace(@sheet, @shadow_on_wall(piece)) called }
+  claim before Sheet.trace(_, shape) {
+    any piece in heap { identical(shape, @shadow_on_wall(piece)) }
+  }
+
   @sheet.fill(unlit_wall, () => {
-    for piece in heap {
-      @sheet.trace(@light.shadow_of(piece).corners.map(corner => @on_wall(corner)))
-    }
+    for piece in heap { @sheet.trace(@shadow_on_wall(piece)) }
   })
 }
 

@@ -47,6 +47,12 @@ pub fn paint_cells(sheet: Sheet, poster: Grid, shadow: Grid) {
 
 // A heap's shadow in a spotlight of its own.
 pub fn paint_cameo(sheet: Sheet, heap: [Piece], light: Light) {
+  // As on the wall, the shadow has every piece's outline, and no other shape.
+  claim every piece in heap { Sheet.trace(sheet, light.shadow_of(piece).corners) called }
+  claim before Sheet.trace(_, shape) {
+    any piece in heap { identical(shape, light.shadow_of(piece).corners) }
+  }
+
   use_poster_coordinates(sheet)
   pool = sheet.pen.create_radial_gradient(0, 4, 0, 0, 4, 76)
   pool.add_color_stop(0, "#fff3d2")

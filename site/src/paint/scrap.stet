@@ -14,6 +14,12 @@ const ink = "rgb(10 12 16 / 0.75)"
 pub data Painter { sheet: Sheet, camera: Camera, lighting: Lighting }
 
 pub fn Painter.paint_all(self, heap: [Piece]) {
+  // Every piece is on display, and nothing else is.
+  claim every piece in heap { Painter.paint(self, piece) called }
+  claim before Painter.paint(_, painted) {
+    any piece in heap { identical(piece, painted) }
+  }
+
   @paint_threads(heap)
 
   // The drum is under everything else, however near its middle is.
@@ -21,7 +27,12 @@ pub fn Painter.paint_all(self, heap: [Piece]) {
     heap.size,
     i => (heap[i].kind != :drum, -(heap[i].center() - @camera.eye).length(), i),
   )
-  for (_, _, i) in order.sorted() { @paint(heap[i]) }
+  sorted = order.sorted()
+  for at, (_, _, i) in sorted {
+    invariant every j in 0..at { Painter.paint(self, heap[sorted[j].2]) called }
+
+    @paint(heap[i])
+  }
 }
 
 // The sculpture hangs from the ceiling on threads, which are too fine to cast a shadow.

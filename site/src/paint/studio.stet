@@ -21,6 +21,14 @@ pub fn paint_studio(sheet: Sheet, round: Round, pulled_back: F64, glow: F64) {
     }
   }
 
+  // The pieces on display and the pieces that cast the shadow are both the round's whole heap.
+  claim Painter.paint_all(_, round.puzzle.heap) called
+  claim (glow > 0.0) == (Beam.paint_shadow called)
+  claim before Beam.paint_shadow(caster, pieces) {
+    identical(pieces, round.puzzle.heap)
+      and (if round.lamp is some(spot) { identical(caster.light, Light.at(spot)) })
+  }
+
   camera = Camera(framing.shot_for(round, pulled_back, is_small: sheet.size.x < 560.0), sheet.size)
   lamp = Light.at(round.lamp else rail.middle)
   heap = round.puzzle.heap
