@@ -12,6 +12,20 @@ pub fn drag_heap(tab: BrowserTab, x: F64, y: F64) {
   tab.pointer_up()
 }
 
+// Drags the heap as far as it goes toward a spot, on a stage of any size.
+pub fn turn_toward(tab: BrowserTab, spot: Spot) {
+  box = tab.bounding_box(studio)
+  reach = min(box.width, box.height) * 0.45
+  tab.point_at(studio, box.width / 2.0, box.height / 2.0)
+  tab.pointer_down()
+  tab.point_at(
+    studio,
+    box.width / 2.0 + (if spot.along < 0 { reach } else { -reach }),
+    box.height / 2.0 + (if spot.height < 105 { -reach } else { reach }),
+  )
+  tab.pointer_up()
+}
+
 pub fn point_at_spot(tab: BrowserTab, spot: Spot) {
   tab.point_at(rail_chart, F64(spot.along), F64(186 - spot.height))
 }
@@ -25,8 +39,8 @@ pub fn place_lamp(tab: BrowserTab, spot: Spot) {
 pub fn reading(tab: BrowserTab) -> Text { tab.texts(css(".reading")).join("") }
 
 // A few frames a second are enough to play the reveal.
-pub fn open_show() -> BrowserTab {
-  tab = open_tab("/?show=7")
+pub fn open_show(show: Int = 7) -> BrowserTab {
+  tab = open_tab("/?show={show}")
   tab.set_frame_rate(5)
   tab
 }

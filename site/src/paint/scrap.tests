@@ -1,0 +1,103 @@
+import test_tabs { BrowserTab, TestColor, wait }
+import vectors { vec2, vec3 }
+import ../acts { Act }
+import ../camera { Shot }
+import ../framing
+import ../helpers { light_from, open_show, studio, turn_toward }
+import ../light { wall_z }
+import ../puzzle { Puzzle }
+import ../rail { Spot }
+import ../ray_model { Tracer, lamp_at, wall_point }
+import ../round { Round }
+
+with test_tabs
+
+// The bare wall is #1a1f2a and the floor is #17151a, or a little darker. Some scrap is as dark as
+// they are, so it takes the hue to tell them apart.
+fn is_bare(color: TestColor, is_floor: Bool) -> Bool {
+  if is_floor { return color.g < color.r < color.b <= 27 }
+  color.r <= 27 and 25 <= color.b <= 43 and 4 * color.b >= 5 * color.g
+}
+
+// The wall and the floor are dim and bluish, even behind a thread.
+fn could_be_room(color: TestColor) -> Bool { color.r < 70 and color.b > color.r }
+
+// Compares the stage with rays traced from `eye`. The camera is made here, so that it doesn't
+// follow a mistake in the page's framing.
+fn expect_heap_seen_from(tab: BrowserTab, heap: [Piece], eye: Spot) {
+  box = tab.bounding_box(studio)
+  from = lamp_at(eye)
+  lens = Camera(Shot.close_up(from), vec2(box.width, box.height))
+  tracer = Tracer(heap)
+
+  // If a piece that stands clear of the others is left out, the room shows in its place. A slate
+  // board's grain can be the very color of the wall, so it takes more than one point to tell.
+  var pieces_read = 0
+  for piece in heap {
+    points =
+      [0.2, 0.4, 0.6, 0.8].map(along => middle_of(piece.foot).mix(middle_of(piece.head), along))
+    ends = points.map(point => from.mix(point, (from.z - wall_z) / (from.z - point.z)))
+    alone = ends.filter(end => tracer.hits(from, end) == 1 and lens.project(end).y < box.height)
+    if alone.size < 2 { continue }
+    expect alone.any(end => {
+      pixel = lens.project(end)
+      not is_bare(tab.color_at(studio, pixel.x, pixel.y), end.y < 0.0)
+    })
+
+    pieces_read += 1
+  }
+
+  var gaps_read = 0
+  for x in -60..=60 by 15 {
+    for y in -45..=60 by 15 {
+      beyond = wall_point(eye, vec2(F64(x), F64(y)))
+      pixel = lens.project(beyond)
+      if not tracer.is_clear(from, beyond) { continue }
+      expect could_be_room(tab.color_at(studio, pixel.x, pixel.y))
+      gaps_read += 1
+    }
+  }
+
+  expect pieces_read >= 20 and gaps_read >= 10
+}
+
+test "each heap is drawn from the player's viewpoint, on a phone as on a desktop" {
+  set_time_limit(120s)
+  (show, width, height, sharpness) =
+    each((11, 1280, 800, 1.0), (12, 390, 760, 3.0), (13, 844, 390, 3.0))
+  tab = open_show(show: show)
+  tab.resize(width, height, pixel_ratio: sharpness)
+  wait(400ms)
+  expect_heap_seen_from(tab, Puzzle(show, :rehearsal).heap, rail.middle)
+
+  for act in Act.all {
+    played = Puzzle(show, act)
+    turn_toward(tab, played.answer)
+    corner = Spot {
+      along: if played.answer.along < 0 { -act.turn } else { act.turn },
+      height: if played.answer.height < 105 { 105 - act.tilt } else { 105 + act.tilt },
+    }
+
+    expect_heap_seen_from(tab, played.heap, corner)
+    if act is :encore { break }
+    light_from(tab, rail.middle)
+    tab.click("Skip")
+    tab.click("Next heap")
+  }
+}
+
+test "the drum, which is mostly below the close-up, is drawn in the wide shot" {
+  tab = open_show()
+  var played = Round(Puzzle(7, :rehearsal))
+  played.place_lamp(played.puzzle.answer)
+  light_from(tab, played.puzzle.answer)
+  tab.click("Skip")
+  box = tab.bounding_box(studio)
+  lens = Camera(framing.shot_for(played, 1.0), vec2(box.width, box.height))
+
+  // These are on its foot, its core and its top, which are all brighter than the floor.
+  for point in [vec3(-20.0, 2.5, 56.0), vec3(0.0, 18.0, 34.0), vec3(0.0, 39.5, 60.0)] {
+    pixel = lens.project(point)
+    expect tab.color_at(studio, pixel.x, pixel.y).r > 52
+  }
+}
