@@ -1,14 +1,15 @@
 // A slow model that uses no outlines, and none of the code that casts shadows. It clips a line by
 // each face of a piece.
-import vectors { Vec2, vec3 }
+import vectors { Vec2, vec2, vec3 }
 import ./pieces { Piece, Point, normal_of }
 import ./rail { Spot }
 
-pub fn blocks(piece: Piece, lamp: Point, on_wall: Point) -> Bool {
+// With a `margin`, the piece counts as that much thicker all over.
+pub fn blocks(piece: Piece, lamp: Point, on_wall: Point, margin: F64 = 0.0) -> Bool {
   var enters = 0.0, leaves = 1.0
   for face in piece.faces() {
     normal = normal_of(face)
-    outside_by = normal.dot(lamp - face[0])
+    outside_by = normal.dot(lamp - face[0]) - margin
     rate = normal.dot(on_wall - lamp)
     if rate < 0.0 {
       enters = max(enters, -outside_by / rate)
@@ -45,18 +46,22 @@ pub fn Tracer.new(heap: [Piece]) -> Tracer {
   }
 }
 
-fn Ball.is_near(self, from: Point, direction: Point, margin: F64) -> Bool {
-  (@center - from).cross(direction).length() <= @radius + margin
-}
-
 // How many pieces are between two points.
-pub fn Tracer.hits(self, from: Point, to: Point) -> Int {
+pub fn Tracer.hits(self, from: Point, to: Point, margin: F64 = 0.0) -> Int {
   direction = (to - from).normalize_or_zero()
-  @balls.count(ball => ball.is_near(from, direction, 0.0) and blocks(ball.piece, from, to))
+  @balls.count(ball => {
+    (ball.center - from).cross(direction).length() <= ball.radius + margin
+      and blocks(ball.piece, from, to, margin: margin)
+  })
 }
 
-// Whether the line between two points goes nowhere near a piece.
-pub fn Tracer.is_clear(self, from: Point, to: Point) -> Bool {
-  direction = (to - from).normalize_or_zero()
-  not @balls.any(ball => ball.is_near(from, direction, 2.0))
+// Whether the line between two points misses every piece, and the ink around it.
+pub fn Tracer.is_clear(self, from: Point, to: Point) -> Bool { @hits(from, to, margin: 2.0) == 0 }
+
+// Whether a place on the poster is in shadow. A pixel on a shadow's edge is part lit, so this is
+// none unless the rays through the corners of a small square around it agree.
+pub fn Tracer.is_shaded(self, spot: Spot, place: Vec2<F64>, margin: F64) -> Bool? {
+  steps = [vec2(0.0, 0.0), vec2(1.0, 1.0), vec2(1.0, -1.0), vec2(-1.0, 1.0), vec2(-1.0, -1.0)]
+  shaded = steps.count(step => @hits(lamp_at(spot), wall_point(spot, place + step * margin)) > 0)
+  if 0 < shaded < steps.size { none } else { some(shaded > 0) }
 }

@@ -1,12 +1,10 @@
 import test_tabs { BrowserTab, open_tab, wait }
 import ./camera { Camera }
-import ./cells
 import ./framing
 import ./helpers { drag_heap, light_from, open_show, place_lamp, reading, studio }
-import ./light { Light, wall_z }
+import ./light { Light }
 import ./puzzle { Puzzle }
 import ./rail { Spot }
-import ./ray_model { blocks }
 import ./round { Round }
 
 with test_tabs
@@ -46,49 +44,6 @@ test "the stage shows the heap's own pieces, and turns them with the view" {
     color = tab.color_at(studio, pixel.x, pixel.y)
     expect color.r > 120 and color.r > 2 * color.g
   }
-}
-
-// Reads the wall where the heap isn't in front of it, and compares that with rays traced through
-// the pieces. A pixel on a shadow's edge is part lit, so it takes five rays that agree.
-fn expect_shadow_from(tab: BrowserTab, spot: Spot) {
-  var played = Round(Puzzle(7, :rehearsal))
-  played.place_lamp(spot)
-  lens = camera_for(tab, played, 1.0)
-  lamp = Light.at(spot)
-  var dark_places = 0
-  for cell in 0..cells.cell_count by 7 {
-    place = cells.center_of(cell)
-    if place.x < -10.0 or place.y < -20.0 { continue }
-    blocked = [(0.0, 0.0), (0.6, 0.6), (0.6, -0.6), (-0.6, 0.6), (-0.6, -0.6)].count(((x, y)) => {
-      on_wall = lamp.ray_point(place + vec2(x, y), wall_z)
-      played.puzzle.heap.any(piece => blocks(piece, lamp.source, on_wall))
-    })
-
-    if 0 < blocked < 5 { continue }
-    pixel = lens.project(lamp.ray_point(place, wall_z))
-    expect (tab.color_at(studio, pixel.x, pixel.y).r < 110) == (blocked == 5)
-    if blocked == 5 { dark_places += 1 }
-  }
-
-  expect dark_places >= 8
-}
-
-test "the lamp shows the player's shadow, and then glides to the dancer's" {
-  set_time_limit(120s)
-  tab = open_show()
-  guess = Spot { along: -170, height: 70 }
-  light_from(tab, guess)
-  wait(3s)
-  expect reading(tab) == "The lamp is 170 cm left, 70 cm high."
-  expect_shadow_from(tab, guess)
-
-  wait(3s)
-  expect reading(tab) != "The lamp is 170 cm left, 70 cm high."
-  expect reading(tab) != "The lamp is 131 cm left, 108 cm high."
-
-  wait(3s)
-  expect reading(tab) == "The lamp is 131 cm left, 108 cm high."
-  expect_shadow_from(tab, Spot { along: -131, height: 108 })
 }
 
 test "the wall stays dark until the lamp is switched on, even if it's on the right spot" {
