@@ -60,6 +60,13 @@ pub view Finale() {
 }
 
 view Cameo(round: Round, gathered: F64) {
+  // "Your shadows" are from the very spots that were marked, and the sculptor's from the answers.
+  claim before bill.paint_cameo(_, heap, lamp) {
+    identical(heap, round.puzzle.heap)
+      and (if gathered == 0.0 { round.mark is some(mark) and lamp == Light.at(mark.spot) })
+      and (if gathered == 1.0 { lamp == Light.at(round.puzzle.answer) })
+  }
+
   task paint {
     restart on sheet.resizes, gathered
 

@@ -1,9 +1,10 @@
 import test_tabs { BrowserTab, css, role, wait }
 import ./acts { Act }
 import ./cells
-import ./helpers { light_from, open_show }
+import ./helpers { light_from, open_show, place_lamp }
 import ./puzzle { Puzzle }
 import ./rail { Spot }
+import ./ray_model { Tracer }
 
 with test_tabs
 
@@ -75,4 +76,49 @@ test "the player's shadows gather into the sculptor's, and scatter again" {
   tab.click("Your shadows")
   wait(3s)
   expect waltzer_covered(tab) == jumbled
+}
+
+fn expect_cameo_from(tab: BrowserTab, shown: Puzzle, spot: Spot) {
+  cameo = role(:img, "The shadow for {shown.dancer.name}")
+  scale = tab.bounding_box(cameo).width / 100.0
+  tracer = Tracer(shown.heap)
+  var dark_count = 0
+  for cell in 0..cells.cell_count by 17 {
+    place = cells.center_of(cell)
+    is_shaded = tracer.is_shaded(spot, place, 0.6) else continue
+    color = tab.color_at(cameo, (place.x + 50.0) * scale, (54.0 - place.y) * scale)
+    expect (color.r < 110) == is_shaded
+    if is_shaded { dark_count += 1 }
+  }
+
+  expect dark_count >= 8
+}
+
+// Each guess is wrong in its own way: in height alone, along the rail alone, or in both.
+fn guess_for(shown: Puzzle) -> Spot {
+  (right, up) = [(0, 30), (30, 0), (20, 20), (-20, 45), (-12, 12)][Int(shown.act)]
+  Spot.nearest(
+    shown.answer.along + right,
+    shown.answer.height + (if shown.answer.height < 105 { up } else { -up }),
+  )
+}
+
+test "the curtain call casts each shadow from the marked spot, wherever the lamp went afterward" {
+  set_time_limit(120s)
+  tab = open_show(show: 31)
+  show = Act.all.map(act => Puzzle(31, act))
+  for shown in show {
+    light_from(tab, guess_for(shown))
+    tab.click("Skip")
+    place_lamp(tab, rail.middle)
+    tab.click(if shown.act is :encore { "Curtain call" } else { "Next heap" })
+  }
+
+  wait(1s)
+  expect tab.texts(css(".cameos b")) == show.map(shown => "{shown.points_from(guess_for(shown))}")
+  for shown in show { expect_cameo_from(tab, shown, guess_for(shown)) }
+
+  tab.click("The sculptor's")
+  wait(3s)
+  for shown in show { expect_cameo_from(tab, shown, shown.answer) }
 }

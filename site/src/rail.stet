@@ -24,6 +24,9 @@ pub fn Spot.nearest(along: Int, height: Int) -> Spot {
 
 // The spot that's a fraction of the way to another.
 pub fn Spot.toward(self, other: Spot, fraction: F64) -> Spot {
+  claim if fraction == 0.0 { result == self }
+  claim if fraction == 1.0 { result == other }
+
   Spot.nearest(
     @along + part_of(other.along - @along, fraction),
     @height + part_of(other.height - @height, fraction),
@@ -31,6 +34,10 @@ pub fn Spot.toward(self, other: Spot, fraction: F64) -> Spot {
 }
 
 fn part_of(distance: Int, fraction: F64) -> Int {
+  require distance.abs() <= 2 * rail_end
+  claim if fraction == 0.0 { result == 0 }
+  claim if fraction == 1.0 { result == distance }
+
   (F64(distance) * fraction).round().to_int_clamped(-1000, 1000)
 }
 
