@@ -15,6 +15,61 @@ test "the sculptor's lamp casts the dancer, and no view of the heap does" (
   expect puzzle.points_from(rail.middle) < 20
 }
 
+// A lamp that's this many centimeters from the sculptor's spot earns less than this. These are
+// round numbers just above the most that a search of all the shows turned up.
+table too_many_points(distance: Int) -> Int {
+  0..=39   => 101
+  40..=79  => 80
+  80..=119 => 60
+  else     => 35
+}
+
+fn expect_no_second_dancer(puzzle: Puzzle, spot: Spot) {
+  points = puzzle.points_from(spot)
+  miss = F64(spot.along - puzzle.answer.along).hypot(F64(spot.height - puzzle.answer.height))
+  expect points < too_many_points(miss.to_int_clamped(0, 1000))
+  if puzzle.act.peephole().has(spot) { expect points < 70 }
+  if spot.along * puzzle.answer.along <= 0 { expect points < 20 }
+}
+
+test "no other spot casts the dancer, however near or far, high or low" (
+  show: ShowNumber,
+  act: Act,
+  anywhere: Spot,
+) {
+  puzzle = Puzzle(show, act)
+  Spot { along, height } = puzzle.answer
+  for (right, up) in [(40, 0), (-40, 0), (0, 40), (0, -40), (0, 80), (0, -80)] {
+    expect_no_second_dancer(puzzle, Spot.nearest(along + right, height + up))
+  }
+
+  expect_no_second_dancer(puzzle, Spot { along: -along, height })
+  expect_no_second_dancer(puzzle, anywhere)
+}
+
+// The dancer holds together for some 20 cm around a spot, so a second one can't hide between these.
+fn expect_one_direction(puzzle: Puzzle) {
+  for along in -200..=200 by 10 {
+    for height in 40..=170 by 10 { expect_no_second_dancer(puzzle, Spot.nearest(along, height)) }
+  }
+}
+
+test "over the whole rail, each pose appears from just one direction" {
+  set_time_limit(120s)
+  pose = each(poses)
+  act = each(Act.rehearsal, Act.encore)
+  var show: ShowNumber = 1
+  while pose_for(show, act).name != pose.name { show += 1 }
+  expect_one_direction(Puzzle(show, act))
+}
+
+test "so do the heaps that the search found to be the most forgiving" {
+  set_time_limit(120s)
+  (show, act) =
+    each((79_740, Act.gala), (50_001, Act.encore), (53_667, Act.gala), (52_312, Act.rehearsal))
+  expect_one_direction(Puzzle(show, act))
+}
+
 test "points fall away as the lamp leaves the sculptor's spot" {
   puzzle = Puzzle(7, each(Act.all))
   inward = if puzzle.answer.along < 0 { 1 } else { -1 }
