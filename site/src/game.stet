@@ -22,6 +22,18 @@ pub var phase = Phase.studying
 pub var pulled_back = 0.0
 pub var glow = 0.0
 
+// Until a round is marked, the player has only the close-up and a dark wall to go by.
+tested claim if @round.mark is none { @phase is :studying and @pulled_back == 0.0 and @glow == 0.0 }
+
+// The round in play is this show's, and its mark is on the card from when the lamp is lit.
+tested claim @round.puzzle.show == @card.show
+
+tested claim if @phase is :studying | :pulling_back {
+  @card.next_act() == @round.puzzle.act
+} else {
+  @card.rounds.last()?.mark == @round.mark
+}
+
 pub live is_revealing = @phase is :pulling_back | :showing | :gathering
 pub live is_lit = @phase is :showing | :gathering | :exploring
 
