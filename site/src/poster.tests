@@ -1,4 +1,5 @@
 import test_tabs { BrowserTab, css, open_tab, wait }
+import ./acts { Act }
 import ./cells
 import ./helpers { light_from, open_show }
 import ./puzzle { Puzzle }
@@ -17,26 +18,31 @@ fn color_of_cell(tab: BrowserTab, cell: Int) -> (Int, Int, Int) {
   (color.r, color.g, color.b)
 }
 
-test "the poster shows the dancer that shadows are scored against" {
-  tab = open_show()
-  wait(400ms)
-  expect tab.texts(css(".poster figcaption")) == ["Rain Dance"]
-
-  // A cell on the dancer's edge is partly inked, so only those among like neighbors are read.
-  is_dark = Puzzle(7, :rehearsal).poster.is_dark
+// A cell on the dancer's edge is partly inked, so only those among like neighbors are read.
+fn expect_dancer(tab: BrowserTab, is_dark: [Bool]) {
   for cell in 51..2640 by 13 {
     if [-50, -1, 1, 50].any(step => is_dark[cell + step] != is_dark[cell]) { continue }
     expect (color_of_cell(tab, cell).0 < 128) == is_dark[cell]
   }
 }
 
-test "once the lamp is on, the poster colors each cell by how the shadow falls on it" {
+test "in each act, the poster shows the dancer that shadows are scored against" {
+  set_time_limit(120s)
   tab = open_show()
-  guess = Spot { along: -100, height: 120 }
-  light_from(tab, guess)
-  wait(3s)
+  wait(400ms)
+  expect tab.texts(css(".poster figcaption")) == ["Rain Dance"]
+  for act in Act.all {
+    expect_dancer(tab, Puzzle(7, act).poster.is_dark)
+    if act is :encore { break }
+    light_from(tab, rail.middle)
+    tab.click("Skip")
+    tab.click("Next heap")
+  }
+}
+
+fn expect_cells_from(tab: BrowserTab, spot: Spot) {
   played = Puzzle(7, :rehearsal)
-  shadow = played.shadow_from(guess)
+  shadow = played.shadow_from(spot)
   for cell in 0..cells.cell_count by 11 {
     expected = match (played.poster.is_dark[cell], shadow.is_dark[cell]) {
       (true, true) => (0x1c, 0x1a, 0x20)
@@ -47,4 +53,15 @@ test "once the lamp is on, the poster colors each cell by how the shadow falls o
 
     expect color_of_cell(tab, cell) == expected
   }
+}
+
+test "once the lamp is on, the poster colors each cell by how the shadow falls on it" {
+  set_time_limit(120s)
+  tab = open_show()
+  guess = Spot { along: -100, height: 120 }
+  light_from(tab, guess)
+  wait(3s)
+  expect_cells_from(tab, guess)
+  tab.click("Skip")
+  expect_cells_from(tab, Spot { along: -131, height: 108 })
 }

@@ -26,6 +26,7 @@ pub type Puzzle {
   pub readonly par: Tally,
 }
   claim @answer.along.abs() >= @act.peephole().half_width + least_gap
+  claim @poster == @dancer.cells()
   claim @par == scoring.compare(@poster, Light.at(@answer).shadow_cells(@heap))
 
 pub fn Puzzle.new(show: ShowNumber, act: Act) -> Puzzle {

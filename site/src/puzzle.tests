@@ -1,4 +1,5 @@
 import ./rail
+import ./ray_model { Tracer }
 
 test "the sculptor's lamp casts the dancer, and no view of the heap does" (
   show: ShowNumber,
@@ -65,9 +66,36 @@ test "over the whole rail, each pose appears from just one direction" {
 
 test "so do the heaps that the search found to be the most forgiving" {
   set_time_limit(120s)
-  (show, act) =
-    each((79_740, Act.gala), (50_001, Act.encore), (53_667, Act.gala), (52_312, Act.rehearsal))
+  (show, act) = each(
+    (79_740, Act.gala),
+    (90_509, Act.rehearsal),
+    (50_001, Act.encore),
+    (53_667, Act.gala),
+    (52_312, Act.rehearsal),
+  )
   expect_one_direction(Puzzle(show, act))
+}
+
+// Near misses are where a score could be nudged, so the lamp is tried there as well.
+test "a score counts the cells that rays find, in any heap and from any spot" (
+  show: ShowNumber,
+  act: Act,
+  anywhere: Spot,
+) {
+  set_time_limit(120s)
+  puzzle = Puzzle(show, act)
+  tracer = Tracer(puzzle.heap)
+  for spot in [anywhere, Spot.nearest(puzzle.answer.along + 2, puzzle.answer.height - 1)] {
+    shadow = puzzle.shadow_from(spot)
+    for cell in show % 3..cells.cell_count by 3 {
+      place = cells.center_of(cell)
+      expect puzzle.poster.is_dark[cell] == puzzle.dancer.strokes.any(it => it.covers(place))
+
+      // A ray that only grazes a piece could be rounded either way.
+      is_shaded = tracer.is_shaded(spot, place, 0.000_001) else continue
+      expect shadow.is_dark[cell] == is_shaded
+    }
+  }
 }
 
 test "points fall away as the lamp leaves the sculptor's spot" {
