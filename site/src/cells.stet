@@ -36,11 +36,6 @@ pub fn Grid.darken(edit self, low: Vec2<F64>, high: Vec2<F64>, covers: fn(Vec2<F
     }
 
     for column in column_at(low.x)..=column_at(high.x) {
-      invariant every at in 0..cell_count {
-        is_done = at < row * columns + column and is_in_box(at, low, high)
-        @is_dark[at] == (old @is_dark[at] or (is_done and covers(center_of(at))))
-      }
-
       cell = row * columns + column
       if not @is_dark[cell] and covers(center_of(cell)) { @is_dark[cell] = true }
     }

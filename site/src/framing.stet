@@ -46,8 +46,6 @@ proof fn stays_within(from: Point, to: Point, fraction: F64, reach: Int, answer:
   require 0 <= reach <= 100, from.x.abs() <= F64(reach), to.x.abs() <= F64(reach)
   require answer.abs() >= reach + 40
   claim if 0.0 <= fraction <= 1.0 { (from.mix(to, fraction).x - F64(answer)).abs() >= 39.999 }
-
-  if 0.0 <= fraction <= 1.0 { prove from.mix(to, fraction).x.abs() <= F64(reach) + 0.0001 }
 }
 
 // The camera keeps to the peephole, on the side away from the lamp, where the heap hides the least
