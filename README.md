@@ -18,6 +18,7 @@ It's written in Stet, whose pages are experimental. It has only been tried in Ch
     stet run --watch                  # serves it at http://127.0.0.1:8080
     stet prove --thorough             # proves the claims
     stet test --thorough --scripts    # runs the tests, which need Node 22.15 and Chromium
+    stet build slow/every_heap.stet && tmp/every_heap    # checks every heap, in a few minutes
 
 ## How a shadow is scored
 
@@ -31,31 +32,60 @@ Shadow that falls beyond the grid isn't counted.
 
 ## The rules, and how they're checked
 
+**The dancer appears from just one direction.** The spec gives no number for that, and a near miss
+is meant to earn some points, so the limits below are this project's own. None of this is proved.
+- Checked for all 499,995 heaps, by slow/every_heap.stet: the sculptor's shadow covers at least 85%
+  of the dancer, and spills at most a fifth as many cells as it covers. A lamp at the nearest
+  viewpoint earns under 70 points, and one in the middle under 20.
+- Tested on a sample: a lamp earns under 80 points if it's 40 cm or more from the sculptor's spot,
+  under 60 from 80 cm, and under 35 from 120 cm. It earns under 70 at any viewpoint, and under 20 on
+  the wrong side. Twenty-five heaps, with every pose among them, are tried every 10 cm over the
+  lamp's whole range, and generated ones at eight spots each.
+
 **The inspection view never reaches the winning direction.**
 - Proved: however the heap is turned, the viewpoint is at least 40 cm along the rail from the
-  sculptor's spot.
-- Only tested: the camera draws from that viewpoint, and keeps to the same range as it pulls back.
-  A lamp at the nearest viewpoint would earn under 70 points.
+  sculptor's spot. On a stage of any size, the close-up is taken from that viewpoint, and the camera
+  keeps the same gap as it pulls back, give or take rounding. Each piece is painted through a camera
+  that stands where that shot says.
+- Only tested: how the camera turns places into pixels, and that the page hands the painter the
+  round in play. Fifteen heaps are read back from the stage, on a desktop and on a phone both ways
+  up, and compared with rays from the viewpoint.
 
 **Scores count matching cells, so equally good figures earn equal credit.**
 - Proved: if the shadows from two spots match as many of the poster's cells, they earn the same,
   and one that matches more never earns less.
 - Proved: the counts of covered, missed and spilled cells are right for the two grids. A shadow
-  earns 100 just when it does as well as the sculptor's, so every heap can be won.
-- Only tested: the page shows those numbers, and the poster's grid is the dancer that it shows.
+  earns 100 just when it does as well as the sculptor's, so every heap can be won. The poster's grid
+  is made from the puzzle's own dancer.
+- Only tested: the page shows those numbers, and the grid has the shape of the dancer that it shows.
 
 **Every shadow is projected from the pieces on display.** A heap is one list of solids, from which
 the stage, the wall and the score are all worked out. The threads that they hang by cast no shadow.
-- Only tested, since it's floating-point geometry: the scored cells and the wall's pixels agree with
-  a separate ray tracer, and the stage draws the heap's pieces. From the sculptor's spot, the shadow
-  covers at least 85% of the dancer.
+- Proved: the stage paints every piece of the round's heap. While the lamp glows, the wall's shadow
+  is traced from the outline of each of those pieces, as cast from where the lamp stands, and from
+  no other. The score takes in the same outlines, with none left out or added.
+- Proved: each picture that the curtain call paints has its act's whole heap too. Its light glides
+  between the spot that was marked and the sculptor's.
+- Those proofs stop at the calls that paint a piece or trace an outline, and say nothing of whether
+  an outline is the right shape. That's floating-point geometry, so it's only tested, against a
+  separate ray tracer: the scored cells of generated heaps, the pieces that stand clear on the
+  stage, samples from all over the pool of light for eleven heaps, and the curtain call's pictures
+  under both of its buttons.
 
 **The lamp is placed unlit, and there's one try for each heap.**
 - Proved: a round is marked once, for the spot where the lamp then stood. Turning the heap or moving
-  the lamp changes neither the mark nor the pieces. Each act adds to the total at most once.
-- Only tested: the wall stays dark, and no score shows, until the lamp is switched on.
+  the lamp changes neither the mark nor the pieces.
+- Proved: a scorecard takes only marked rounds of its own show, once for each act and in order. Each
+  adds its own points to the total, and leaves the earlier ones as they were.
+- Only tested: until the lamp is switched on, the camera stays close, the wall stays dark and no
+  score shows. The page puts each first try on the card, and offers no second. game.stet has three
+  claims about this that are tried after each event of a page test.
+- Only tested: a shared link leads to the same heaps, and a worse show doesn't lower the best total,
+  even from another tab.
 
-The proofs are about calls that return. Nothing checks how the music sounds.
+The proofs are about calls that return, and those about painting rely on Stet's experimental model
+of a page. No rule above rests on a check at run time. Nothing checks how the music sounds, or that
+nearer pieces are painted over farther ones.
 
 ## The code
 
