@@ -84,6 +84,16 @@ test "a second try doesn't count, at any stage of the reveal or after it" {
   )
 }
 
+test "a reload keeps the points, and gives no second try at a heap whose answer was shown" {
+  tab = open_show()
+  light_from(tab, Spot { along: -111, height: 118 })
+  tab.click("Skip")
+  before = tab.texts(css(".acts b, .total b"))
+  tab.reload()
+  expect tab.texts(css(".acts b, .total b")) == before
+  expect tab.texts(css(".acts [aria-current]")) == ["Matinee –"]
+}
+
 fn finish_show(tab: BrowserTab) {
   for act in Act.all {
     light_from(tab, rail.middle)
