@@ -5,11 +5,12 @@ import ./helpers { light_from, open_show, turn_toward }
 with test_tabs
 
 type Place = answer | near_miss | wrong_side
-type Step = turn | place(Place) | light(Place) | switch_on | pause | skip | go_on
+type Step = turn | place(Place) | light(Place) | switch_on | pause | skip | go_on | reload
 
 const every_step: List<Step> = [
   :turn, :place(:answer), :place(:near_miss), :place(:wrong_side), :light(:answer),
   :light(:near_miss), :light(:wrong_side), :switch_on, :pause, :pause, :skip, :go_on, :go_on,
+  :reload,
 ]
 
 fn spot_for(place: Place, answer: Spot) -> Spot {
@@ -26,7 +27,8 @@ data Model { act: Int = 0, lamp: Spot? = none, marks: List<Int> = [] }
 fn Model.is_marked(self) -> Bool { @marks.size > @act }
 
 fn Model.take_step(edit self, tab: BrowserTab, step: Step) {
-  shown = Puzzle(7, Act.all[@act])
+  // There's nothing left to play once the last act is over.
+  shown = Puzzle(7, Act.all.get(@act) else return)
   match step {
     :turn => turn_toward(tab, shown.answer)
     :place(place) => {
@@ -47,6 +49,11 @@ fn Model.take_step(edit self, tab: BrowserTab, step: Step) {
       tab.press("escape")
       tab.click("Next heap")
       @act += 1
+      @lamp = none
+    }
+    :reload => {
+      tab.reload()
+      @act = @marks.size
       @lamp = none
     }
   }
@@ -94,6 +101,40 @@ test "a reload keeps the points, and gives no second try at a heap whose answer 
   expect tab.texts(css(".acts [aria-current]")) == ["Matinee –"]
 }
 
+test "a show outlasts a reload at any point, with or without a link, and so does its best total" {
+  set_time_limit(120s)
+  tab = open_tab(each("/?show=7", "/"))
+  tab.set_frame_rate(5)
+  guess = Spot { along: -130, height: 105 }
+  var dancers = List<Text>()
+
+  // These fall after the reveal, in its glide, on the player's shadow and as the camera pulls back.
+  for delay in [12s, 4.5s, 2s, 1s, 0s] {
+    dancers.append(tab.texts(css(".poster figcaption")))
+    light_from(tab, guess)
+    wait(delay)
+    tab.reload()
+  }
+
+  tab.reload()
+  show = show_in_link(tab)
+  points = Act.all.map(act => Int(Puzzle(show, act).points_from(guess)))
+  expect points.sum() > 0
+  expect dancers == Act.all.map(act => Puzzle(show, act).dancer.name)
+  expect tab.texts(css(".cameos b")) == points.map(it => "{it}")
+  expect (tab.stored(:local, "junk-pile") else "").contains("\"best_total\":{points.sum()},")
+
+  tab.click("Start a new show")
+  tab.reload()
+  expect tab.texts(css(".acts b, .total b")) == ["–", "–", "–", "–", "–", "0"]
+}
+
+fn show_in_link(tab: BrowserTab) -> ShowNumber {
+  tab.click("Copy a challenge")
+  (_, some(number)) = (tab.copied() else "").cut_text("?show=") else panic("there's no link")
+  ShowNumber.of(number.to_int() else 0) else panic("the link has no show")
+}
+
 fn finish_show(tab: BrowserTab) {
   for act in Act.all {
     light_from(tab, rail.middle)
@@ -108,9 +149,7 @@ test "a new show has its own heaps, and its link leads a friend to the same ones
   finish_show(tab)
   tab.click("Start a new show")
   finish_show(tab)
-  tab.click("Copy a challenge")
-  (_, some(number)) = (tab.copied() else "").cut_text("?show=") else panic("there's no link")
-  show = ShowNumber.of(number.to_int() else 0) else panic("the link has no show")
+  show = show_in_link(tab)
   expect show != 7
   dancers = Act.all.map(act => Puzzle(show, act).dancer.name)
   expect tab.texts(css(".cameos figcaption")) == dancers.map(name => "{name} 0")
