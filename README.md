@@ -10,8 +10,9 @@ just one spot, and you have to work out which.
 
 A show has five heaps, each worth 100 points. In the first two, a pair of red cans lines up with the
 winning spot. Adding `?show=7` to the address picks a show by number, so friends can play the same
-heaps. The browser keeps your best total, replays included, and whether the sound is on. A reload
-starts over.
+heaps. The browser keeps your best total, replays included, and whether the sound is on. A tab
+keeps its latest show from the first try until it's closed, so a reload goes on with the next
+unmarked heap.
 
 It's written in Stet, whose pages are experimental. It has only been tried in Chromium.
 
@@ -77,6 +78,8 @@ the stage, the wall and the score are all worked out. The threads that they hang
   the lamp changes neither the mark nor the pieces.
 - Proved: a scorecard takes only marked rounds of its own show, once for each act and in order. Each
   adds its own points to the total, and leaves the earlier ones as they were.
+- Proved: a card that's rebuilt from a show's marked spots has a mark at each of them, in order.
+  Saving and loading them is only tested, with reloads in each part of the reveal.
 - Only tested: until the lamp is switched on, the camera stays close, the wall stays dark and no
   score shows. The page puts each first try on the card, and offers no second. game.stet has three
   claims about this that are tried after each event of a page test.
@@ -96,7 +99,7 @@ It's all in site/src, with the tests beside the code.
 | Rules, with their claims | rail, acts, cells, scoring, puzzle, round, scorecard |
 | Making a heap | poses, dancer, sculptor, mound, pieces, chance |
 | Projection | light, outline, camera, framing |
-| State | game, keys, preferences, motion, sound |
+| State | game, bookmark, keys, preferences, motion, sound |
 | Views | app, masthead, stage, caption, poster, chart, panel, finale, help |
 | Canvas painting | paint/ |
 

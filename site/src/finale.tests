@@ -31,11 +31,12 @@ test "the curtain call lists each act, and offers a link to the same show" {
   expect challenge.starts_with("I scored 300 of 500") and challenge.ends_with("/?show=7")
 }
 
-test "the best total outlasts a reload and a worse show, and a new show starts from nothing" {
+test "the best total outlasts its tab and a worse show, and a new show starts from nothing" {
   set_time_limit(120s)
+  first = open_show()
+  play(first, 2)
+  first.close()
   tab = open_show()
-  play(tab, 2)
-  tab.reload()
   play(tab, 1)
   expect tab.texts(css(".finale hgroup p"))
     == ["You scored 100 of 500 in show 7. Your best is 200."]

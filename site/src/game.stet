@@ -1,6 +1,7 @@
 // The state of play, and the only code that changes it.
 import router
 import ./acts { Act }
+import ./bookmark
 import ./motion { animate }
 import ./preferences
 import ./puzzle { Puzzle, ShowNumber, last_show }
@@ -14,9 +15,9 @@ import ./sound
 // act comes the curtain call, where the dancers are bowing.
 pub type Phase = studying | pulling_back | showing | gathering | exploring | bowing
 
-pub var card = Scorecard(linked_show() else random_show())
-pub var round = Round(Puzzle(@card.show, :rehearsal))
-pub var phase = Phase.studying
+pub var card = bookmark.resume(linked_show()) else Scorecard(linked_show() else random_show())
+pub var round = opening_round(@card)
+pub var phase = if @card.next_act() is none { Phase.bowing } else { Phase.studying }
 
 // How far the camera has pulled back, and how bright the lamp is, each from 0 to 1.
 pub var pulled_back = 0.0
@@ -48,14 +49,21 @@ fn linked_show() -> ShowNumber? { ShowNumber.of(try router.query("show")?.to_int
 
 fn random_show() -> ShowNumber { 1 + Random.below(last_show) }
 
+// After a reload, the show goes on from its first unmarked act.
+fn opening_round(resumed: Scorecard) -> Round {
+  act = resumed.next_act() else return resumed.rounds[Int(Act.encore)]
+  Round(Puzzle(resumed.show, act))
+}
+
 pub fn go_on() {
   if @phase is not :exploring { return }
   if @card.next_act() is some(act) { begin(act) } else { @phase = :bowing }
 }
 
 pub fn start_show() {
-  // A reload shouldn't go back to the show that a link named.
+  // A reload shouldn't go back to the show that has ended.
   if linked_show() is not none { router.replace("?") }
+  bookmark.forget()
   @card = Scorecard(random_show())
   begin(:rehearsal)
 }
@@ -92,7 +100,17 @@ pub action send_lamp_to(spot: Spot) {
 }
 
 pub fn switch_on() {
-  if @round.switch_on() { play_reveal() }
+  if not @round.switch_on() { return }
+  save_try()
+  play_reveal()
+}
+
+// A try is saved at once, though the card on show doesn't get it until the lamp is lit.
+fn save_try() {
+  var marked = copy @card
+  marked.record(@round)
+  bookmark.keep(marked)
+  if marked.next_act() is none { preferences.note_total(marked.total()) }
 }
 
 action play_reveal() {
@@ -103,7 +121,7 @@ action play_reveal() {
   await sleep(250ms)
   @phase = :showing
   sound.click_switch()
-  record_round()
+  @card.record(@round)
   await animate(0.25, progress => @glow = progress)
   await sleep(2s)
   @phase = :gathering
@@ -117,16 +135,11 @@ pub fn skip_reveal() {
   if not @is_revealing { return }
   play_reveal.stop()
   sound.hush()
-  record_round()
+  @card.record(@round)
   @pulled_back = 1.0
   @glow = 1.0
   @round.place_lamp(@round.puzzle.answer)
   @phase = :exploring
-}
-
-fn record_round() {
-  @card.record(@round)
-  if @card.next_act() is none { preferences.note_total(@card.total()) }
 }
 
 // How long a glide should take, compared with one of a meter. A longer one goes faster.

@@ -129,6 +129,35 @@ test "a show outlasts a reload at any point, with or without a link, and so does
   expect tab.texts(css(".acts b, .total b")) == ["–", "–", "–", "–", "–", "0"]
 }
 
+test "a link to another show starts that one" {
+  tab = open_show()
+  light_from(tab, rail.middle)
+  tab.visit("/?show=52312")
+  expect tab.texts(css(".acts [aria-current], .poster figcaption")) == ["Rehearsal –", "Waltz"]
+}
+
+test "a saved show is taken up, unless it's one that nobody could have played" {
+  spot = `{"along":-131,"height":108}`
+  (show, spots, acts) = each(
+    (7, spot, "100 – – – –"),
+    (0, spot, "– – – – –"),
+    (7, `{"along":0,"height":0}`, "– – – – –"),
+    (7, [spot; 6].join(","), "– – – – –"),
+  )
+  tab = open_tab("/")
+  tab.store(:session, "junk-pile-show", "\{\"progress\":\{\"show\":{show},\"spots\":[{spots}]}}")
+  tab.reload()
+  expect tab.texts(css(".acts b")).join(" ") == acts
+}
+
+test "a try that can't be saved still counts" {
+  tab = open_show()
+  tab.set_storage_full(true)
+  light_from(tab, Puzzle(7, :rehearsal).answer)
+  tab.click("Skip")
+  expect tab.texts(css(".total b")) == ["100"]
+}
+
 fn show_in_link(tab: BrowserTab) -> ShowNumber {
   tab.click("Copy a challenge")
   (_, some(number)) = (tab.copied() else "").cut_text("?show=") else panic("there's no link")

@@ -1,6 +1,7 @@
 // The lamp's stand slides along a rail that runs parallel to the wall, and its pole goes up and
 // down. So each direction from which the heap can be lit, or looked at, is a pair of whole
 // centimeters.
+import json { Json }
 
 pub const rail_end = 200
 pub const lowest = 40
@@ -11,6 +12,7 @@ pub type Along = Int where -rail_end <= it <= rail_end
 pub type Height = Int where lowest <= it <= highest
 
 pub data Spot { along: Along, height: Height }
+pub Spot is Json
 
 pub const middle = Spot { along: 0, height: 105 }
 

@@ -1,6 +1,7 @@
 // The rounds of one show that have been marked so far.
 import ./acts { Act }
-import ./puzzle { ShowNumber }
+import ./puzzle { Puzzle, ShowNumber }
+import ./rail { Spot }
 import ./round { Round }
 import ./scoring { full_marks }
 
@@ -20,6 +21,31 @@ pub fn Scorecard.new(show: ShowNumber) -> Scorecard {
   claim result.show == show and result.rounds.is_empty()
 
   Scorecard { show, rounds: [] }
+}
+
+// The card of a player who switched the lamp on at each of these spots in turn.
+pub fn Scorecard.replay(show: ShowNumber, spots: [Spot]) -> Scorecard {
+  require spots.size <= act_count
+  claim result.show == show and result.rounds.size == spots.size
+  claim every i in 0..spots.size { result.rounds[i].mark?.spot == spots[i] }
+
+  var card = Scorecard(show)
+  for i, spot in spots {
+    var round = Round(Puzzle(show, Act.all[i]))
+    round.place_lamp(spot)
+    _ = round.switch_on()
+    card.record(round)
+  }
+
+  card
+}
+
+// Where each act's lamp was switched on.
+pub fn Scorecard.spots(self) -> List<Spot> {
+  claim result.size == @rounds.size
+  claim every i in 0..@rounds.size { @rounds[i].mark?.spot == result[i] }
+
+  @rounds.map(round => round.mark?.spot else panic("a card has only marked rounds"))
 }
 
 // This is none once the show is over.
