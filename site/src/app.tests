@@ -63,6 +63,14 @@ test "a small screen shows the heap, the poster and the controls at once" {
   }
 }
 
+test "on a short phone, the dancer isn't scrolled off the screen as it gathers" {
+  tab = open_show()
+  tab.resize(375, 553)
+  light_from(tab, Spot { along: -100, height: 120 })
+  wait(5s)
+  expect tab.bounding_box(studio).y >= 0.0
+}
+
 test "the sound stays off after a reload" {
   tab = open_show()
   light_from(tab, first_answer)
