@@ -1,4 +1,4 @@
-import test_tabs { css, open_tab, wait }
+import test_tabs { BrowserTab, css, open_tab, wait }
 import ./helpers { drag_heap, light_from, open_show, place_lamp, reading, studio }
 import ./rail { Spot }
 
@@ -69,6 +69,40 @@ test "on a short phone, the dancer isn't scrolled off the screen as it gathers" 
   light_from(tab, Spot { along: -100, height: 120 })
   wait(5s)
   expect tab.bounding_box(studio).y >= 0.0
+}
+
+// The page scrolls by whole pixels, so a fraction of one may be cut off.
+fn expect_stage_in_sight(tab: BrowserTab, window_height: Int) {
+  box = tab.bounding_box(studio)
+  shown = min(box.y + box.height, F64(window_height)) - max(box.y, 0.0)
+  expect shown > min(box.height, F64(window_height)) - 1.0
+}
+
+test "whatever a button starts on the stage is in sight, however short the window" {
+  set_time_limit(120s)
+  (width, height) = each((320, 454), (375, 553), (568, 320), (844, 300), (1280, 520))
+  tab = open_show()
+  tab.resize(width, height)
+  light_from(tab, Spot { along: -100, height: 120 })
+  for _ in 0..4 {
+    expect_stage_in_sight(tab, height)
+    wait(2s)
+  }
+
+  for button in ["Yours", "Sculptor's", "Next heap"] {
+    tab.click(button)
+    expect_stage_in_sight(tab, height)
+  }
+
+  for button in ["Next heap", "Next heap", "Next heap", "Curtain call"] {
+    light_from(tab, rail.middle)
+    tab.click("Skip")
+    expect_stage_in_sight(tab, height)
+    tab.click(button)
+  }
+
+  tab.click("Start a new show")
+  expect_stage_in_sight(tab, height)
 }
 
 test "the sound stays off after a reload" {
