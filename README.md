@@ -12,7 +12,8 @@ A show has five heaps, each worth 100 points. In the first two, a pair of red ca
 winning spot. Adding `?show=7` to the address picks a show by number, so friends can play the same
 heaps. The browser keeps your best total, replays included, and whether the sound is on. A tab
 keeps its latest show from the first try until it's closed, so a reload goes on with the next
-unmarked heap.
+unmarked heap. In a window that's too short for the whole page, it scrolls to the stage whenever a
+button starts something there.
 
 It's written in Stet, whose pages are experimental. It has only been tried in Chromium.
 

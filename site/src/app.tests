@@ -84,11 +84,12 @@ test "whatever a button starts on the stage is in sight, however short the windo
   tab = open_show()
   tab.resize(width, height)
   light_from(tab, Spot { along: -100, height: 120 })
-  for _ in 0..4 {
+  for delay in [0s, 3s, 2s, 3s] {
+    wait(delay)
     expect_stage_in_sight(tab, height)
-    wait(2s)
   }
 
+  expect tab.is_focused("Next heap")
   for button in ["Yours", "Sculptor's", "Next heap"] {
     tab.click(button)
     expect_stage_in_sight(tab, height)

@@ -74,7 +74,11 @@ fn begin(act: Act) {
   @phase = :studying
   @pulled_back = 0.0
   @glow = 0.0
+  show_stage()
 }
+
+// In a short window, the player has scrolled down to reach the buttons.
+fn show_stage() { Window.scroll_into_view("stage") }
 
 pub fn move_eye(right: Int, up: Int) {
   if @phase is :studying {
@@ -96,6 +100,7 @@ pub fn place_lamp(spot: Spot) {
 pub action send_lamp_to(spot: Spot) {
   restart if running
 
+  show_stage()
   await glide(spot, 1.2 * glide_length(spot))
 }
 
@@ -117,6 +122,7 @@ action play_reveal() {
   restart if running
 
   @phase = :pulling_back
+  show_stage()
   await animate(if motion.is_reduced() { 0.0 } else { 1.4 }, progress => @pulled_back = progress)
   await sleep(250ms)
   @phase = :showing
@@ -128,7 +134,7 @@ action play_reveal() {
   seconds = 3.0 * glide_length(@round.puzzle.answer)
   sound.play_waltz(seconds)
   await glide(@round.puzzle.answer, seconds)
-  @phase = :exploring
+  end_reveal()
 }
 
 pub fn skip_reveal() {
@@ -139,7 +145,13 @@ pub fn skip_reveal() {
   @pulled_back = 1.0
   @glow = 1.0
   @round.place_lamp(@round.puzzle.answer)
+  end_reveal()
+}
+
+// The focus goes to the next button now, which would scroll the page away from the dancer.
+fn end_reveal() {
   @phase = :exploring
+  show_stage()
 }
 
 // How long a glide should take, compared with one of a meter. A longer one goes faster.
