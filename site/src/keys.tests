@@ -26,6 +26,12 @@ test "an act can be played with the keys alone" {
   expect tab.texts(css(".acts [aria-current]")) == ["Matinee –"]
 }
 
+test "the keys can bring the view level with the sculptor's lamp, as a drag can" {
+  tab = open_show()
+  for key in ["w", "shift+s"] { tab.press(key) }
+  expect tab.name_of(studio) == "The heap. Your viewpoint is in the middle, 108 cm high."
+}
+
 test "the help lists the keys, which do nothing while it's open" {
   tab = open_show()
   tab.click(role(:button, "How to play"))
