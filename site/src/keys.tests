@@ -1,5 +1,6 @@
-import test_tabs { css, role }
-import ./helpers { open_show, reading, studio }
+import test_tabs { BrowserTab, css, role }
+import ./helpers { open_show, place_lamp, reading, studio }
+import ./rail
 
 with test_tabs
 
@@ -30,6 +31,30 @@ test "the keys can bring the view level with the sculptor's lamp, as a drag can"
   tab = open_show()
   for key in ["w", "shift+s"] { tab.press(key) }
   expect tab.name_of(studio) == "The heap. Your viewpoint is in the middle, 108 cm high."
+}
+
+// Presses a key that the help lists, and returns how far it moved a thing on the chart.
+fn step_of(thing: Str, key: Str, tab: BrowserTab) -> (Int, Int) {
+  before = place_of(thing, tab)
+  tab.press(key)
+  after = place_of(thing, tab)
+  (after.0 - before.0, after.1 - before.1)
+}
+
+fn place_of(thing: Str, tab: BrowserTab) -> (Int, Int) {
+  transform = tab.attribute(css(thing), "transform") else panic("it isn't on the chart")
+  numbers = transform.replace("translate(", "").replace(")", "").words().list()
+  [x, y] = numbers.filter_map(number => number.to_int()) else panic("it has no place")
+  (x, y)
+}
+
+test "the keys reach every view and every spot, since each has a step of a centimeter each way" {
+  tab = open_show()
+  place_lamp(tab, rail.middle)
+  thing = each(".eye", ".lamp")
+  moves = commands.filter(command => command.id is not :switch_on)
+  steps = moves.map(command => step_of(thing, command.keys, tab))
+  for step in [(1, 0), (-1, 0), (0, 1), (0, -1)] { expect steps.has(step) }
 }
 
 test "the help lists the keys, which do nothing while it's open" {
