@@ -3,7 +3,8 @@
 A puzzle in a web page. A tangle of pipes, cans and boards casts the dancer on the poster from
 just one spot, and you have to work out which.
 
-1. **Drag the heap** to turn it, or use W, A, S and D. It never turns far enough to show the dancer.
+1. **Drag the heap** to turn it, or use W, A, S and D, with Shift for small steps. It never turns as
+   far as the winning direction.
 2. **Place the unlit lamp** on the chart, or use the arrow keys. Its height matters too.
 3. **Switch it on,** or press L. You see your shadow, and then the lamp glides to the sculptor's
    spot as the dancer gathers. After that you can move the lit lamp wherever you like.

@@ -4,20 +4,24 @@ import ./game
 
 pub type Order = move_lamp(right: Int, up: Int) | move_eye(right: Int, up: Int) | switch_on | skip
 
+const stride = 4
+
 pub const commands: List<Command<Order>> = [
-  Command { id: :move_eye(-1, 0), label: "Look from the left", keys: "a" },
-  Command { id: :move_eye(1, 0), label: "Look from the right", keys: "d" },
-  Command { id: :move_eye(0, 1), label: "Look from higher", keys: "w" },
-  Command { id: :move_eye(0, -1), label: "Look from lower", keys: "s" },
-  Command { id: :skip, label: "Skip the reveal", keys: "escape" },
+  Command { id: :move_eye(-stride, 0), label: "Look from the left", keys: "a" },
+  Command { id: :move_eye(stride, 0), label: "Look from the right", keys: "d" },
+  Command { id: :move_eye(0, stride), label: "Look from higher", keys: "w" },
+  Command { id: :move_eye(0, -stride), label: "Look from lower", keys: "s" },
+  Command { id: :move_eye(-1, 0), label: "Look 1 cm left", keys: "shift+a" },
+  Command { id: :move_eye(1, 0), label: "Look 1 cm right", keys: "shift+d" },
+  Command { id: :move_eye(0, 1), label: "Look 1 cm higher", keys: "shift+w" },
+  Command { id: :move_eye(0, -1), label: "Look 1 cm lower", keys: "shift+s" },
   Command { id: :move_lamp(-1, 0), label: "Slide the lamp left", keys: "left" },
   Command { id: :move_lamp(1, 0), label: "Slide the lamp right", keys: "right" },
   Command { id: :move_lamp(0, 1), label: "Raise the lamp", keys: "up" },
   Command { id: :move_lamp(0, -1), label: "Lower the lamp", keys: "down" },
   Command { id: :switch_on, label: "Switch on the lamp", keys: "l" },
+  Command { id: :skip, label: "Skip the reveal", keys: "escape" },
 ]
-
-const stride = 4
 
 var listener = shortcuts.Listener()
 
@@ -30,7 +34,7 @@ pub fn press(event: KeyEvent) {
   lamp_stride = if event.repeat { stride } else { 1 }
   match order {
     :move_lamp(right, up) => game.move_lamp(right * lamp_stride, up * lamp_stride)
-    :move_eye(right, up) => game.move_eye(right * stride, up * stride)
+    :move_eye(right, up) => game.move_eye(right, up)
     :switch_on => game.switch_on()
     :skip => game.skip_reveal()
   }
