@@ -18,9 +18,12 @@ pub fn shot_for(round: Round, pulled_back: F64, is_small: Bool = false) -> Shot 
       and result.distance == 1.0
   }
 
-  // No frame of the way back is taken from the winning direction. The slack is for rounding.
+  // No frame of the way back is taken from the winning direction. The viewpoint has to stay over
+  // the rail for that, since one nearer the heap would see further round. The slack is for
+  // rounding.
   claim if 0.0 <= pulled_back <= 1.0 {
     (result.viewpoint.x - F64(round.puzzle.answer.along)).abs() >= 39.999
+      and (result.viewpoint.z - light.rail_z).abs() <= 0.001
   }
 
   close_up = Shot.close_up(position_of(round.eye))
@@ -52,6 +55,7 @@ proof fn stays_within(from: Point, to: Point, fraction: F64, reach: Int, answer:
 // of its shadow. It leaves room for the answer too, so that it's nearly still during the glide.
 fn wide_shot(round: Round, lamp: Spot, is_small: Bool) -> Shot {
   claim result.viewpoint.x.abs() <= F64(round.puzzle.act.peephole().half_width)
+  claim result.viewpoint.z == light.rail_z
 
   peephole = round.puzzle.act.peephole()
   along = -F64(peephole.half_width) * side_of(lamp)
