@@ -7,6 +7,7 @@ import ./motion { animate }
 import ./paint/bill
 import ./paint/sheet { Sheet }
 import ./preferences
+import ./rail { Spot }
 import ./round { Round }
 import ./scorecard { most_points }
 
@@ -65,6 +66,15 @@ view Cameo(round: Round, gathered: F64) {
     identical(heap, round.puzzle.heap)
       and (if gathered == 0.0 { round.mark is some(mark) and lamp == Light.at(mark.spot) })
       and (if gathered == 1.0 { lamp == Light.at(round.puzzle.answer) })
+  }
+
+  // On the way, the lamp doesn't stray outside the box that has those two spots as its corners.
+  claim before bill.paint_cameo(_, _, lamp) {
+    if 0.0 <= gathered <= 1.0 and round.mark is some(mark) {
+      any spot: Spot {
+        lamp == Light.at(spot) and spot.is_between(mark.spot, round.puzzle.answer)
+      }
+    }
   }
 
   task paint {

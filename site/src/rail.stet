@@ -28,6 +28,7 @@ pub fn Spot.nearest(along: Int, height: Int) -> Spot {
 pub fn Spot.toward(self, other: Spot, fraction: F64) -> Spot {
   claim if fraction == 0.0 { result == self }
   claim if fraction == 1.0 { result == other }
+  claim if 0.0 <= fraction <= 1.0 { result.is_between(self, other) }
 
   Spot.nearest(
     @along + part_of(other.along - @along, fraction),
@@ -35,10 +36,16 @@ pub fn Spot.toward(self, other: Spot, fraction: F64) -> Spot {
   )
 }
 
+pub spec fn Spot.is_between(self, one: Spot, other: Spot) -> Bool {
+  min(one.along, other.along) <= @along <= max(one.along, other.along)
+    and min(one.height, other.height) <= @height <= max(one.height, other.height)
+}
+
 fn part_of(distance: Int, fraction: F64) -> Int {
   require distance.abs() <= 2 * rail_end
   claim if fraction == 0.0 { result == 0 }
   claim if fraction == 1.0 { result == distance }
+  claim if 0.0 <= fraction <= 1.0 { min(0, distance) <= result <= max(0, distance) }
 
   (F64(distance) * fraction).round().to_int_clamped(-1000, 1000)
 }
