@@ -86,6 +86,52 @@ test "each heap is drawn from the player's viewpoint, on a phone as on a desktop
   }
 }
 
+// For points all over the red cans that have another piece in front or behind, whether rays say
+// that the can shows there, and whether the stage does.
+fn red_readings(tab: BrowserTab, heap: [Piece], eye: Spot) -> List<(Bool, Bool)> {
+  box = tab.bounding_box(studio)
+  from = lamp_at(eye)
+  lens = Camera(Shot.close_up(from), vec2(box.width, box.height))
+  others = Tracer(heap.filter(piece => piece.paint is not :red))
+  var readings = List<(Bool, Bool)>()
+  for can in heap.filter(piece => piece.paint is :red) {
+    for corner in can.corners() {
+      point = can.center().mix(corner, 0.7)
+      beyond = from.mix(point, 2.0)
+
+      // A piece may run through the can, and then it's neither in front nor behind.
+      before_can = point + (from - point).normalize_or_zero() * 8.0
+      is_hidden = others.hits(from, before_can, margin: -0.3) > 0
+      hides = others.hits(from, point, margin: 0.5) == 0 and others.hits(point, beyond) > 0
+      if not is_hidden and not hides { continue }
+      pixel = lens.project(point)
+      color = tab.color_at(studio, pixel.x, pixel.y)
+      readings.push((hides, color.r > 2 * color.g))
+    }
+  }
+
+  readings
+}
+
+// Pieces are painted whole, in the order of their middles, so one that crosses another can be
+// partly on the wrong side of it. Only the red cans can be told from the rest by their color.
+test "the red cans hide what's behind them, and are hidden by what's in front" {
+  set_time_limit(120s)
+  var readings = List<(Bool, Bool)>()
+  for show in 1..=8 {
+    tab = open_show(show: show)
+    wait(400ms)
+    readings.append(red_readings(tab, Puzzle(show, :rehearsal).heap, rail.middle))
+    tab.close()
+  }
+
+  for should_show in [true, false] {
+    found = readings.filter(it => it.0 == should_show)
+    expect found.size >= 20
+    expect found.count(it => it.1 == should_show) * 100 >= found.size * 90
+  }
+}
+
 test "the drum, which is mostly below the close-up, is drawn in the wide shot" {
   tab = open_show()
   var played = Round(Puzzle(7, :rehearsal))
