@@ -11,10 +11,10 @@ just one spot, and you have to work out which.
 
 A show has five heaps, each worth 100 points. In the first two, a pair of red cans lines up with the
 winning spot. Adding `?show=7` to the address picks a show by number, so friends can play the same
-heaps. The browser keeps your best total, replays included, and whether the sound is on. A tab
-keeps its latest show from the first try until it's closed, so a reload goes on with the next
-unmarked heap. In a window that's too short for the whole page, it scrolls to the stage whenever a
-button starts something there.
+heaps. The browser keeps your best total, replays included, and whether the sound is on. A tab keeps
+its latest show from the first try until it's closed, so a reload goes on with the next unmarked
+heap. In a window that's too short for the whole page, it scrolls to the stage whenever a button
+starts something there.
 
 It's written in Stet, whose pages are experimental. It has only been tried in Chromium.
 
@@ -22,6 +22,26 @@ It's written in Stet, whose pages are experimental. It has only been tried in Ch
     stet prove --thorough             # proves the claims
     stet test --thorough --scripts    # runs the tests, which need Node 22.15 and Chromium
     stet build slow/every_heap.stet && tmp/every_heap    # checks every heap, in a few minutes
+
+## Questions for the owner
+
+1. **May the view show a rough dancer?** It never reaches the winning direction, but the help says
+   that you can't turn far enough to see the dancer, and sometimes you nearly can. In 8.5% of shows,
+   mostly in the rehearsal, a lamp at the nearest viewpoint earns 35 or more, which the game calls
+   "A dancer, roughly". The most found at any viewpoint is 61, in show 54786. Narrower views would
+   make the game harder, and answers farther out would change the heaps behind every shared link.
+2. **Should pieces hide each other exactly?** Each is painted whole, in the order of their middles,
+   and many run through each other. So about 4% of the sculpture, and at worst 10% in 5,000 heaps,
+   shows a piece that's behind another. Outlines, shadows and scores aren't affected. Ordering them
+   in pairs only halves that, so it would take a painter that compares depth at each pixel.
+3. **Should a replay count?** Opening a show's link in a new tab gives a fresh try at answers that
+   the player has seen, and that can set the best total and be shared as a challenge. The browser
+   could remember played shows and mark them as practice.
+4. **Should a show outlast its tab?** Closing the tab, or trying another show in it, loses the one
+   under way. Keeping it for the whole browser would stop two tabs from playing separately.
+5. **Should shadow beyond the poster cost points?** It's free now, since the spec counts the
+   poster's cells. In 1,500 heaps, counting what falls above it or to its sides took at most 5
+   points from a near miss.
 
 ## How a shadow is scored
 
@@ -48,8 +68,8 @@ is meant to earn some points, so the limits below are this project's own. None o
 **The inspection view never reaches the winning direction.**
 - Proved: however the heap is turned, the viewpoint is at least 40 cm along the rail from the
   sculptor's spot. On a stage of any size, the close-up is taken from that viewpoint, and the camera
-  keeps the same gap as it pulls back, give or take rounding. Each piece is painted through a camera
-  that stands where that shot says.
+  pulls back along lines through the rail that keep the same gap, give or take rounding. Each piece
+  is painted through a camera that stands where that shot says.
 - Only tested: how the camera turns places into pixels, and that the page hands the painter the
   round in play. Fifteen heaps are read back from the stage, on a desktop and on a phone both ways
   up, and compared with rays from the viewpoint.
@@ -67,8 +87,9 @@ the stage, the wall and the score are all worked out. The threads that they hang
 - Proved: the stage paints every piece of the round's heap. While the lamp glows, the wall's shadow
   is traced from the outline of each of those pieces, as cast from where the lamp stands, and from
   no other. The score takes in the same outlines, with none left out or added.
-- Proved: each picture that the curtain call paints has its act's whole heap too. Its light glides
-  between the spot that was marked and the sculptor's.
+- Proved: each picture that the curtain call paints has its act's whole heap too. Its light starts
+  at the spot that was marked, ends at the sculptor's, and stays between them. The timing of that
+  glide is only tested.
 - Those proofs stop at the calls that paint a piece or trace an outline, and say nothing of whether
   an outline is the right shape. That's floating-point geometry, so it's only tested, against a
   separate ray tracer: the scored cells of generated heaps, the pieces that stand clear on the
@@ -89,8 +110,8 @@ the stage, the wall and the score are all worked out. The threads that they hang
   even from another tab.
 
 The proofs are about calls that return, and those about painting rely on Stet's experimental model
-of a page. No rule above rests on a check at run time. Nothing checks how the music sounds, or that
-nearer pieces are painted over farther ones.
+of a page. No rule above rests on a check at run time. That nearer pieces are painted over
+farther ones is only tested, around the red cans. Nothing checks the music.
 
 ## The code
 
