@@ -49,3 +49,9 @@ pub fn light_from(tab: BrowserTab, spot: Spot) {
   place_lamp(tab, spot)
   tab.click("Switch on the lamp")
 }
+
+// The points for each act, and then the total.
+pub fn scores(tab: BrowserTab) -> Text { tab.texts(css(".acts b, .total b")).join(" ") }
+
+// This is empty at the curtain call.
+pub fn act_in_play(tab: BrowserTab) -> Text { tab.texts(css(".acts [aria-current] span")).join("") }

@@ -1,0 +1,87 @@
+import test_tabs { BrowserTab, css, open_tab }
+import ./helpers { act_in_play, light_from, open_show, place_lamp, scores }
+
+with test_tabs
+
+const guess = Spot { along: 110, height: 116 }
+const matinee_guess = Spot { along: 150, height: 140 }
+const tried = "That heap has already been tried in another tab, and the first try stands."
+const played = "This show has been played before, and its first tries stand."
+
+test "a try outlasts a tab that's closed at once" {
+  first = open_show(show: 412)
+  light_from(first, guess)
+  first.close()
+  tab = open_show(show: 412)
+  expect scores(tab) == "77 – – – – 77" and act_in_play(tab) == "Matinee"
+  expect tab.texts(css(".poster figcaption")) == ["Rain Dance"]
+  expect tab.is_disabled("Switch on the lamp") and tab.count(css(".lamp, .verdict, .pin")) == 0
+}
+
+test "a try outlasts another show in the same tab" {
+  tab = open_show(show: 412)
+  light_from(tab, guess)
+  tab.visit("/?show=7")
+  light_from(tab, Spot { along: -100, height: 100 })
+  tab.visit("/?show=412")
+  expect scores(tab) == "77 – – – – 77" and act_in_play(tab) == "Matinee"
+  tab.visit("/?show=7")
+  expect scores(tab) == "49 – – – – 49" and act_in_play(tab) == "Matinee"
+}
+
+test "a finished show opens at its curtain call, and can't be played again" {
+  set_time_limit(120s)
+  first = open_show(show: 412)
+  for i, spot in [guess, matinee_guess, guess, guess, guess] {
+    light_from(first, spot)
+    first.click("Skip")
+    first.click(if i == 4 { "Curtain call" } else { "Next heap" })
+  }
+
+  expect not first.is_visible(played)
+
+  tab = open_show(show: 412)
+  expect scores(tab) == "77 81 51 63 0 272"
+  expect tab.texts(css(".finale hgroup p"))
+    == ["You scored 272 of 500 in show 412. Your best is 272.", played]
+  expect tab.count(css(".chart, .panel")) == 0
+  tab.click("Copy a challenge")
+  expect (tab.copied() else "").starts_with("I scored 272 of 500")
+}
+
+test "of two tabs at the same heap, the first to switch on stands" {
+  (first, second) = (open_show(show: 412), open_show(show: 412))
+  place_lamp(second, Spot { along: 114, height: 100 })
+  light_from(first, guess)
+  second.click("Switch on the lamp")
+  expect second.is_visible(tried) and not first.is_visible(tried)
+  expect scores(second) == "77 – – – – 77" and act_in_play(second) == "Matinee"
+
+  light_from(second, matinee_guess)
+  second.click("Skip")
+  expect second.texts(css(".points b")) == ["81"]
+  first.reload()
+  expect scores(first) == "77 81 – – – 158" and act_in_play(first) == "Premiere"
+}
+
+test "from its first try, a show's number is in the address" {
+  first = open_tab("/")
+  expect first.address() == "/"
+  light_from(first, guess)
+  address = first.address()
+  expect (address.strip_prefix("/?show=") else "").parse_digits(10) is not none
+  first.click("Skip")
+  earned = scores(first)
+  first.close()
+
+  tab = open_tab(address)
+  expect scores(tab) == earned and act_in_play(tab) == "Matinee"
+  tab.visit("/")
+  expect scores(tab) == "– – – – – 0"
+  light_from(tab, guess)
+  expect tab.address().starts_with("/?show=") and tab.address() != address
+
+  // The number took no step of its own.
+  tab.back()
+  expect tab.address() == address
+}
