@@ -1,5 +1,8 @@
+import random
 import test_tabs { BrowserTab, css, open_tab }
+import ./acts { Act }
 import ./helpers { act_in_play, light_from, open_show, place_lamp, scores }
+import ./puzzle { Puzzle }
 
 with test_tabs
 
@@ -84,4 +87,84 @@ test "from its first try, a show's number is in the address" {
   // The number took no step of its own.
   tab.back()
   expect tab.address() == address
+}
+
+type Step = light | go_on | reload | reopen | change_show
+
+// A tab, and the act that it should have in play. That's 5 at the curtain call.
+data Seat { tab: BrowserTab, show: ShowNumber, act: Int = 0, is_marked: Bool = false }
+
+// What the browser should know, going by the rule alone: the points of each heap's first try.
+data Model { firsts: Map<Int, List<Int>> = Map(), try_count: Int = 0 }
+
+fn Model.points(self, show: Int) -> List<Int> { @firsts.get(show) else [] }
+
+fn Model.expect_shown(self, seat: Seat) {
+  points = @points(seat.show)
+  cells = points.map(it => "{it}") + List.filled(5 - points.size, "–")
+  expect scores(seat.tab) == "{cells.join(" ")} {points.sum()}"
+  expect act_in_play(seat.tab) == (Act.all.get(seat.act)?.title else "")
+}
+
+fn Model.expect_next_unmarked(self, edit seat: Seat) {
+  seat.act = @points(seat.show).size
+  seat.is_marked = false
+  @expect_shown(seat)
+}
+
+fn Model.take_step(edit self, edit seat: Seat, step: Step) {
+  match step {
+    :light => {
+      if seat.is_marked { @take_step(edit seat, :go_on) }
+      shown = Puzzle(seat.show, Act.all.get(seat.act) else return)
+
+      // Each try is farther out than the last, so that one can't pass for another.
+      @try_count += 1
+      spot = Spot.nearest(shown.answer.along + 3 * @try_count, shown.answer.height)
+      light_from(seat.tab, spot)
+      if @points(seat.show).size > seat.act {
+        expect seat.tab.is_visible(tried)
+        @expect_next_unmarked(edit seat)
+      } else {
+        @firsts.get_or_insert(seat.show, []).push(shown.points_from(spot))
+        seat.is_marked = true
+      }
+
+      return
+    }
+    :go_on => {
+      if not seat.is_marked { return }
+      seat.tab.press("escape")
+      seat.tab.click(if seat.act == 4 { "Curtain call" } else { "Next heap" })
+    }
+    :reload => seat.tab.reload()
+    :reopen => {
+      seat.tab.close()
+      seat.tab = open_show(show: seat.show)
+    }
+    :change_show => {
+      seat.show = if seat.show == 7 { 412 } else { 7 }
+      seat.tab.visit("/?show={seat.show}")
+    }
+  }
+
+  @expect_next_unmarked(edit seat)
+}
+
+test "whatever three tabs do, each heap keeps its first try and gets no other" {
+  set_time_limit(120s)
+  var rng = random.new(each(1..=4))
+  others: List<Step> = [:go_on, :go_on, :reload, :reopen, :change_show]
+  var steps = List.filled(14, Step.light) + others + others
+  rng.shuffle(edit steps)
+
+  shows: List<ShowNumber> = [7, 7, 412]
+  var seats = shows.map(show => Seat { tab: open_show(show: show), show })
+  var model = Model {}
+  for step in steps { model.take_step(edit seats[rng.below(3)], step) }
+
+  for show in shows[1..] {
+    var newcomer = Seat { tab: open_show(show: show), show }
+    model.expect_next_unmarked(edit newcomer)
+  }
 }
