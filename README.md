@@ -11,9 +11,7 @@ just one spot, and you have to work out which.
 
 A show has five heaps, each worth 100 points. In the first two, a pair of red cans lines up with the
 winning spot. Adding `?show=7` to the address picks a show by number, so friends can play the same
-heaps. The browser keeps your best total, replays included, and whether the sound is on. A tab keeps
-its latest show from the first try until it's closed, so a reload goes on with the next unmarked
-heap. In a window that's too short for the whole page, it scrolls to the stage whenever a button
+heaps. In a window that's too short for the whole page, it scrolls to the stage whenever a button
 starts something there.
 
 It's written in Stet, whose pages are experimental. It has only been tried in Chromium.
@@ -22,6 +20,24 @@ It's written in Stet, whose pages are experimental. It has only been tried in Ch
     stet prove --thorough             # proves the claims
     stet test --thorough --scripts    # runs the tests, which need Node 22.15 and Chromium
     stet build slow/every_heap.stet && tmp/every_heap    # checks every heap, in a few minutes
+
+## What the browser remembers
+
+It keeps your best total, whether the sound is on, and the first tries of the **500 shows** that you
+tried most recently. An older show is forgotten, and can be played afresh.
+
+- A remembered show's link, in any tab, goes on with its next unmarked heap. A finished one opens at
+  its curtain call, and says that it has been played before. There's no replay.
+- From its first try, a show's number is in the address, which adds no step to the Back button.
+- The plain address and "Start a new show" pick a show that isn't remembered.
+- If two tabs have the same heap open, the first to switch on stands. The other says so when you
+  switch on there, or ask it for a heap that has been tried. It then goes on with the next unmarked
+  one, or the curtain call.
+- If storage is full, a notice says so, and play goes on in that tab. Once there's room, its next
+  try saves the earlier ones too, except where another tab has saved a try at the same heap.
+- A browser has no lock on its storage, so two tabs that switch on at the same heap within a few
+  milliseconds may both be marked, and only one is remembered. A browser that's killed may lose its
+  last minute of tries.
 
 ## Questions for the owner
 
@@ -34,12 +50,7 @@ It's written in Stet, whose pages are experimental. It has only been tried in Ch
    and many run through each other. So about 4% of the sculpture, and at worst 10% in 5,000 heaps,
    shows a piece that's behind another. Outlines, shadows and scores aren't affected. Ordering them
    in pairs only halves that, so it would take a painter that compares depth at each pixel.
-3. **Should a replay count?** Opening a show's link in a new tab gives a fresh try at answers that
-   the player has seen, and that can set the best total and be shared as a challenge. The browser
-   could remember played shows and mark them as practice.
-4. **Should a show outlast its tab?** Closing the tab, or trying another show in it, loses the one
-   under way. Keeping it for the whole browser would stop two tabs from playing separately.
-5. **Should shadow beyond the poster cost points?** It's free now, since the spec counts the
+3. **Should shadow beyond the poster cost points?** It's free now, since the spec counts the
    poster's cells. In 1,500 heaps, counting what falls above it or to its sides took at most 5
    points from a near miss.
 

@@ -1,11 +1,66 @@
-// What a tab remembers of its show, so that a reload neither loses a try nor gives another.
+// What the browser remembers of each show, so that no tab loses a try or gives another.
 import json { Json }
 import storage
-import ./puzzle { ShowNumber }
+import widgets/toasts
+import ./puzzle { ShowNumber, last_show }
 import ./rail { Spot }
-import ./scorecard { Scorecard, act_count }
+import ./scorecard { Scorecard, Tries, act_count, first_tries }
+
+const most_shows = 500
+
+// Each show has its own key. A browser has no lock on its storage, so two tabs that saved one list
+// of shows at the same moment could wipe out each other's tries.
+const prefix = "junk-pile-tries/"
 
 // A show's number gives its heaps, so the marked spots are enough to work out the points again.
+// The show that was tried last has the highest `turn`. A time wouldn't do, since clocks get reset.
+data Bookmark { spots: Tries, turn: Int }
+Bookmark is Json { is_saved = true }
+
+fn key_for(show: ShowNumber) -> Text { "{prefix}{show}" }
+
+fn load(key: Str) -> Bookmark? { json.try_decode<Bookmark>(try Storage.get(:local, key)) }
+
+// This asks the browser each time, since a tab that was asleep may not have heard of a try.
+pub fn tries_of(show: ShowNumber) -> Tries { load(key_for(show))?.spots else [] }
+
+pub fn pick_new_show() -> ShowNumber {
+  loop {
+    show: ShowNumber = 1 + Random.below(last_show)
+    if tries_of(show).is_empty() { return show }
+  }
+}
+
+// Adds any tries that aren't remembered yet. Returns false, and says so, if storage is full.
+pub fn keep(show: ShowNumber, spots: Tries) -> ignorable Bool {
+  // Whatever the caller has, a try that's remembered is never replaced or dropped.
+  claim before save(saved_show, bookmark) {
+    last tries_of(saved_show) returned remembered and bookmark.spots.starts_with(remembered)
+  }
+
+  others = newest_first().filter(((key, _)) => key != key_for(show))
+  turn = (others.first()?.1 else 0) + 1
+  if not save(show, Bookmark { spots: first_tries(tries_of(show), spots), turn }) {
+    toasts.show("Your try couldn't be saved on this device.", kind: :error, duration: 0s)
+    return false
+  }
+
+  for i in most_shows - 1..others.size { _ = Storage.set(:local, others[i].0, none) }
+
+  true
+}
+
+fn save(show: ShowNumber, bookmark: Bookmark) -> Bool {
+  Storage.set(:local, key_for(show), json.encode(bookmark))
+}
+
+// The key and the turn of each show that's remembered.
+fn newest_first() -> List<(Text, Int)> {
+  keys = Storage.keys(:local).filter(key => key.starts_with(prefix))
+  keys.filter_map(key => (copy key, (try load(key)).turn)).sorted_by(((_, turn)) => -turn)
+}
+
+// An earlier version kept one show for each tab, and a tab that's still open may have one.
 data Progress { show: ShowNumber, spots: List<Spot> } where spots.size <= act_count
 
 Progress is Json
@@ -13,17 +68,15 @@ Progress is Json
 data Saved { progress: Progress? = none }
 Saved is Json
 
-// Each tab has its own, since two can play at once.
 live saved = storage.slot("junk-pile-show", Saved {}, area: :session)
 
-pub fn keep(card: Scorecard) {
-  @saved.set(Saved { progress: Progress { show: card.show, spots: card.spots() } })
+task move_tabs_own_show {
+  progress = @saved.value.progress else return
+  if keep(progress.show, progress.spots) { @saved.set(Saved {}) }
 }
 
-pub fn forget() { @saved.set(Saved {}) }
-
-// This is none if no show was under way, or if a link names another.
-pub fn resume(linked: ShowNumber?) -> Scorecard? {
+// This is none if the tab has no show from that version, or if a link names another.
+pub fn tabs_own_card(linked: ShowNumber?) -> Scorecard? {
   progress = try @saved.value.progress
   if linked is some(show) and show != progress.show { return none }
   Scorecard.replay(progress.show, progress.spots)

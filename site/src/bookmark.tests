@@ -8,8 +8,11 @@ with test_tabs
 
 const guess = Spot { along: 110, height: 116 }
 const matinee_guess = Spot { along: 150, height: 140 }
-const tried = "That heap has already been tried in another tab, and the first try stands."
 const played = "This show has been played before, and its first tries stand."
+
+fn tried(act: Act) -> Text {
+  "The {act.name}'s heap has been tried already, and the first try stands."
+}
 
 test "a try outlasts a tab that's closed at once" {
   first = open_show(show: 412)
@@ -57,7 +60,7 @@ test "of two tabs at the same heap, the first to switch on stands" {
   place_lamp(second, Spot { along: 114, height: 100 })
   light_from(first, guess)
   second.click("Switch on the lamp")
-  expect second.is_visible(tried) and not first.is_visible(tried)
+  expect second.is_visible(tried(:rehearsal)) and not first.is_visible(tried(:rehearsal))
   expect scores(second) == "77 – – – – 77" and act_in_play(second) == "Matinee"
 
   light_from(second, matinee_guess)
@@ -123,7 +126,7 @@ fn Model.take_step(edit self, edit seat: Seat, step: Step) {
       spot = Spot.nearest(shown.answer.along + 3 * @try_count, shown.answer.height)
       light_from(seat.tab, spot)
       if @points(seat.show).size > seat.act {
-        expect seat.tab.is_visible(tried)
+        expect seat.tab.is_visible(tried(shown.act))
         @expect_next_unmarked(edit seat)
       } else {
         @firsts.get_or_insert(seat.show, []).push(shown.points_from(spot))

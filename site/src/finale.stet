@@ -41,6 +41,9 @@ pub view Finale() {
       <p>
         "You scored {total} of {most_points} in show {game.card.show}. Your best is {max(total, preferences.best_total)}."
       </p>
+      if game.was_played_before {
+        <p>"This show has been played before, and its first tries stand."</p>
+      }
     </hgroup>
     <div class="segmented" role="group" aria-label="Whose shadows">
       <button aria-pressed={not @shows_dancers} on.click={@shows_dancers = false}>

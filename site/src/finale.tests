@@ -2,16 +2,16 @@ import test_tabs { BrowserTab, css, role, wait }
 import ./acts { Act }
 import ./cells
 import ./helpers { light_from, open_show, place_lamp }
-import ./puzzle { Puzzle }
+import ./puzzle { Puzzle, ShowNumber }
 import ./rail { Spot }
 import ./ray_model { Tracer }
 
 with test_tabs
 
 // Gets the first `right` acts exactly, and stands the lamp on the wrong side for the rest.
-fn play(tab: BrowserTab, right: Int) {
+fn play(tab: BrowserTab, right: Int, show: ShowNumber = 7) {
   for act in Act.all {
-    answer = Puzzle(7, act).answer
+    answer = Puzzle(show, act).answer
     light_from(tab, if Int(act) < right { answer } else { Spot { ..answer, along: -answer.along } })
     tab.click("Skip")
     tab.click(if act is :encore { "Curtain call" } else { "Next heap" })
@@ -36,10 +36,10 @@ test "the best total outlasts its tab and a worse show, and a new show starts fr
   first = open_show()
   play(first, 2)
   first.close()
-  tab = open_show()
-  play(tab, 1)
+  tab = open_show(show: 31)
+  play(tab, 1, show: 31)
   expect tab.texts(css(".finale hgroup p"))
-    == ["You scored 100 of 500 in show 7. Your best is 200."]
+    == ["You scored 100 of 500 in show 31. Your best is 200."]
 
   tab.click("Start a new show")
   expect tab.texts(css(".acts b, .total b")) == ["–", "–", "–", "–", "–", "0"]

@@ -1,10 +1,11 @@
 // The state of play, and the only code that changes it.
 import router
+import widgets/toasts
 import ./acts { Act }
 import ./bookmark
 import ./motion { animate }
 import ./preferences
-import ./puzzle { Puzzle, ShowNumber, last_show }
+import ./puzzle { Puzzle, ShowNumber }
 import ./rail { Spot }
 import ./round { Round }
 import ./scorecard { Scorecard }
@@ -15,9 +16,12 @@ import ./sound
 // act comes the curtain call, where the dancers are bowing.
 pub type Phase = studying | pulling_back | showing | gathering | exploring | bowing
 
-pub var card = bookmark.resume(linked_show()) else Scorecard(linked_show() else random_show())
+pub var card = opening_card()
 pub var round = opening_round(@card)
-pub var phase = if @card.next_act() is none { Phase.bowing } else { Phase.studying }
+pub var phase = opening_phase(@card)
+
+// Whether the show was over before this page opened.
+pub var was_played_before = @phase is :bowing
 
 // How far the camera has pulled back, and how bright the lamp is, each from 0 to 1.
 pub var pulled_back = 0.0
@@ -47,31 +51,57 @@ pub live shadow = if @is_lit and @round.lamp is some(spot) {
 
 fn linked_show() -> ShowNumber? { ShowNumber.of(try router.query("show")?.to_int()) }
 
-fn random_show() -> ShowNumber { 1 + Random.below(last_show) }
+fn opening_card() -> Scorecard {
+  linked = linked_show()
+  var opened = bookmark.tabs_own_card(linked) else Scorecard(linked else bookmark.pick_new_show())
+  opened.catch_up(bookmark.tries_of(opened.show))
+  opened
+}
 
-// After a reload, the show goes on from its first unmarked act.
+// From a show's first try, history and bookmarks lead back to it.
+task put_show_in_address {
+  run while @round.mark is not none or not @card.rounds.is_empty()
+
+  if linked_show() != @card.show { router.replace("?show={@card.show}") }
+}
+
+// A show goes on from its first unmarked act.
 fn opening_round(resumed: Scorecard) -> Round {
   act = resumed.next_act() else return resumed.rounds[Int(Act.encore)]
   Round(Puzzle(resumed.show, act))
 }
 
+fn opening_phase(resumed: Scorecard) -> Phase {
+  if resumed.next_act() is none { :bowing } else { :studying }
+}
+
 pub fn go_on() {
   if @phase is not :exploring { return }
-  if @card.next_act() is some(act) { begin(act) } else { @phase = :bowing }
+  _ = catch_up()
+  begin_next_act()
+}
+
+// Returns true, and tells the player, if another tab has tried the heap that was due.
+fn catch_up() -> Bool {
+  due = @card.next_act() else return false
+  @card.catch_up(bookmark.tries_of(@card.show))
+  if @card.next_act() == due { return false }
+  toasts.show("The {due.name}'s heap has been tried already, and the first try stands.")
+  true
 }
 
 pub fn start_show() {
   // A reload shouldn't go back to the show that has ended.
   if linked_show() is not none { router.replace("?") }
-  bookmark.forget()
-  @card = Scorecard(random_show())
-  begin(:rehearsal)
+  @card = Scorecard(bookmark.pick_new_show())
+  @was_played_before = false
+  begin_next_act()
 }
 
-fn begin(act: Act) {
+fn begin_next_act() {
   send_lamp_to.stop()
-  @round = Round(Puzzle(@card.show, act))
-  @phase = :studying
+  @round = opening_round(@card)
+  @phase = opening_phase(@card)
   @pulled_back = 0.0
   @glow = 0.0
   show_stage()
@@ -105,16 +135,20 @@ pub action send_lamp_to(spot: Spot) {
 }
 
 pub fn switch_on() {
-  if not @round.switch_on() { return }
-  save_try()
-  play_reveal()
+  if @phase is not :studying or @round.lamp is none { return }
+  if catch_up() {
+    begin_next_act()
+  } else if @round.switch_on() {
+    save_try()
+    play_reveal()
+  }
 }
 
 // A try is saved at once, though the card on show doesn't get it until the lamp is lit.
 fn save_try() {
   var marked = copy @card
   marked.record(@round)
-  bookmark.keep(marked)
+  bookmark.keep(marked.show, marked.spots())
   if marked.next_act() is none { preferences.note_total(marked.total()) }
 }
 

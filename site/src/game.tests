@@ -136,7 +136,7 @@ test "a link to another show starts that one" {
   expect tab.texts(css(".acts [aria-current], .poster figcaption")) == ["Rehearsal –", "Waltz"]
 }
 
-test "a saved show is taken up, unless it's one that nobody could have played" {
+test "an earlier version's saved show is taken up, unless it's one that nobody could have played" {
   spot = `{"along":-131,"height":108}`
   (show, spots, acts) = each(
     (7, spot, "100 – – – –"),
@@ -191,10 +191,10 @@ test "a new show has its own heaps, and its link leads a friend to the same ones
 
 test "two tabs play at once, and the one that ends worse doesn't lower the best total" {
   set_time_limit(120s)
-  (worse, better) = (open_show(), open_show())
+  (worse, better) = (open_show(), open_show(show: 31))
   for act in Act.all {
     light_from(worse, rail.middle)
-    light_from(better, Puzzle(7, act).answer)
+    light_from(better, Puzzle(31, act).answer)
     for tab in [better, worse] {
       tab.click("Skip")
       tab.click(if act is :encore { "Curtain call" } else { "Next heap" })

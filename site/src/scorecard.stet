@@ -8,6 +8,17 @@ import ./scoring { full_marks }
 pub const act_count = 5
 pub const most_points = act_count * full_marks
 
+// Where the lamp was switched on, for each of a show's acts so far.
+pub type Tries = List<Spot> where it.size <= act_count
+
+// Every try that the browser remembers stands. A tab's own count only for the acts after those.
+pub fn first_tries(remembered: Tries, own: Tries) -> Tries {
+  claim result.size == max(remembered.size, own.size) and result.starts_with(remembered)
+  claim every i in remembered.size..own.size { result[i] == own[i] }
+
+  remembered + own[min(remembered.size, own.size)..]
+}
+
 pub type Scorecard { pub readonly show: ShowNumber, pub readonly rounds: List<Round> }
   // Each act counts once, in order, and only after its lamp was switched on.
   claim @rounds.size <= act_count
@@ -40,12 +51,23 @@ pub fn Scorecard.replay(show: ShowNumber, spots: [Spot]) -> Scorecard {
   card
 }
 
-// Where each act's lamp was switched on.
-pub fn Scorecard.spots(self) -> List<Spot> {
+pub fn Scorecard.spots(self) -> Tries {
   claim result.size == @rounds.size
   claim every i in 0..@rounds.size { @rounds[i].mark?.spot == result[i] }
 
   @rounds.map(round => round.mark?.spot else panic("a card has only marked rounds"))
+}
+
+// Takes in the tries that the browser remembers, which another tab may have made.
+pub fn Scorecard.catch_up(edit self, remembered: Tries) {
+  claim @show == old @show and @rounds.size == max(remembered.size, old @rounds.size)
+  claim every i in 0..remembered.size { @rounds[i].mark?.spot == remembered[i] }
+  claim every i in remembered.size..old @rounds.size {
+    @rounds[i].mark?.spot == old @rounds[i].mark?.spot
+  }
+
+  spots = first_tries(remembered, @spots())
+  if spots != @spots() { self = Scorecard.replay(@show, spots) }
 }
 
 // This is none once the show is over.
