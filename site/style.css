@@ -50,8 +50,10 @@ h1 { margin: 0; font-size: 1.4rem; color: var(--paper) }
 
 .tools { display: flex }
 
-/* In their usual corner, toasts would cover the lamp's buttons. */
-.studio:has(.panel) .toasts { --toasts-inset: 4rem auto auto 1rem }
+/* In their usual corner, toasts would cover the lamp's buttons. A phone has no better place. */
+@media (min-width: 46.01rem) and (min-height: 32.01rem) {
+  .studio:has(.panel) .toasts { --toasts-inset: 4rem auto auto 1rem }
+}
 
 .help { width: min(38rem, 100vw - 2rem); max-width: none; background: var(--dusk) }
 .help h2 { font: 700 1.5rem var(--font-heading); color: var(--paper); outline: none }

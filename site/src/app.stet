@@ -1,5 +1,6 @@
 import widgets/toasts
 import widgets/tooltips
+import ./bookmark
 import ./caption { Caption }
 import ./finale { Finale }
 import ./game
@@ -8,6 +9,9 @@ import ./masthead { Masthead }
 import ./panel { Panel }
 import ./poster { Poster }
 import ./stage { Stage }
+
+// Nothing picks a show without asking whether it's remembered.
+claim never uses Random except [bookmark.pick_new_show]
 
 view Page() {
   <main class="studio dark" on.keydown={keys.press(event)}>

@@ -1,7 +1,6 @@
 // What the browser remembers of each show, so that no tab loses a try or gives another.
 import json { Json }
 import storage
-import widgets/toasts
 import ./puzzle { ShowNumber, last_show }
 import ./rail { Spot }
 import ./scorecard { Scorecard, Tries, act_count, first_tries }
@@ -25,14 +24,16 @@ fn load(key: Str) -> Bookmark? { json.try_decode<Bookmark>(try Storage.get(:loca
 pub fn tries_of(show: ShowNumber) -> Tries { load(key_for(show))?.spots else [] }
 
 pub fn pick_new_show() -> ShowNumber {
+  claim Storage.get(key: key_for(result)) returned none
+
   loop {
     show: ShowNumber = 1 + Random.below(last_show)
-    if tries_of(show).is_empty() { return show }
+    if Storage.get(:local, key_for(show)) is none { return show }
   }
 }
 
-// Adds any tries that aren't remembered yet. Returns false, and says so, if storage is full.
-pub fn keep(show: ShowNumber, spots: Tries) -> ignorable Bool {
+// Adds any tries that aren't remembered yet. Returns false if storage is full.
+pub fn keep(show: ShowNumber, spots: Tries) -> Bool {
   // Whatever the caller has, a try that's remembered is never replaced or dropped.
   claim before save(saved_show, bookmark) {
     last tries_of(saved_show) returned remembered and bookmark.spots.starts_with(remembered)
@@ -40,11 +41,7 @@ pub fn keep(show: ShowNumber, spots: Tries) -> ignorable Bool {
 
   others = newest_first().filter(((key, _)) => key != key_for(show))
   turn = (others.first()?.1 else 0) + 1
-  if not save(show, Bookmark { spots: first_tries(tries_of(show), spots), turn }) {
-    toasts.show("Your try couldn't be saved on this device.", kind: :error, duration: 0s)
-    return false
-  }
-
+  if not save(show, Bookmark { spots: first_tries(tries_of(show), spots), turn }) { return false }
   for i in most_shows - 1..others.size { _ = Storage.set(:local, others[i].0, none) }
 
   true

@@ -1,5 +1,5 @@
 import random
-import test_tabs { BrowserTab, css, open_tab }
+import test_tabs { BrowserTab, css, open_blank_tab, open_tab }
 import ./acts { Act }
 import ./helpers { act_in_play, light_from, open_show, place_lamp, scores }
 import ./puzzle { Puzzle }
@@ -170,4 +170,123 @@ test "whatever three tabs do, each heap keeps its first try and gets no other" {
     var newcomer = Seat { tab: open_show(show: show), show }
     model.expect_next_unmarked(edit newcomer)
   }
+}
+
+test "a tab whose encore has been tried goes to the curtain call, and sets no best total" {
+  first = open_blank_tab()
+  remember(first, 412, [guess, matinee_guess, guess, guess])
+  first.visit("/?show=412")
+  second = open_show(show: 412)
+  light_from(first, guess)
+  light_from(second, Puzzle(412, :encore).answer)
+  expect second.is_visible(tried(:encore))
+  expect second.texts(css(".finale hgroup p"))
+    == ["You scored 272 of 500 in show 412. Your best is 272."]
+}
+
+fn remember(tab: BrowserTab, show: ShowNumber, spots: Tries, turn: Int = 1) {
+  tab.store(:local, key_for(show), json.encode(Bookmark { spots, turn }), is_heard: false)
+}
+
+test "a tab that slept through another's try gives no second one" {
+  tab = open_show(show: 412)
+  remember(tab, 412, [guess])
+  light_from(tab, Spot { along: 114, height: 100 })
+  expect tab.is_visible(tried(:rehearsal)) and scores(tab) == "77 – – – – 77"
+}
+
+test "the 500 shows that were tried most recently are remembered, and no others" {
+  set_time_limit(120s)
+  tab = open_blank_tab()
+  remember(tab, 412, [guess], turn: 1)
+  remember(tab, 7, [guess], turn: 2)
+  for turn in 3..=499 { remember(tab, 2000 - turn, [guess], turn: turn) }
+
+  // Show 412 is tried again, 31 is the 500th, and 32 is one too many. Show 7 is only looked at.
+  for show in [412, 31, 7, 32] {
+    tab.visit("/?show={show}")
+    if show == 7 { expect act_in_play(tab) == "Matinee" } else { light_from(tab, matinee_guess) }
+  }
+
+  expect tab.stored_keys(:local).count(key => key.starts_with(prefix)) == 500
+  for (show, act) in [(7, "Rehearsal"), (1997, "Matinee"), (32, "Matinee"), (412, "Premiere")] {
+    tab.visit("/?show={show}")
+    expect act_in_play(tab) == act
+  }
+}
+
+test "a new show starts from nothing after one that was played before" {
+  set_time_limit(120s)
+  tab = open_blank_tab()
+  remember(tab, 7, [guess; 5])
+  tab.visit("/?show=7")
+  tab.click("Start a new show")
+  expect scores(tab) == "– – – – – 0" and tab.address() == "/"
+  for act in Act.all {
+    light_from(tab, guess)
+    tab.click("Skip")
+    tab.click(if act is :encore { "Curtain call" } else { "Next heap" })
+  }
+
+  expect tab.address().starts_with("/?show=") and not tab.is_visible(played)
+  tab.reload()
+  expect tab.is_visible(played)
+}
+
+test "with storage full, play goes on with a notice, and is saved once there's room" {
+  tab = open_show(show: 412)
+  tab.set_storage_full(true)
+  for spot in [guess, matinee_guess] {
+    light_from(tab, spot)
+    tab.click("Skip")
+    tab.click("Next heap")
+  }
+
+  expect tab.count(css(".toast"), showing: "Your try couldn't be saved on this device.") == 1
+  expect scores(tab) == "77 81 – – – 158"
+  tab.set_storage_full(false)
+  light_from(tab, guess)
+  expect scores(open_show(show: 412)) == "77 81 51 – – 209"
+}
+
+test "a try that couldn't be saved never replaces one that another tab saved" {
+  unsaved = open_show(show: 412)
+  unsaved.set_storage_full(true)
+  light_from(unsaved, Spot { along: 114, height: 100 })
+  unsaved.click("Skip")
+  unsaved.click("Next heap")
+  unsaved.set_storage_full(false)
+  light_from(open_show(show: 412), guess)
+  light_from(unsaved, matinee_guess)
+  unsaved.click("Skip")
+  expect scores(unsaved) == "77 81 – – – 158"
+  expect scores(open_show(show: 412)) == "77 81 – – – 158"
+}
+
+test "a bookmark that can't be read counts as none, and spoils no other" {
+  tab = open_blank_tab()
+  remember(tab, 412, [guess])
+  spots = each("[", `[{"along":0,"height":0}]`, "[{[json.encode(guess); 6].join(",")}]")
+  tab.store(:local, key_for(7), "\{\"spots\":{spots},\"turn\":2}")
+  tab.visit("/?show=7")
+  light_from(tab, Spot { along: -100, height: 100 })
+  tab.reload()
+  expect scores(tab) == "49 – – – – 49" and scores(open_show(show: 412)) == "77 – – – – 77"
+}
+
+test "the last version's show, best total and sound setting are kept" {
+  tab = open_blank_tab()
+  tab.store(:local, "junk-pile", `{"best_total":321,"has_sound":false}`)
+  spots = [`{"along":110,"height":116}`; 5].join(",")
+  tab.store(:session, "junk-pile-show", "\{\"progress\":\{\"show\":412,\"spots\":[{spots}]}}")
+  (opened, address) = each(("/", "/?show=412"), ("/?show=7", "/?show=7"))
+  tab.visit(opened)
+  expect tab.address() == address
+  tab.visit("/")
+  expect scores(tab) == "– – – – – 0"
+
+  other = open_show(show: 412)
+  expect scores(other).starts_with("77 ") and other.is_visible(played)
+  expect other.has_text(css(".finale"), "Your best is 321.")
+    and other.is_visible("Turn the sound on")
 }

@@ -148,8 +148,16 @@ pub fn switch_on() {
 fn save_try() {
   var marked = copy @card
   marked.record(@round)
-  bookmark.keep(marked.show, marked.spots())
+  if not bookmark.keep(marked.show, marked.spots()) { say_unsaved() }
   if marked.next_act() is none { preferences.note_total(marked.total()) }
+}
+
+// Each notice takes the last one's place, so that they don't pile up over the stage.
+action say_unsaved() {
+  restart if running
+
+  words = "Your try couldn't be saved on this device."
+  _ = await toasts.show_with_button(words, "Play on", kind: :error, duration: 0s)
 }
 
 action play_reveal() {

@@ -5,7 +5,7 @@ import ./paint/sheet { Sheet }
 
 pub view Poster() {
   task paint {
-    restart on sheet.resizes, game.shadow
+    restart on sheet.resizes, game.round.puzzle.act, game.shadow
 
     await next_draw()
     canvas = Sheet.open("poster") else return

@@ -40,6 +40,13 @@ test "in each act, the poster shows the dancer that shadows are scored against" 
   }
 }
 
+test "a tab that's moved on from a heap that was tried shows the next one's dancer" {
+  (first, second) = (open_show(), open_show())
+  for tab in [first, second] { light_from(tab, rail.middle) }
+  wait(400ms)
+  expect_dancer(second, Puzzle(7, :matinee).poster.is_dark)
+}
+
 fn expect_cells_from(tab: BrowserTab, spot: Spot) {
   played = Puzzle(7, :rehearsal)
   shadow = played.shadow_from(spot)
