@@ -86,3 +86,23 @@ test "the lamp can be sent between the two spots, and caught on the way" {
   wait(2s)
   expect reading(tab) == "The lamp is in the middle, 105 cm high."
 }
+
+test "the matinee's hint says where to look from, and what it means if the cans don't come level" {
+  tab = open_show(show: 412)
+  (width, height) = each((1280, 800), (390, 760))
+  tab.resize(width, height)
+  light_from(tab, rail.middle)
+  tab.click("Skip")
+  tab.click("Next heap")
+  words = css(".hint p")
+  expect tab.has_text(words, "From the middle of the rail, drag up and down until the red cans are")
+  expect tab.has_text(words, "never come level, the lamp stands higher or lower than the view goes")
+
+  box = tab.bounding_box(css(".hint"))
+  expect box.x >= 0.0 and box.x + box.width <= F64(width)
+  expect box.y >= 0.0 and box.y + box.height <= F64(height)
+  expect not tab.overflows_horizontally(words)
+  for other in tab.bounding_boxes(css(".studio > header, .poster, .chart, .actions")) {
+    expect not other.overlaps(box) and other.y + other.height <= F64(height)
+  }
+}
