@@ -1,8 +1,10 @@
 import test_tabs { css, wait }
+import vectors { vec2 }
+import ./camera { Camera, Shot }
 import ./cells
 import ./helpers { drag_heap, light_from, open_show, place_lamp, reading }
-import ./light { Light, wall_z }
-import ./puzzle { Puzzle }
+import ./light { Light, position_of, wall_z }
+import ./puzzle { Puzzle, ShowNumber }
 import ./rail { Spot }
 import ./ray_model { blocks }
 
@@ -106,3 +108,28 @@ test "the matinee's hint says where to look from, and what it means if the cans 
     expect not other.overlaps(box) and other.y + other.height <= F64(height)
   }
 }
+
+// Follows the hint: the height at which the red cans pass level, as the view rises through its
+// range. That's the first whole centimeter past it, or none if they never do.
+fn level_height(shown: Puzzle, along: Int) -> Int? {
+  [near, far] = shown.heap.filter(piece => piece.paint is :red) else panic("there are two red cans")
+  reach = shown.act.peephole().half_height
+  heights = List.filled_by(2 * reach + 1, i => rail.middle.height - reach + i)
+  is_near_lower = heights.map(height => {
+    lens = Camera(Shot.close_up(position_of(Spot { along, height })), vec2(800.0, 600.0))
+    lens.project(near.center()).y > lens.project(far.center()).y
+  })
+
+  heights[try is_near_lower.find(not is_near_lower[0])]
+}
+
+test "from the middle of the rail, the matinee's hint is true of any show" (show: ShowNumber) {
+  shown = Puzzle(show, :matinee)
+  match level_height(shown, 0) {
+    some(height) => expect (height - shown.answer.height).abs() <= 1
+    none => expect (shown.answer.height - rail.middle.height).abs() >= shown.act.tilt
+  }
+}
+
+expect level_height(Puzzle(412, :matinee), 0) is none
+expect level_height(Puzzle(7, :matinee), 55) is some(98 | 99)
