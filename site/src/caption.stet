@@ -16,7 +16,9 @@ fn hint(act: Act) -> Text {
   match act {
     :rehearsal => "Drag to turn it. From that spot, one red can hides the other. "
       + "You can't turn so far, so judge where they'd meet, and stand the lamp there."
-    :matinee => "Drag up and down, toward where the red cans are level. "
+    :matinee => "From the middle of the rail, drag up and down until the red cans are level: "
+      + "that's the height. "
+      + "If they never come level, the lamp stands higher or lower than the view goes. "
       + "Then see how fast they close as you turn, and carry that on."
     :premiere => "Three big cans make the head. Pipes make the limbs, and boards the costume."
     :gala => "Many of the long, thin pipes point almost straight at the winning spot."
