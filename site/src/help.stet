@@ -9,7 +9,7 @@ pub view Help(on.close) {
     <ol>
       <li>
         <b>"Turn the heap"</b>
-        " by dragging it. You can never turn it far enough to see the dancer, "
+        " by dragging it. Your view never reaches the winning spot, "
         "but the pieces gather as you get closer."
       </li>
       <li>
