@@ -30,6 +30,16 @@ test "a touch that's interrupted lets go of the lamp" {
   expect reading(tab) == "The lamp is 100 cm right, 100 cm high."
 }
 
+test "the lamp doesn't follow a mouse whose release was never reported" {
+  tab = open_show()
+  point_at_spot(tab, Spot { along: 110, height: 116 })
+  tab.pointer_down()
+
+  // This is a move to the middle of the chart, with no button down.
+  tab.fire_event(rail_chart, "pointermove")
+  expect reading(tab) == "The lamp is 110 cm right, 116 cm high."
+}
+
 test "the chart's eye follows the view" {
   tab = open_show()
   expect tab.attribute(css(".eye"), "transform") == "translate(0 81)"
