@@ -1,5 +1,5 @@
 import test_tabs { BrowserTab, css, open_tab, wait }
-import ./helpers { drag_heap, light_from, open_show, place_lamp, reading, studio }
+import ./helpers { drag_heap, light_from, open_show, place_lamp, rail_chart, reading, studio }
 import ./rail { Spot }
 
 with test_tabs
@@ -138,4 +138,36 @@ test "a reveal waits while its tab is hidden" {
 test "nothing that a person does at random breaks the page" {
   set_time_limit(120s)
   open_show().run_random_steps(60)
+}
+
+test "a mouse with no button down moves nothing, wherever it was last pressed" {
+  set_time_limit(120s)
+  (pressed, is_lit) = (each(studio, rail_chart), each(false, true))
+  tab = open_show()
+  if is_lit {
+    light_from(tab, first_answer)
+    tab.click("Skip")
+  }
+
+  // No release follows this press.
+  tab.fire_event(pressed, "pointerdown")
+  before = tab.screen()
+  for target in [pressed, studio, rail_chart] {
+    for (x, y) in [(20.0, 141.0), (150.0, 60.0)] {
+      tab.point_at(target, x, y)
+      expect tab.screen() == before
+    }
+  }
+
+  // Nor does a later drag pick it up again, unless that begins there.
+  tab.hover(css(".poster"))
+  tab.pointer_down()
+  for x in [40.0, 120.0] { tab.point_at(pressed, x, 100.0) }
+  tab.pointer_up()
+  expect tab.screen() == before
+
+  tab.pointer_down()
+  tab.point_at(pressed, 40.0, 100.0)
+  tab.pointer_up()
+  expect tab.screen() != before
 }
