@@ -1,5 +1,6 @@
 // A chart of the rail, as seen from behind the lamp. Pressing or dragging on it places the lamp.
 import ./game
+import ./pointer
 import ./rail { Peephole, Spot }
 
 // The drawing is in centimeters, with x along the rail and y down from `top`.
@@ -26,13 +27,18 @@ pub view Chart() {
     game.place_lamp(spot_under(event))
   }
 
+  fn drag(event: PointerEvent) {
+    if @holder != event.id { return }
+    if pointer.is_down(event) { game.place_lamp(spot_under(event)) } else { @holder = none }
+  }
+
   <svg
     class="chart"
     viewBox="{-half_width} 0 {2 * half_width} {height}"
     role="img"
     aria-label="The lamp's rail"
     on.pointerdown={grab(event)}
-    on.pointermove={if @holder == event.id { game.place_lamp(spot_under(event)) }}
+    on.pointermove={drag(event)}
     on.pointerup={if @holder == event.id { @holder = none }}
     on.pointercancel={@holder = none}
   >

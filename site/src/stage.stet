@@ -5,6 +5,7 @@ import extra/gestures
 import ./game
 import ./paint/sheet { Sheet }
 import ./paint/studio { paint_studio }
+import ./pointer
 
 // How far the view moves, in centimeters, for a drag across the stage's shorter side.
 const drag_reach = 190.0
@@ -22,6 +23,7 @@ pub view Stage() {
   }
 
   fn drag(event: PointerEvent) {
+    if not pointer.is_down(event) { @pointers.cancel(event) }
     motion = @pointers.move(event) else return
     moved = @slack + vec2(motion.dx, -motion.dy) * (drag_reach / min(event.width, event.height))
     whole = moved.map(F64.round)
