@@ -80,6 +80,29 @@ async function mouse(type, along, height, buttons) {
   await send("Input.dispatchMouseEvent", { type, x, y, buttons, button: buttons ? "left" : "none" })
 }
 
+// What the keys in the places of W, D, S, A and L give, by themselves and then with Shift.
+const layouts = {
+  english: ["w d s a l", "W D S A"],
+  russian: ["ц в ы ф д", "Ц В Ы Ф"],
+  greek: ["ς δ σ α λ", "Dead Δ Σ Α"],
+  hebrew: ["' ג ד ש ך", "W D S A"],
+  arabic: ["ص ي س ش م", "\u064b ] \u064d \u0650"],
+  thai: ["ไ ก ห ฟ ส", '" ฏ ฆ ฤ'],
+}
+
+async function goRound(keys, stride, shift) {
+  const views = [
+    `in the middle, ${105 + stride}`,
+    `${stride} cm right, ${105 + stride}`,
+    `${stride} cm right, 105`,
+    "in the middle, 105",
+  ]
+  for (const [i, view] of views.entries()) {
+    await press(keys[i], "WDSA"[i], { shift })
+    await expectShown(`Your viewpoint is ${view} cm high.`)
+  }
+}
+
 try {
   // A press that's never released, and then a Cyrillic keyboard.
   await openShow(412)
@@ -90,6 +113,24 @@ try {
   await press("В", "D", { shift: true })
   await expectShown("Your viewpoint is 5 cm right, 105 cm high.")
   await expectShown("The lamp is 110 cm right, 116 cm high.")
+
+  for (const [i, layout] of Object.values(layouts).entries()) {
+    const [plain, shifted] = layout.map(keys => keys.split(" "))
+    await openShow(1 + i)
+    await goRound(plain, 4, false)
+    await goRound(shifted, 1, true)
+    await mouse("mousePressed", 110, 116, 1)
+    await press(plain[4], "L")
+    await expectShown("Here's your shadow")
+  }
+
+  // A Latin letter or an arrow means what it says, wherever it is. These are AZERTY, BÉPO and Neo.
+  await openShow(100)
+  for (const [key, place] of [["z", "W"], ["é", "W"], ["ArrowLeft", "S"], ["a", "Q"]]) {
+    await press(key, place)
+  }
+  await expectShown("Your viewpoint is 4 cm left, 105 cm high.")
+  await expectShown("The lamp is 1 cm left, 105 cm high.")
 } finally {
   sessionId = undefined
   await send("Browser.close").catch(() => {})
