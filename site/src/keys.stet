@@ -25,10 +25,22 @@ pub const commands: List<Command<Order>> = [
 
 var listener = shortcuts.Listener()
 
+// A key that gives no Latin letter, as on a Cyrillic layout, stands for the one that English has
+// in its place. A name such as "ArrowLeft" has Latin letters too, so that key keeps its meaning.
+fn in_latin(event: KeyEvent) -> KeyEvent {
+  letter = event.code.strip_prefix("Key") else return event
+  if event.key != "Dead" and event.key.chars.any(is_latin) { return event }
+  KeyEvent { ..event, key: letter.lower_ascii() }
+}
+
+fn is_latin(char: Char) -> Bool {
+  char is 'a'..='z' | 'A'..='Z' | 'À'..='Ö' | 'Ø'..='ö' | 'ø'..='ʯ' | 'Ḁ'..='ỿ'
+}
+
 pub fn press(event: KeyEvent) {
   // At the curtain call the arrows are left to scroll the page.
   if game.phase is :bowing { return }
-  order = @listener.press(event, commands) else return
+  order = @listener.press(in_latin(event), commands) else return
 
   // A tap moves the lamp by a centimeter, so that every spot can be reached.
   lamp_stride = if event.repeat { stride } else { 1 }

@@ -121,7 +121,7 @@ try {
     await goRound(shifted, 1, true)
     await mouse("mousePressed", 110, 116, 1)
     await press(plain[4], "L")
-    await expectShown("Here's your shadow")
+    await expectShown("Next heap")
   }
 
   // A Latin letter or an arrow means what it says, wherever it is. These are AZERTY, BÉPO and Neo.
