@@ -8,10 +8,17 @@ import ./keys
 import ./masthead { Masthead }
 import ./panel { Panel }
 import ./poster { Poster }
+import ./sound
+import ./speaker { Speaker, WebAudio }
 import ./stage { Stage }
 
 // Nothing picks a show without asking whether it's remembered.
 claim never uses Random except [bookmark.pick_new_show]
+
+// Every note goes through the one function that asks whether the sound is on.
+claim never uses Speaker.play except [sound.pluck]
+
+with Speaker = WebAudio {}
 
 view Page() {
   <main class="studio dark" on.keydown={keys.press(event)}>

@@ -1,9 +1,6 @@
 // A click for the lamp's switch, and a music box that plays as the dancer appears.
-import browser
 import ./preferences
-
-// A browser allows sound only after a click or a key press, so this is made for the first note.
-var audio: AudioContext? = none
+import ./speaker { Speaker }
 
 // Each note has the beat that it falls on, and its pitch in semitones above middle C.
 const waltz: List<(F64, F64)> = [
@@ -36,26 +33,11 @@ pub fn click_switch() {
   pluck(31.0, 0.0, 0.03)
 }
 
-// Cuts off every note, including those that are still to come.
-pub action hush() {
-  overlap if running
-
-  context = @audio.take() else return
-  await context.close() catch _ { return }
-}
+pub fn hush() { Speaker.hush() }
 
 fn pluck(pitch: F64, delay: F64, ring: F64) {
-  if not preferences.has_sound or not window.supports("AudioContext") { return }
-  context = @audio else AudioContext()
-  @audio = context
-  start = context.current_time + delay
-  tone = OscillatorNode(context, frequency: 261.63 * (pitch / 12.0).exp2(), type: :triangle)
-  volume = GainNode(context, gain: 0.0)
-  volume.gain.set_value_at_time(0.0, start)
-  volume.gain.linear_ramp_to_value_at_time(0.1, start + 0.005)
-  volume.gain.exponential_ramp_to_value_at_time(0.0005, start + ring)
-  tone.connect(volume)
-  volume.connect(context.destination)
-  tone.start(start)
-  tone.stop(start + ring)
+  claim before Speaker.play { preferences.has_sound }
+
+  if not preferences.has_sound { return }
+  Speaker.play(pitch, delay, ring)
 }
