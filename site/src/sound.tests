@@ -1,4 +1,4 @@
-import test_tabs { wait }
+import test_tabs { becomes_true, wait }
 import ./helpers { light_from, open_show }
 import ./rail { Spot }
 
@@ -23,4 +23,15 @@ test "the reveal has a click and then a tune, but no note starts while the sound
   wait(10s)
   expect tab.is_enabled("Next heap")
   expect Speaker.play.calls.size == (if has_sound { 2 + 17 } else { 0 })
+}
+
+test "turning the sound off in another tab cuts off this one's tune" {
+  (playing, other) = (open_show(show: 412), open_show())
+  light_from(playing, guess)
+  expect becomes_true(10s, () => Speaker.play.calls.size == 2 + 17)
+  hushes = Speaker.hush.calls.size
+  other.click("Turn the sound off")
+
+  // Each tab has its own speaker to hush.
+  expect Speaker.hush.calls.size == hushes + 2
 }
