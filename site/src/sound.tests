@@ -35,3 +35,29 @@ test "turning the sound off in another tab cuts off this one's tune" {
   // Each tab has its own speaker to hush.
   expect Speaker.hush.calls.size == hushes + 2
 }
+
+type Muting = here | elsewhere | while_asleep
+
+test "whenever and wherever the sound is turned off, notes are cut off and no more start" {
+  set_time_limit(120s)
+  tab = open_show(show: 412)
+  light_from(tab, guess)
+
+  // These fall before the click, before the tune, and during it.
+  wait(each(1s, 3s, 5s))
+  (notes, hushes) = (Speaker.play.calls.size, Speaker.hush.calls.size)
+  muted = `{"has_sound":false}`
+  match each(Muting.here, Muting.elsewhere, Muting.while_asleep) {
+    :here => tab.click("Turn the sound off")
+    :elsewhere => tab.store(:local, "junk-pile", muted)
+    :while_asleep => {
+      tab.hide()
+      tab.store(:local, "junk-pile", muted, is_heard: false)
+      tab.show()
+    }
+  }
+
+  expect Speaker.hush.calls.size > hushes
+  wait(8s)
+  expect tab.is_enabled("Next heap") and Speaker.play.calls.size == notes
+}
