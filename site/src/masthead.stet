@@ -4,7 +4,6 @@ import ./acts { Act }
 import ./game
 import ./help { Help }
 import ./preferences
-import ./sound
 
 pub view Masthead() {
   var shows_help = false
@@ -39,16 +38,11 @@ pub view Masthead() {
 }
 
 view SoundSwitch() {
-  fn toggle() {
-    preferences.set_sound(not preferences.has_sound)
-    sound.hush()
-  }
-
   <button
     class="ghost icon"
     aria-label={if preferences.has_sound { "Turn the sound off" } else { "Turn the sound on" }}
     data-tip="Sound"
-    on.click={toggle()}
+    on.click={preferences.set_sound(not preferences.has_sound)}
   >
     <Icon name={if preferences.has_sound { icons.volume_2 } else { icons.volume_x }}/>
   </button>

@@ -15,3 +15,11 @@ pub fn set_sound(is_on: Bool) { @saved.change(it => it.has_sound = is_on) }
 pub fn note_total(total: Int) {
   @saved.change(it => it.best_total = max(it.best_total, total))
 }
+
+// A tab that's frozen, or kept for the Back button, doesn't hear what others save.
+task read_on_waking {
+  loop {
+    await Window.wait_for(["visibilitychange"])
+    @saved.read_again()
+  }
+}

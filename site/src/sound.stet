@@ -35,6 +35,13 @@ pub fn click_switch() {
 
 pub fn hush() { Speaker.hush() }
 
+// The sound may be turned off in any tab, while this one has notes still to come.
+task keep_quiet {
+  run while not preferences.has_sound
+
+  hush()
+}
+
 fn pluck(pitch: F64, delay: F64, ring: F64) {
   claim before Speaker.play { preferences.has_sound }
 

@@ -61,3 +61,12 @@ test "whenever and wherever the sound is turned off, notes are cut off and no mo
   wait(8s)
   expect tab.is_enabled("Next heap") and Speaker.play.calls.size == notes
 }
+
+test "the sound stays off in a tab that couldn't save that, even after it's been hidden" {
+  tab = open_show()
+  tab.set_storage_full(true)
+  tab.click("Turn the sound off")
+  tab.hide()
+  tab.show()
+  expect tab.is_visible("Turn the sound on")
+}
