@@ -17,8 +17,8 @@ import ./sound
 pub type Phase = studying | pulling_back | showing | gathering | exploring | bowing
 
 pub var card = opening_card()
-pub var round = opening_round(@card)
-pub var phase = opening_phase(@card)
+pub var round = next_round(@card)
+pub var phase = next_phase(@card)
 
 // Whether the show was over before this page opened.
 pub var was_played_before = @phase is :bowing
@@ -66,12 +66,12 @@ task put_show_in_address {
 }
 
 // A show goes on from its first unmarked act.
-fn opening_round(resumed: Scorecard) -> Round {
+fn next_round(resumed: Scorecard) -> Round {
   act = resumed.next_act() else return resumed.rounds[Int(Act.encore)]
   Round(Puzzle(resumed.show, act))
 }
 
-fn opening_phase(resumed: Scorecard) -> Phase {
+fn next_phase(resumed: Scorecard) -> Phase {
   if resumed.next_act() is none { :bowing } else { :studying }
 }
 
@@ -100,8 +100,8 @@ pub fn start_show() {
 
 fn begin_next_act() {
   send_lamp_to.stop()
-  @round = opening_round(@card)
-  @phase = opening_phase(@card)
+  @round = next_round(@card)
+  @phase = next_phase(@card)
   @pulled_back = 0.0
   @glow = 0.0
   show_stage()

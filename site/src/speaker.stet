@@ -4,6 +4,7 @@ import browser
 pub port Speaker {
   // `pitch` is in semitones above middle C, and the others are in seconds.
   play(pitch: F64, delay: F64, ring: F64)
+
   // Cuts off every note, including those that are still to come.
   hush()
 }
