@@ -3,8 +3,8 @@
 A puzzle in a web page. A tangle of pipes, cans and boards casts the dancer on the poster from
 just one spot, and you have to work out which.
 
-1. **Drag the heap** to turn it, or use W, A, S and D, with Shift for small steps. It never turns as
-   far as the winning direction.
+1. **Drag the heap** to turn it, or use W, A, S and D, with Shift for small steps. The view never
+   reaches the winning spot, though it may show a rough dancer.
 2. **Place the unlit lamp** on the chart, or use the arrow keys. Its height matters too.
 3. **Switch it on,** or press L. You see your shadow, and then the lamp glides to the sculptor's
    spot as the dancer gathers. After that you can move the lit lamp wherever you like.
@@ -13,6 +13,9 @@ A show has five heaps, each worth 100 points. In the first two, a pair of red ca
 winning spot. Adding `?show=7` to the address picks a show by number, so friends can play the same
 heaps. In a window that's too short for the whole page, it scrolls to the stage whenever a button
 starts something there.
+
+A key that gives no Latin letter, as on a Cyrillic layout, counts as the English one in its place.
+A mouse that moves with no button down lets go of the lamp or the heap.
 
 It's written in Stet, whose pages are experimental. It has only been tried in Chromium.
 
@@ -34,25 +37,11 @@ tried most recently. An older show is forgotten, and can be played afresh.
   switch on there, or ask it for a heap that has been tried. It then goes on with the next unmarked
   one, or the curtain call.
 - If storage is full, a notice says so, and play goes on in that tab. Once there's room, its next
-  try saves the earlier ones too, except where another tab has saved a try at the same heap.
+  try saves the earlier ones too, except where another tab has saved a try at the same heap. Until
+  then, a reload loses them.
 - A browser has no lock on its storage, so two tabs that switch on at the same heap within a few
   milliseconds may both be marked, and only one is remembered. A browser that's killed may lose its
   last minute of tries.
-
-## Questions for the owner
-
-1. **May the view show a rough dancer?** It never reaches the winning direction, but the help says
-   that you can't turn far enough to see the dancer, and sometimes you nearly can. In 8.5% of shows,
-   mostly in the rehearsal, a lamp at the nearest viewpoint earns 35 or more, which the game calls
-   "A dancer, roughly". The most found at any viewpoint is 61, in show 54786. Narrower views would
-   make the game harder, and answers farther out would change the heaps behind every shared link.
-2. **Should pieces hide each other exactly?** Each is painted whole, in the order of their middles,
-   and many run through each other. So about 4% of the sculpture, and at worst 10% in 5,000 heaps,
-   shows a piece that's behind another. Outlines, shadows and scores aren't affected. Ordering them
-   in pairs only halves that, so it would take a painter that compares depth at each pixel.
-3. **Should shadow beyond the poster cost points?** It's free now, since the spec counts the
-   poster's cells. In 1,500 heaps, counting what falls above it or to its sides took at most 5
-   points from a near miss.
 
 ## How a shadow is scored
 
@@ -62,12 +51,12 @@ those that would match with no shadow at all. Its points are that figure as a pe
 sculptor's own, rounded down and kept between 0 and 100.
 
 The grid slides along the wall with the beam, so a shadow's shape counts and its place doesn't.
-Shadow that falls beyond the grid isn't counted.
+Shadow that falls beyond the grid is free. In 1,500 heaps, that was worth at most 5 points.
 
 ## The rules, and how they're checked
 
 **The dancer appears from just one direction.** The spec gives no number for that, and a near miss
-is meant to earn some points, so the limits below are this project's own. None of this is proved.
+is meant to earn some points, so the owner has accepted the limits below. None of this is proved.
 - Checked for all 499,995 heaps, by slow/every_heap.stet: the sculptor's shadow covers at least 85%
   of the dancer, and spills at most a fifth as many cells as it covers. A lamp at the nearest
   viewpoint earns under 70 points, and one in the middle under 20.
@@ -76,7 +65,8 @@ is meant to earn some points, so the limits below are this project's own. None o
   the wrong side. Twenty-five heaps, with every pose among them, are tried every 10 cm over the
   lamp's whole range, and generated ones at eight spots each.
 
-**The inspection view never reaches the winning direction.**
+**The inspection view never reaches the winning direction.** It may show a rough dancer. In 8.5% of
+shows, a lamp at the nearest viewpoint earns 35 or more, and the most found is 61, in show 54786.
 - Proved: however the heap is turned, the viewpoint is at least 40 cm along the rail from the
   sculptor's spot. On a stage of any size, the close-up is taken from that viewpoint, and the camera
   pulls back along lines through the rail that keep the same gap, give or take rounding. Each piece
@@ -95,6 +85,8 @@ is meant to earn some points, so the limits below are this project's own. None o
 
 **Every shadow is projected from the pieces on display.** A heap is one list of solids, from which
 the stage, the wall and the score are all worked out. The threads that they hang by cast no shadow.
+Each piece is painted whole, in the order of their middles, so about 4% of the sculpture, and at
+worst 10% in 5,000 heaps, shows a piece that's behind another. Shadows and scores aren't affected.
 - Proved: the stage paints every piece of the round's heap. While the lamp glows, the wall's shadow
   is traced from the outline of each of those pieces, as cast from where the lamp stands, and from
   no other. The score takes in the same outlines, with none left out or added.
@@ -113,27 +105,44 @@ the stage, the wall and the score are all worked out. The threads that they hang
 - Proved: a scorecard takes only marked rounds of its own show, once for each act and in order. Each
   adds its own points to the total, and leaves the earlier ones as they were.
 - Proved: a card that's rebuilt from a show's marked spots has a mark at each of them, in order.
-  Saving and loading them is only tested, with reloads in each part of the reveal.
 - Only tested: until the lamp is switched on, the camera stays close, the wall stays dark and no
   score shows. The page puts each first try on the card, and offers no second. game.stet has three
   claims about this that are tried after each event of a page test.
 - Only tested: a shared link leads to the same heaps, and a worse show doesn't lower the best total,
   even from another tab.
 
+**A remembered heap's first try is its only try, and one tab never wipes out another's.**
+- Proved: the function that saves a show keeps every try that it has just read for that show. A card
+  that catches up with the remembered tries has a mark at each of them, and keeps its own for the
+  later acts. The function that picks a new show gives one that has nothing saved.
+- Only tested: reading and writing the browser's storage, forgetting all but the latest 500 shows,
+  and that a tab catches up before each try. Three tabs play, reload, close and change shows in
+  drawn orders, against a model. There are also reloads in each part of the reveal.
+
+**Nothing sounds while the sound is off.**
+- Proved: no note is started or scheduled while the tab has the sound off. The compiler checks that
+  only speaker.stet uses the browser's audio, and that its notes are all played by one function.
+- Only tested, with a fake speaker: the click and the tune start when the sound is on, and turning
+  it off in any tab hushes the notes still to come. Nothing checks what the real speaker plays.
+
+**The matinee's hint is true.** Only tested, in drawn shows: from the middle of the rail, the red
+cans come level within a centimeter of the winning height, or else that's beyond the view's reach.
+
 The proofs are about calls that return, and those about painting rely on Stet's experimental model
 of a page. No rule above rests on a check at run time. That nearer pieces are painted over
-farther ones is only tested, around the red cans. Nothing checks the music.
+farther ones is only tested, around the red cans.
 
 ## The code
 
-It's all in site/src, with the tests beside the code.
+It's all in site/src, with the tests beside the code. site/test/layouts.mjs tries other keyboard
+layouts in Chromium.
 
 | Part | Files |
 |-|-|
 | Rules, with their claims | rail, acts, cells, scoring, puzzle, round, scorecard |
 | Making a heap | poses, dancer, sculptor, mound, pieces, chance |
 | Projection | light, outline, camera, framing |
-| State | game, bookmark, keys, preferences, motion, sound |
+| State | game, bookmark, keys, pointer, preferences, motion, sound, speaker |
 | Views | app, masthead, stage, caption, poster, chart, panel, finale, help |
 | Canvas painting | paint/ |
 
