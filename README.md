@@ -24,6 +24,33 @@ It's written in Stet, whose pages are experimental. It has only been tried in Ch
     stet test --thorough --scripts    # runs the tests, which need Node 22.15 and Chromium
     stet build slow/every_heap.stet && tmp/every_heap    # checks every heap, in a few minutes
 
+## Chalk, the verdict and looking again
+
+**Chalk** marks a hunch before the try. It's free, and casts no shadow.
+
+- A click or tap chalks the piece that's painted on top there, or else the nearest within 12 pixels,
+  and another rubs it out. The drum takes no chalk, so a click on it counts as one on the bare wall.
+- A press that strays more than 6 pixels is a drag, and never chalks. A tap never turns the heap.
+- Three pieces can be chalked, each with the lowest free number. A fourth is refused, with a notice.
+  "Rub out", or R, clears them all.
+- E and Q step right and left through the hanging pieces, going round at the ends, and C chalks the
+  one that they've reached. Those are the whole sculpture, and anything else that has a thread.
+- A chalked piece shows its outline and number in every view of the stage, even behind others. The
+  numbers keep clear of each other and of the words on the stage.
+- Switching on fixes the chalk.
+
+**The verdict** says where the lamp stood, measured from the sculptor's spot. With two or three
+pieces chalked, it names each pair that lines up, or says that none does. A pair lines up if, from
+the sculptor's spot, both shadows cover some one cell of the poster's grid.
+
+**"Through the lamp",** or V, is there once the reveal is over, which always ends in the studio. It
+shows the heap from where the lit lamp stands, in front of a pale dancer who's whole and clear of
+the verdict. She keeps the poster's shape from every spot, so the pieces stretch as their shadows
+do. Whatever moves the lamp in the studio moves it the same way here.
+
+**At the curtain call,** each picture opens its heap as it was after the reveal, and "Curtain call"
+leads back. That changes nothing that's remembered.
+
 ## What the browser remembers
 
 It keeps your best total, whether the sound is on, and the first tries of the **500 shows** that you
@@ -31,6 +58,8 @@ tried most recently. An older show is forgotten, and can be played afresh.
 
 - A remembered show's link, in any tab, goes on with its next unmarked heap. A finished one opens at
   its curtain call, and says that it has been played before. There's no replay.
+- A try's chalk is remembered with it, and the try that stands keeps its own. A try from before
+  there was chalk has none, and a reload loses an untried heap's.
 - From its first try, a show's number is in the address, which adds no step to the Back button.
 - The plain address and "Start a new show" pick a show that isn't remembered.
 - If two tabs have the same heap open, the first to switch on stands. The other says so when you
