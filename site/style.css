@@ -101,6 +101,7 @@ h1 { margin: 0; font-size: 1.4rem; color: var(--paper) }
 
 .verdict { display: flex; align-items: center; gap: 1.25rem }
 .working { color: var(--faint) }
+.findings { color: var(--paper) }
 
 .points { display: grid; min-width: 3.5rem; text-align: center }
 .points b { font: 700 3rem / 1 var(--font-heading); font-variant-numeric: lining-nums; color: var(--glow) }

@@ -1,8 +1,10 @@
 // The words along the bottom of the stage: a hint while the lamp is unlit, and then the verdict.
 import ./acts { Act }
 import ./game
+import ./puzzle { Puzzle }
+import ./rail { Spot }
 import ./round { Mark }
-import ./scoring { Points, Tally }
+import ./scoring { Points }
 
 table lead(act: Act) -> Str {
   :rehearsal => "From one spot, this heap casts the poster's dancer"
@@ -35,19 +37,31 @@ table praise(points: Points) -> Str {
   else    => "Just a pile of junk"
 }
 
+fn where_it_stood(lamp: Spot, answer: Spot) -> Text {
+  (right, up) = (lamp.along - answer.along, lamp.height - answer.height)
+  along = "{right.abs()} cm {if right < 0 { "left" } else { "right" }} of"
+  height = "{up.abs()} cm {if up < 0 { "below" } else { "above" }}"
+  match (right, up) {
+    (0, 0) => "Your lamp stood on the sculptor's spot."
+    (0, _) => "Your lamp stood {height} the sculptor's."
+    (_, 0) => "Your lamp stood {along} the sculptor's."
+    else => "Your lamp stood {along} the sculptor's and {height} it."
+  }
+}
+
 pub view Caption() {
-  puzzle = game.round.puzzle
+  shown = game.round.puzzle
 
   <div class="caption" role="status">
     if game.phase is :studying {
-      <div class="hint"><h2>{lead(puzzle.act)}</h2><p>{hint(puzzle.act)}</p></div>
+      <div class="hint"><h2>{lead(shown.act)}</h2><p>{hint(shown.act)}</p></div>
     } else if game.is_lit and game.round.mark is some(mark) {
-      <Verdict mark={mark} par={puzzle.par}/>
+      <Verdict mark={mark} shown={shown}/>
     }
   </div>
 }
 
-view Verdict(mark: Mark, par: Tally) {
+view Verdict(mark: Mark, shown: Puzzle) {
   <div class="verdict">
     <p class="points">
       <b>{mark.points}</b>" "
@@ -64,8 +78,9 @@ view Verdict(mark: Mark, par: Tally) {
         } else {
           "which leaves nothing. "
         }
-        "The sculptor's leaves {par.net()}."
+        "The sculptor's leaves {shown.par.net()}."
       </p>
+      <p class="findings">{where_it_stood(mark.spot, shown.answer)}</p>
     </div>
   </div>
 }

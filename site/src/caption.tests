@@ -89,6 +89,22 @@ test "the lamp can be sent between the two spots, and caught on the way" {
   expect reading(tab) == "The lamp is in the middle, 105 cm high."
 }
 
+test "the verdict says where the lamp stood, and leaves out a part that's zero" {
+  (along, height, words) = each(
+    (110, 116, "4 cm left of the sculptor's and 16 cm above it"),
+    (200, 40, "86 cm right of the sculptor's and 60 cm below it"),
+    (114, 99, "1 cm below the sculptor's"),
+    (115, 100, "1 cm right of the sculptor's"),
+    (114, 100, "on the sculptor's spot"),
+  )
+  tab = open_show(show: 412)
+  light_from(tab, Spot.nearest(along, height))
+  tab.click("Skip")
+  expect tab.texts(css(".findings")) == ["Your lamp stood {words}."]
+  place_lamp(tab, rail.middle)
+  expect tab.texts(css(".findings")) == ["Your lamp stood {words}."]
+}
+
 test "the matinee's hint says where to look from, and what it means if the cans don't come level" {
   tab = open_show(show: 412)
   (width, height) = each((1280, 800), (390, 760))
