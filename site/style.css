@@ -62,7 +62,7 @@ h1 { margin: 0; font-size: 1.4rem; color: var(--paper) }
 
 /* The stage */
 
-.stage { grid-area: stage; position: relative; background: var(--night) }
+.stage { --edge: 1rem; grid-area: stage; position: relative; background: var(--night) }
 
 #stage {
   position: absolute;
@@ -75,7 +75,11 @@ h1 { margin: 0; font-size: 1.4rem; color: var(--paper) }
 
 #stage:active { cursor: grabbing }
 
-.skip { position: absolute; top: 1rem; right: 1rem }
+.skip, .notes { position: absolute; top: var(--edge); right: var(--edge) }
+
+.notes { color: var(--faint); font-variant-numeric: tabular-nums; text-align: end; text-shadow: 0 0 0.25rem var(--night); pointer-events: none }
+.notes p { margin: 0 }
+.viewpoint { color: var(--sky) }
 
 .caption {
   grid-area: stage;
@@ -169,10 +173,11 @@ h1 { margin: 0; font-size: 1.4rem; color: var(--paper) }
 }
 
 .chart { width: 100%; cursor: crosshair; touch-action: none; user-select: none }
-.chart text { font-size: 13px; text-anchor: middle; fill: var(--faint) }
+.chart text { font-size: 14px; text-anchor: middle; fill: var(--faint) }
 
 .ruler rect { fill: var(--night); stroke: var(--seam) }
 .ruler path { stroke: var(--seam); stroke-width: 0.7 }
+.ruler .level { text-anchor: end }
 .ruler .track { stroke: #5b6577; stroke-width: 3; stroke-linecap: round }
 
 .peephole rect { fill: #86c5dd18; stroke: var(--sky); stroke-dasharray: 4 3 }
@@ -240,6 +245,8 @@ h1 { margin: 0; font-size: 1.4rem; color: var(--paper) }
   .acts, .panel h2 { display: none }
   .total { margin-inline-start: auto }
 
+  .stage { --edge: 0.4rem }
+  .notes { font-size: 0.8rem }
   .bill { margin: 0.6rem 0 0 0.75rem }
   .caption { grid-area: caption; place-self: center start; margin: 0.6rem 0.75rem 0; font-size: 0.8rem }
   .caption > * { padding: 0; border: 0; background: none }

@@ -1,5 +1,7 @@
 import test_tabs { css, open_tab }
-import ./helpers { drag_heap, open_show, place_lamp, point_at_spot, rail_chart, reading }
+import ./helpers {
+  drag_heap, light_from, open_show, place_lamp, point_at_spot, rail_chart, reading,
+}
 
 with test_tabs
 
@@ -45,4 +47,32 @@ test "the chart's eye follows the view" {
   expect tab.attribute(css(".eye"), "transform") == "translate(0 81)"
   drag_heap(tab, -390.0, -290.0)
   expect tab.attribute(css(".eye"), "transform") == "translate(65 116)"
+}
+
+test "each number for height is level with a lamp that's so high" {
+  tab = open_show()
+  expect tab.texts(css(".level")) == ["55", "105", "155"]
+  for i, level in [55, 105, 155] {
+    place_lamp(tab, Spot.nearest(-200, level))
+    number = tab.bounding_boxes(css(".level"))[i]
+    head = tab.bounding_boxes(css(".lamp circle"))[0]
+    expect (number.y + number.height / 2.0 - head.y - head.height / 2.0).abs() < 2.0
+    expect number.x >= tab.bounding_box(rail_chart).x - 1.0 and not number.overlaps(head)
+  }
+}
+
+test "the pins' labels keep clear of the lamp, wherever it goes" {
+  set_time_limit(120s)
+  (along, level) = each((110, 116), (114, 100), (200, 40), (-200, 170), (-200, 80))
+  tab = open_show(show: 412)
+  light_from(tab, Spot.nearest(along, level))
+  tab.click("Skip")
+  whole = tab.bounding_box(rail_chart)
+  for (x, y) in [(114, 100), (along, level), (along - 20, 170), (along + 20, 170), (140, 150)] {
+    place_lamp(tab, Spot.nearest(x, y))
+    for label in tab.bounding_boxes(css(".pin text")) {
+      expect not tab.bounding_boxes(css(".lamp > *, .level")).any(part => part.overlaps(label))
+      expect whole.x <= label.x and label.x + label.width <= whole.x + whole.width
+    }
+  }
 }

@@ -58,6 +58,12 @@ pub view Stage() {
     on.pointercancel={@pointers.cancel(event)}
   ></canvas>
 
+  if game.phase is :studying {
+    <div class="notes">
+      <p class="viewpoint">"Your viewpoint is {game.round.eye.describe()}."</p>
+    </div>
+  }
+
   // This is far from the other buttons, so that a double click on one of them can't land on it.
   if game.is_revealing {
     <button class="skip" on.click={game.skip_reveal()}>"Skip"</button>

@@ -1,4 +1,4 @@
-import test_tabs { BrowserTab, open_tab, wait }
+import test_tabs { BrowserTab, css, open_tab, wait }
 import ./camera { Camera }
 import ./framing
 import ./helpers { drag_heap, light_from, open_show, place_lamp, reading, studio }
@@ -15,6 +15,15 @@ test "dragging turns the heap, but only as far as the peephole allows" {
   drag_heap(tab, 390.0, 290.0)
   drag_heap(tab, 390.0, 290.0)
   expect tab.name_of(studio) == "The heap. Your viewpoint is 65 cm left, 140 cm high."
+}
+
+test "the viewpoint is written out until the lamp is switched on" {
+  tab = open_show()
+  expect tab.is_visible("Your viewpoint is in the middle, 105 cm high.")
+  for key in ["a", "shift+w"] { tab.press(key) }
+  expect tab.is_visible("Your viewpoint is 4 cm left, 106 cm high.")
+  light_from(tab, rail.middle)
+  expect tab.count(css(".viewpoint")) == 0
 }
 
 test "a drag that's interrupted lets go of the heap" {
