@@ -1,5 +1,6 @@
 // One act as it's played: the player turns the heap, places the lamp, and switches it on once.
 import ./acts { least_gap }
+import ./chalk { Chalk, no_chalk }
 import ./puzzle { Puzzle }
 import ./rail { Spot }
 import ./scoring { Points, Tally }
@@ -13,12 +14,14 @@ pub type Round {
   pub readonly eye: Spot,
   // This is none until the player has placed the lamp.
   pub readonly lamp: Spot?,
+  pub readonly chalk: Chalk,
   // This is none while the lamp is unlit.
   pub readonly mark: Mark?,
 }
   claim @puzzle.act.peephole().has(@eye)
   // However the heap is turned, the view stays well away from the winning direction.
   claim (@puzzle.answer.along - @eye.along).abs() >= least_gap
+  claim @chalk.fits(@puzzle.heap)
   // A mark is for the shadow that the heap casts from the marked spot.
   claim if @mark is some(mark) {
     mark.tally == @puzzle.tally_from(mark.spot)
@@ -27,8 +30,9 @@ pub type Round {
 
 pub fn Round.new(puzzle: Puzzle) -> Round {
   claim identical(result.puzzle, puzzle) and result.lamp is none and result.mark is none
+  claim result.chalk == no_chalk
 
-  Round { puzzle, eye: rail.middle, lamp: none, mark: none }
+  Round { puzzle, eye: rail.middle, lamp: none, chalk: no_chalk, mark: none }
 }
 
 pub fn Round.look_from(edit self, along: Int, height: Int) {
@@ -43,6 +47,14 @@ pub fn Round.place_lamp(edit self, spot: Spot) {
   claim identical(self, Round { ..old self, lamp: spot })
 
   @lamp = spot
+}
+
+// Switching on fixes the chalk. Chalk that doesn't fit the heap is ignored too.
+pub fn Round.set_chalk(edit self, wanted: Chalk) {
+  claim identical(self, Round { ..old self, chalk: @chalk })
+  claim @chalk == (if @mark is none and wanted.fits(@puzzle.heap) { wanted } else { old @chalk })
+
+  if @mark is none and wanted.fits(@puzzle.heap) { @chalk = wanted }
 }
 
 // Returns false if the lamp hasn't been placed, or is on already.

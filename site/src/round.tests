@@ -21,3 +21,15 @@ test "turning the heap toward the answer stops at the edge of the peephole" {
   round.look_from(round.puzzle.answer.along, 170)
   expect round.eye.along.abs() == 40 and round.eye.height == 125
 }
+
+test "chalk costs nothing, and is fixed once the lamp is on" {
+  hunch = Chalk { holders: [3, none, 50] }
+  var round = Round(Puzzle(412, :rehearsal))
+  round.set_chalk(hunch)
+  round.set_chalk(Chalk { holders: [3, 9999, 50] })
+  round.place_lamp(Spot { along: 110, height: 116 })
+  expect round.switch_on() and round.points() == 77
+
+  round.set_chalk(no_chalk)
+  expect round.chalk == hunch
+}
