@@ -2,7 +2,8 @@
 // direction of a viewpoint on the lamp's rail.
 import vectors { Vec2, vec2, vec3 }
 import ./light { heap_center }
-import ./pieces { Point }
+import ./outline { Outline }
+import ./pieces { Piece, Point }
 
 pub data Shot {
   viewpoint: Point,
@@ -52,6 +53,23 @@ pub fn Camera.scale_at(self, point: Point) -> F64 { @focal_length / @depth_of(po
 pub fn Camera.project(self, point: Point) -> Vec2<F64> {
   offset = point - @eye
   @origin + vec2(offset.dot(@right), -offset.dot(@up)) * @scale_at(point)
+}
+
+pub fn Camera.outline_of(self, piece: Piece) -> Outline {
+  Outline.around(piece.corners().map(corner => @project(corner)))
+}
+
+// The order in which a heap's pieces are painted. The drum is under everything else, however near
+// its middle is.
+pub fn Camera.back_to_front(self, heap: [Piece]) -> List<Int> {
+  claim every i in result { 0 <= i < heap.size }
+  claim every i in 0..heap.size { result.has(i) }
+
+  order = List.filled_by(
+    heap.size,
+    i => (heap[i].kind != :drum, -(heap[i].center() - @eye).length(), i),
+  )
+  order.sorted().map(((_, _, i)) => i)
 }
 
 // The camera draws nothing that's closer to it than this.

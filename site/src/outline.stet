@@ -37,6 +37,20 @@ pub fn Outline.covers(self, point: Vec2<F64>) -> Bool {
   true
 }
 
+// This is 0 for a point that the outline covers.
+pub fn Outline.distance_to(self, point: Vec2<F64>) -> F64 {
+  if @covers(point) { 0.0 } else { (@nearest_on_edge(point) - point).length() }
+}
+
+pub fn Outline.nearest_on_edge(self, point: Vec2<F64>) -> Vec2<F64> {
+  on_sides = List.filled_by(@corners.size, i => {
+    (from, to) = (@corners[i], @corners[(i + 1) % @corners.size])
+    from.mix(to, ((point - from).dot(to - from) / (to - from).length_squared()).clamp(0.0, 1.0))
+  })
+
+  on_sides.min_by(place => (place - point).length()) else panic("a piece has an outline")
+}
+
 // The bottom left and top right corners of a box around the outline.
 pub fn Outline.bounds(self) -> (Vec2<F64>, Vec2<F64>) {
   first = @corners.first() else Vec2.zero()

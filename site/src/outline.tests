@@ -13,3 +13,10 @@ test "an outline covers its points, and its corners are among them" (pairs: List
   expect outline.corners.all(corner => points.has(corner))
   if outline.corners.size >= 3 { expect points.all(point => outline.covers(point)) }
 }
+
+test "a point's distance is to the nearest side or corner, and is 0 inside" {
+  square = Outline.around([vec2(0.0, 0.0), vec2(10.0, 0.0), vec2(10.0, 10.0), vec2(0.0, 10.0)])
+  expect square.distance_to(vec2(4.0, 9.0)) == 0.0
+  expect square.distance_to(vec2(-2.0, 5.0)) == 2.0
+  expect square.distance_to(vec2(13.0, 14.0)) == 5.0
+}

@@ -3,7 +3,6 @@ import browser
 import vectors { Vec2 }
 import ../camera { Camera }
 import ../mound
-import ../outline { Outline }
 import ../pieces { Piece, Point, middle_of, normal_of }
 import ./shading { Color, Lighting, color_of, css }
 import ./sheet { Sheet }
@@ -21,15 +20,9 @@ pub fn Painter.paint_all(self, heap: [Piece]) {
   }
 
   @paint_threads(heap)
-
-  // The drum is under everything else, however near its middle is.
-  order = List.filled_by(
-    heap.size,
-    i => (heap[i].kind != :drum, -(heap[i].center() - @camera.eye).length(), i),
-  )
-  sorted = order.sorted()
-  for at, (_, _, i) in sorted {
-    invariant every j in 0..at { Painter.paint(self, heap[sorted[j].2]) called }
+  order = @camera.back_to_front(heap)
+  for at, i in order {
+    invariant every j in 0..at { Painter.paint(self, heap[order[j]]) called }
 
     @paint(heap[i])
   }
@@ -47,7 +40,7 @@ fn Painter.paint_threads(self, heap: [Piece]) {
 }
 
 pub fn Painter.paint(self, piece: Piece) {
-  outline = Outline.around(@on_screen(piece.corners())).corners
+  outline = @camera.outline_of(piece).corners
   @sheet.stroke(ink, @camera.scale_at(piece.center()) * 0.45, () => @sheet.trace(outline))
   if piece.kind is :board { @paint_board(piece) } else { @paint_round(piece, outline) }
 }
