@@ -3,6 +3,7 @@ import router
 import widgets/toasts
 import ./acts { Act }
 import ./bookmark
+import ./chalk { no_chalk }
 import ./motion { animate }
 import ./preferences
 import ./puzzle { Puzzle, ShowNumber }
@@ -116,6 +117,25 @@ pub fn move_eye(right: Int, up: Int) {
   }
 }
 
+pub fn toggle_chalk(piece: Int) {
+  if @phase is not :studying { return }
+  toggled = @round.chalk.toggled(piece) else return say_chalk_is_used_up()
+  say_chalk_is_used_up.stop()
+  @round.set_chalk(toggled)
+}
+
+pub fn rub_out() {
+  say_chalk_is_used_up.stop()
+  @round.set_chalk(no_chalk)
+}
+
+action say_chalk_is_used_up() {
+  restart if running
+
+  words = "Only three pieces can be chalked. Rub one out first."
+  _ = await toasts.show_with_button(words, "OK", duration: 5s)
+}
+
 pub fn move_lamp(right: Int, up: Int) {
   from = @round.lamp else rail.middle
   place_lamp(Spot.nearest(from.along + right, from.height + up))
@@ -136,6 +156,7 @@ pub action send_lamp_to(spot: Spot) {
 
 pub fn switch_on() {
   if @phase is not :studying or @round.lamp is none { return }
+  say_chalk_is_used_up.stop()
   if catch_up() {
     begin_next_act()
   } else if @round.switch_on() {

@@ -12,6 +12,23 @@ pub fn drag_heap(tab: BrowserTab, x: F64, y: F64) {
   tab.pointer_up()
 }
 
+// Pixels on the stage of show 412's rehearsal, in the opening view at 1280 by 800.
+pub const near_red_can = (580.0, 137.0)
+pub const far_red_can = (415.0, 130.0)
+pub const lone_pipe = (688.0, 141.0)
+pub const cream_can = (457.0, 132.0)
+
+pub fn click_at(tab: BrowserTab, pixels: [(F64, F64)]) {
+  for (x, y) in pixels {
+    tab.point_at(studio, x, y)
+    tab.pointer_down()
+    tab.pointer_up()
+  }
+}
+
+// What the stage says is chalked, before the try.
+pub fn chalked(tab: BrowserTab) -> Text { tab.texts(css(".chalked")).join("") }
+
 // Drags the heap as far as it goes toward a spot, on a stage of any size.
 pub fn turn_toward(tab: BrowserTab, spot: Spot) {
   box = tab.bounding_box(studio)

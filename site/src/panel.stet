@@ -1,4 +1,5 @@
 // The controls beside the stage.
+import ./chalk { no_chalk }
 import ./chart { Chart }
 import ./game { Phase }
 import ./scoring
@@ -66,6 +67,13 @@ view Actions() {
       if game.round.puzzle.act is :encore { "Curtain call" } else { "Next heap" }
     </button>
   } else {
+    <button
+      disabled={game.round.chalk == no_chalk}
+      data-tip="Rub out all the chalk"
+      on.click={game.rub_out()}
+    >
+      "Rub out"
+    </button>
     <button class="primary" disabled={game.round.lamp is none} on.click={game.switch_on()}>
       "Switch on the lamp"
     </button>

@@ -90,6 +90,10 @@ pub fn square_to(axis: Point) -> Point {
   axis.cross(other).normalize_or_zero()
 }
 
+pub fn Piece.describe(self) -> Text {
+  "{if @paint is :rust { "rusty" } else { @paint.name }} {@kind.name}"
+}
+
 pub fn Piece.corners(self) -> List<Point> { @foot + @head }
 
 pub fn Piece.center(self) -> Point { middle_of(@foot).mix(middle_of(@head), 0.5) }

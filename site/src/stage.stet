@@ -1,17 +1,20 @@
 // The big picture of the studio, where dragging turns the heap, or later moves the lit lamp.
 import browser
 import vectors { Vec2, vec2 }
-import extra/gestures
+import ./camera { Camera }
+import ./framing
 import ./game
 import ./paint/sheet { Sheet }
 import ./paint/studio { paint_studio }
-import ./pointer
+import ./picking
+import ./pointer { Presses }
+import ./round { Round }
 
 // How far the view moves, in centimeters, for a drag across the stage's shorter side.
 const drag_reach = 190.0
 
 pub view Stage() {
-  var pointers = gestures.Pointers.new()
+  var presses = Presses()
 
   // The view moves in whole centimeters, and this is what's left over from a drag.
   var slack: Vec2<F64> = vec2(0.0, 0.0)
@@ -23,8 +26,8 @@ pub view Stage() {
   }
 
   fn drag(event: PointerEvent) {
-    if not pointer.is_down(event) { @pointers.cancel(event) }
-    motion = @pointers.move(event) else return
+    if not pointer.is_down(event) { @presses.cancel(event) }
+    motion = @presses.move(event) else return
     moved = @slack + vec2(motion.dx, -motion.dy) * (drag_reach / min(event.width, event.height))
     whole = moved.map(F64.round)
     @slack = moved - whole
@@ -32,6 +35,13 @@ pub view Stage() {
 
     // Pulling the heap's front to the right shows more of its left side.
     if game.phase is :studying { game.move_eye(-right, -up) } else { game.move_lamp(right, up) }
+  }
+
+  fn lift(event: PointerEvent) {
+    pixel = @presses.lift(event) else return
+    if game.phase is not :studying { return }
+    close_up = Camera(framing.shot_for(game.round, 0.0), vec2(event.width, event.height))
+    game.toggle_chalk(picking.piece_at(game.round.puzzle.heap, close_up, pixel) else return)
   }
 
   task paint {
@@ -52,15 +62,16 @@ pub view Stage() {
     role="img"
     aria-label={@description}
     on.mount={sheet.watch_size(element)}
-    on.pointerdown={if event.button == 0 { @pointers.press(event) }}
+    on.pointerdown={if event.button == 0 { @presses.press(event) }}
     on.pointermove={drag(event)}
-    on.pointerup={@pointers.lift(event)}
-    on.pointercancel={@pointers.cancel(event)}
+    on.pointerup={lift(event)}
+    on.pointercancel={@presses.cancel(event)}
   ></canvas>
 
   if game.phase is :studying {
     <div class="notes">
       <p class="viewpoint">"Your viewpoint is {game.round.eye.describe()}."</p>
+      <p class="chalked" aria-live="polite">{list_chalk(game.round)}</p>
     </div>
   }
 
@@ -68,4 +79,10 @@ pub view Stage() {
   if game.is_revealing {
     <button class="skip" on.click={game.skip_reveal()}>"Skip"</button>
   }
+}
+
+fn list_chalk(played: Round) -> Text {
+  heap = played.puzzle.heap
+  names = played.chalk.numbered().map(((number, piece)) => "{number} {heap[piece].describe()}")
+  if names.is_empty() { "" } else { "Chalked: {names.join(", ")}." }
 }

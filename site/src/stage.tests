@@ -1,7 +1,10 @@
 import test_tabs { BrowserTab, css, open_tab, wait }
 import ./camera { Camera }
 import ./framing
-import ./helpers { drag_heap, light_from, open_show, place_lamp, reading, studio }
+import ./helpers {
+  chalked, click_at, cream_can, drag_heap, far_red_can, light_from, lone_pipe, near_red_can,
+  open_show, place_lamp, reading, studio,
+}
 import ./light { Light }
 import ./puzzle { Puzzle }
 import ./rail { Spot }
@@ -113,4 +116,82 @@ test "the dashed line and the lamp are drawn where the player put the lamp" {
   housing = camera_for(tab, played, 1.0).project(light.heap_center.mix(source, 1.07))
   teal = tab.color_at(studio, housing.x, housing.y)
   expect teal.g > teal.r + 20 and teal.g > 55
+}
+
+const opening_view = "Your viewpoint is in the middle, 105 cm high."
+const used_up = "Only three pieces can be chalked. Rub one out first."
+
+test "three pieces take the lowest free numbers, and a fourth is refused" {
+  tab = open_show(show: 412)
+  expect tab.is_disabled("Rub out")
+  click_at(tab, [near_red_can, far_red_can, lone_pipe])
+  expect chalked(tab) == "Chalked: 1 red can, 2 red can, 3 rusty pipe."
+  expect tab.is_visible(opening_view) and not tab.is_visible(used_up)
+
+  click_at(tab, [cream_can, cream_can])
+  expect chalked(tab) == "Chalked: 1 red can, 2 red can, 3 rusty pipe."
+  expect tab.count(css(".toast"), showing: used_up) == 1
+
+  click_at(tab, [near_red_can, cream_can])
+  expect chalked(tab) == "Chalked: 1 cream can, 2 red can, 3 rusty pipe."
+  tab.click("Rub out")
+  expect chalked(tab) == ""
+
+  // The button had the focus when it was disabled, and the keys still work.
+  tab.press("d")
+  expect tab.is_visible("Your viewpoint is 4 cm right, 105 cm high.")
+}
+
+test "a click may miss a little or slip a little, but a drag never chalks" {
+  tab = open_show(show: 412)
+  click_at(tab, [(730.0, 148.0)])
+  expect chalked(tab) == ""
+  click_at(tab, [(712.0, 148.0)])
+  expect chalked(tab) == "Chalked: 1 rusty pipe."
+
+  tab.point_at(studio, 580.0, 137.0)
+  tab.pointer_down()
+  tab.point_at(studio, 584.0, 137.0)
+  tab.pointer_up()
+  expect chalked(tab) == "Chalked: 1 rusty pipe, 2 red can." and tab.is_visible(opening_view)
+
+  tab.point_at(studio, 415.0, 130.0)
+  tab.pointer_down()
+  tab.point_at(studio, 355.0, 130.0)
+  expect tab.is_visible("Your viewpoint is 15 cm right, 105 cm high.")
+  tab.point_at(studio, 415.0, 130.0)
+  tab.pointer_up()
+  expect chalked(tab) == "Chalked: 1 rusty pipe, 2 red can." and tab.is_visible(opening_view)
+}
+
+test "for a mouse and a finger alike, a press is a tap up to 6 pixels and a drag beyond" {
+  (is_finger, slip) = (each(false, true), each(6.0, 7.0))
+  tab = open_show(show: 412)
+  if is_finger {
+    tab.finger_down(studio, 580.0, 137.0)
+    tab.finger_move(studio, 580.0 + slip, 137.0)
+    tab.finger_up()
+  } else {
+    tab.point_at(studio, 580.0, 137.0)
+    tab.pointer_down()
+    tab.point_at(studio, 580.0 + slip, 137.0)
+    tab.pointer_up()
+  }
+
+  expect chalked(tab) == (if slip == 6.0 { "Chalked: 1 red can." } else { "" })
+  expect tab.is_visible(opening_view) == (slip == 6.0)
+}
+
+test "two fingers, a touch that's interrupted and the right button chalk nothing" {
+  tab = open_show(show: 412)
+  tab.finger_down(studio, 580.0, 137.0)
+  tab.finger_down(studio, 415.0, 130.0, finger: 2)
+  for finger in [2, 1] { tab.finger_up(finger: finger) }
+
+  tab.finger_down(studio, 688.0, 141.0)
+  tab.cancel_touch()
+  tab.right_click(studio)
+  expect chalked(tab) == ""
+  tab.tap(studio)
+  expect chalked(tab) != ""
 }
