@@ -18,6 +18,11 @@ pub fn Shot.close_up(viewpoint: Point) -> Shot {
   Shot { viewpoint, distance: 1.0, focus: vec2(0.0, -17.0), span: vec2(176.0, 176.0) }
 }
 
+// A box of pixels, from its top left corner to its bottom right.
+pub data Area { low: Vec2<F64>, high: Vec2<F64> }
+
+pub fn Area.nearest(self, pixel: Vec2<F64>) -> Vec2<F64> { pixel.min(@high).max(@low) }
+
 pub type Camera {
   pub readonly eye: Point,
   right: Point,

@@ -1,9 +1,10 @@
 // The big picture of the studio, where dragging turns the heap, or later moves the lit lamp.
 import browser
 import vectors { Vec2, vec2 }
-import ./camera { Camera }
+import ./camera { Area, Camera }
 import ./framing
 import ./game
+import ./paint/marks
 import ./paint/sheet { Sheet }
 import ./paint/studio { paint_studio }
 import ./picking
@@ -49,12 +50,14 @@ pub view Stage() {
       game.round.puzzle.act,
       game.round.eye,
       game.round.lamp,
+      game.round.chalk,
       game.pulled_back,
       game.glow
 
     await next_draw()
     canvas = Sheet.open("stage") else return
-    paint_studio(canvas, game.round, game.pulled_back, game.glow)
+    lens = paint_studio(canvas, game.round, game.pulled_back, game.glow)
+    marks.paint_chalk(canvas, lens, game.round, clear_area())
   }
 
   <canvas
@@ -85,4 +88,19 @@ fn list_chalk(played: Round) -> Text {
   heap = played.puzzle.heap
   names = played.chalk.numbered().map(((number, piece)) => "{number} {heap[piece].describe()}")
   if names.is_empty() { "" } else { "Chalked: {names.join(", ")}." }
+}
+
+// The part of the stage that's below whatever is along its top, and above the caption. On a small
+// screen the caption is off the stage.
+fn clear_area() -> Area {
+  whole = box_of("#stage") else panic("the stage is on the page")
+  top = box_of(".stage > :not(canvas)")?.high.y else whole.low.y
+  words = box_of(".caption") else panic("the caption is on the page")
+  bottom = if words.low.x < whole.high.x { min(words.low.y, whole.high.y) } else { whole.high.y }
+  Area { low: vec2(whole.low.x, top) - whole.low, high: vec2(whole.high.x, bottom) - whole.low }
+}
+
+fn box_of(selector: Str) -> Area? {
+  box = (try document.query_selector(selector)).get_bounding_client_rect()
+  Area { low: vec2(box.left, box.top), high: vec2(box.right, box.bottom) }
 }

@@ -10,8 +10,8 @@ import ./scrap { Painter }
 import ./shading { Lighting }
 import ./sheet { Sheet }
 
-// `pulled_back` and `glow` each go from 0 to 1 during the reveal.
-pub fn paint_studio(sheet: Sheet, round: Round, pulled_back: F64, glow: F64) {
+// `pulled_back` and `glow` each go from 0 to 1 during the reveal. Returns the camera that it used.
+pub fn paint_studio(sheet: Sheet, round: Round, pulled_back: F64, glow: F64) -> Camera {
   // The heap is only seen through the shot for this round, which keeps off the winning direction.
   claim before Painter.paint(painter, _) {
     any framing.shot_for(framed, how_far) returned shot {
@@ -61,4 +61,6 @@ pub fn paint_studio(sheet: Sheet, round: Round, pulled_back: F64, glow: F64) {
     in_daylight = Painter { sheet, camera, lighting: Lighting { ..lighting, glow: 0.0 } }
     for part in lamp_parts(lamp.source) { in_daylight.paint(part) }
   }
+
+  camera
 }
