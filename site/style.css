@@ -247,6 +247,10 @@ h1 { margin: 0; font-size: 1.4rem; color: var(--paper) }
 
   .stage { --edge: 0.4rem }
   .notes { font-size: 0.8rem }
+
+  /* These would cover the top of the heap, so they're left for screen readers. */
+  .chalked, .pointed { position: absolute; width: 1px; height: 1px; overflow: hidden; clip-path: inset(50%) }
+
   .bill { margin: 0.6rem 0 0 0.75rem }
   .caption { grid-area: caption; place-self: center start; margin: 0.6rem 0.75rem 0; font-size: 0.8rem }
   .caption > * { padding: 0; border: 0; background: none }

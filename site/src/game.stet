@@ -1,10 +1,14 @@
 // The state of play, and the only code that changes it.
 import router
+import vectors { vec2 }
 import widgets/toasts
 import ./acts { Act }
 import ./bookmark
+import ./camera { Camera }
 import ./chalk { no_chalk }
+import ./framing
 import ./motion { animate }
+import ./picking { Side }
 import ./preferences
 import ./puzzle { Puzzle, ShowNumber }
 import ./rail { Spot }
@@ -23,6 +27,9 @@ pub var phase = next_phase(@card)
 
 // Whether the show was over before this page opened.
 pub var was_played_before = @phase is :bowing
+
+// The piece that the keys have stepped to, while the heap is being studied.
+pub var pointed: Int? = none
 
 // How far the camera has pulled back, and how bright the lamp is, each from 0 to 1.
 pub var pulled_back = 0.0
@@ -117,16 +124,30 @@ pub fn move_eye(right: Int, up: Int) {
   }
 }
 
+pub fn point_to_next(side: Side) {
+  if @phase is not :studying { return }
+
+  // The pieces are in the same order on a stage of any size.
+  close_up = Camera(framing.shot_for(@round, 0.0), vec2(1.0, 1.0))
+  @pointed = picking.next_to(picking.hanging_in_order(@round.puzzle.heap, close_up), @pointed, side)
+}
+
 pub fn toggle_chalk(piece: Int) {
   if @phase is not :studying { return }
+  if @pointed != piece { @pointed = none }
   toggled = @round.chalk.toggled(piece) else return say_chalk_is_used_up()
   say_chalk_is_used_up.stop()
   @round.set_chalk(toggled)
 }
 
 pub fn rub_out() {
-  say_chalk_is_used_up.stop()
+  put_chalk_down()
   @round.set_chalk(no_chalk)
+}
+
+fn put_chalk_down() {
+  @pointed = none
+  say_chalk_is_used_up.stop()
 }
 
 action say_chalk_is_used_up() {
@@ -156,7 +177,7 @@ pub action send_lamp_to(spot: Spot) {
 
 pub fn switch_on() {
   if @phase is not :studying or @round.lamp is none { return }
-  say_chalk_is_used_up.stop()
+  put_chalk_down()
   if catch_up() {
     begin_next_act()
   } else if @round.switch_on() {

@@ -1,8 +1,16 @@
 // The whole game can be played from the keyboard.
 import widgets/shortcuts { Command }
 import ./game
+import ./picking { Side }
 
-pub type Order = move_lamp(right: Int, up: Int) | move_eye(right: Int, up: Int) | switch_on | skip
+pub type Order =
+  | move_lamp(right: Int, up: Int)
+  | move_eye(right: Int, up: Int)
+  | point(Side)
+  | chalk
+  | rub_out
+  | switch_on
+  | skip
 
 const stride = 4
 
@@ -19,6 +27,10 @@ pub const commands: List<Command<Order>> = [
   Command { id: :move_lamp(1, 0), label: "Slide the lamp right", keys: "right" },
   Command { id: :move_lamp(0, 1), label: "Raise the lamp", keys: "up" },
   Command { id: :move_lamp(0, -1), label: "Lower the lamp", keys: "down" },
+  Command { id: :point(:left), label: "Step to the piece on the left", keys: "q" },
+  Command { id: :point(:right), label: "Step to the piece on the right", keys: "e" },
+  Command { id: :chalk, label: "Chalk it, or rub it out", keys: "c" },
+  Command { id: :rub_out, label: "Rub out all the chalk", keys: "r" },
   Command { id: :switch_on, label: "Switch on the lamp", keys: "l" },
   Command { id: :skip, label: "Skip the reveal", keys: "escape" },
 ]
@@ -47,6 +59,9 @@ pub fn press(event: KeyEvent) {
   match order {
     :move_lamp(right, up) => game.move_lamp(right * lamp_stride, up * lamp_stride)
     :move_eye(right, up) => game.move_eye(right, up)
+    :point(side) => game.point_to_next(side)
+    :chalk => if not event.repeat and game.pointed is some(piece) { game.toggle_chalk(piece) }
+    :rub_out => game.rub_out()
     :switch_on => game.switch_on()
     :skip => game.skip_reveal()
   }

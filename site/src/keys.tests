@@ -1,5 +1,5 @@
 import test_tabs { BrowserTab, css, role }
-import ./helpers { open_show, place_lamp, reading, studio }
+import ./helpers { chalked, open_show, place_lamp, reading, studio }
 import ./rail
 
 with test_tabs
@@ -55,6 +55,38 @@ test "the keys reach every view and every spot, since each has a step of a centi
   moves = commands.filter(command => command.id is not :switch_on)
   steps = moves.map(command => step_of(thing, command.keys, tab))
   for step in [(1, 0), (-1, 0), (0, 1), (0, -1)] { expect steps.has(step) }
+}
+
+// Steps with a key until the stage says that it has reached such a piece.
+fn step_to(tab: BrowserTab, key: Str, name: Str) {
+  for _ in 0..130 {
+    tab.press(key)
+    if tab.is_visible("At the {name}.") { return }
+  }
+
+  panic("the keys never reached it")
+}
+
+test "the keys step through the pieces, chalk them and rub them out" {
+  set_time_limit(120s)
+  tab = open_show(show: 412)
+  tab.press("c")
+  expect chalked(tab) == ""
+
+  // The lone pipe is the farthest to the right. A key that's held chalks it once.
+  tab.press("q")
+  tab.key_down("c")
+  tab.key_repeat("c")
+  tab.key_up("c")
+  step_to(tab, "q", "red can")
+  tab.press("c")
+  expect chalked(tab) == "Chalked: 1 rusty pipe, 2 red can."
+  step_to(tab, "e", "rusty pipe")
+  step_to(tab, "q", "red can")
+  tab.press("c")
+  expect chalked(tab) == "Chalked: 1 rusty pipe."
+  tab.press("r")
+  expect chalked(tab) == "" and tab.texts(css(".pointed")) == [""]
 }
 
 test "the help lists the keys, which do nothing while it's open" {

@@ -1,7 +1,8 @@
 import vectors { vec2 }
+import ./acts { Act }
 import ./camera { Shot }
 import ./light { position_of }
-import ./puzzle { Puzzle }
+import ./puzzle { Puzzle, ShowNumber }
 import ./rail { Spot }
 import ./ray_model { blocks, lamp_at, wall_point }
 
@@ -54,3 +55,26 @@ test "of the pieces that a ray meets, a click takes the one whose middle is near
 
   expect overlaps >= 5
 }
+
+test "the keys reach every piece that hangs, from left to right" (
+  show: ShowNumber,
+  act: Act,
+  eye: Spot,
+) {
+  heap = Puzzle(show, act).heap
+  lens = camera_at(act.peephole().nearest(eye.along, eye.height))
+  order = hanging_in_order(heap, lens)
+  for i, piece in heap {
+    is_sculpture = heap[..=i].all(other => other.kind is not :drum)
+    expect order.count(it => it == i)
+      == (if is_sculpture or piece.center().y >= 80.0 { 1 } else { 0 })
+  }
+
+  across = order.map(i => lens.project(heap[i].center()).x)
+  expect across == across.sorted()
+}
+
+const starts: List<Int?> = [none, 8, 3, 5]
+
+expect starts.map(piece => next_to([8, 3, 5], piece, :right)) == [8, 3, 5, 8]
+expect starts.map(piece => next_to([8, 3, 5], piece, :left)) == [5, 5, 8, 3]

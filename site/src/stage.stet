@@ -51,12 +51,14 @@ pub view Stage() {
       game.round.eye,
       game.round.lamp,
       game.round.chalk,
+      game.pointed,
       game.pulled_back,
       game.glow
 
     await next_draw()
     canvas = Sheet.open("stage") else return
     lens = paint_studio(canvas, game.round, game.pulled_back, game.glow)
+    if game.pointed is some(piece) { marks.paint_ring(canvas, lens, game.round.puzzle.heap[piece]) }
     marks.paint_chalk(canvas, lens, game.round, clear_area())
   }
 
@@ -75,6 +77,9 @@ pub view Stage() {
     <div class="notes">
       <p class="viewpoint">"Your viewpoint is {game.round.eye.describe()}."</p>
       <p class="chalked" aria-live="polite">{list_chalk(game.round)}</p>
+      <p class="pointed" aria-live="polite">
+        if game.pointed is some(piece) { "At the {game.round.puzzle.heap[piece].describe()}." }
+      </p>
     </div>
   }
 

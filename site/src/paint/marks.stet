@@ -2,7 +2,9 @@
 import browser
 import vectors { Vec2, vec2 }
 import ../camera { Area, Camera }
+import ../dancer { toward }
 import ../outline { Outline }
+import ../pieces { Piece }
 import ../round { Round }
 import ./sheet { Sheet }
 
@@ -14,6 +16,8 @@ const colors: List<Text> = ["#fff27a", "#7ff0ff", "#ffa8ec"]
 // A number is written on a disc, and these are in pixels.
 const disc_radius = 10.0
 const disc_spacing = 24.0
+
+const ring_gap = 5.0
 
 // The numbers stay within `clear`, which is the part of the stage that has no words over it.
 pub fn paint_chalk(sheet: Sheet, camera: Camera, round: Round, clear: Area) {
@@ -28,6 +32,15 @@ pub fn paint_chalk(sheet: Sheet, camera: Camera, round: Round, clear: Area) {
   }
 
   for i, (number, _) in chalked { paint_number(sheet, number, discs[i]) }
+}
+
+// A dashed ring goes round the piece that the keys have reached, clear of any chalk on it.
+pub fn paint_ring(sheet: Sheet, camera: Camera, piece: Piece) {
+  steps = List.filled_by(8, i => toward(F64(i) * 45.0, ring_gap))
+  corners = camera.outline_of(piece).corners.flat_map(corner => steps.map(step => corner + step))
+  sheet.pen.set_line_dash([6, 4])
+  draw_line(sheet, "#ffffff", () => sheet.trace(Outline.around(corners).corners))
+  sheet.pen.set_line_dash([])
 }
 
 // A dark edge lets a line show against any color.

@@ -85,3 +85,14 @@ test "a chalked piece's outline shows behind other pieces" with test_tabs {
   for _ in 0..16 { tab.press("d") }
   expect chalk_around(tab, turned.outline_of(heap[buried])) == 1
 }
+
+test "a ring shows which piece the keys have reached" with test_tabs {
+  tab = open_show(show: 412)
+  corners = camera_at(rail.middle).outline_of(piece_under(lone_pipe)).corners
+  tip = corners.max_by(corner => corner.x) else panic("it has no outline")
+  for (key, is_ringed) in [("q", true), ("q", false), ("e", true), ("r", false)] {
+    tab.press(key)
+    colors_beside = List.filled_by(9, i => tab.color_at(studio, tip.x + 4.5, tip.y + F64(i - 4)))
+    expect colors_beside.any(color => color.b > 200) == is_ringed
+  }
+}
