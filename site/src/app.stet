@@ -5,15 +5,20 @@ import ./caption { Caption }
 import ./finale { Finale }
 import ./game
 import ./keys
+import ./light { Light }
 import ./masthead { Masthead }
 import ./panel { Panel }
 import ./poster { Poster }
+import ./round { Round }
 import ./sound
 import ./speaker { Speaker, WebAudio }
 import ./stage { Stage }
 
 // Nothing picks a show without asking whether it's remembered.
 claim never uses Random except [bookmark.pick_new_show]
+
+// Whether pieces line up is only worked out as a try is marked.
+claim never uses Light.lines_up except [Round.switch_on]
 
 // Every note goes through the one function that asks whether the sound is on.
 claim never uses Speaker.play except [sound.pluck]

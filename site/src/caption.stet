@@ -1,5 +1,6 @@
 // The words along the bottom of the stage: a hint while the lamp is unlit, and then the verdict.
 import ./acts { Act }
+import ./chalk { Pair }
 import ./game
 import ./puzzle { Puzzle }
 import ./rail { Spot }
@@ -49,6 +50,15 @@ fn where_it_stood(lamp: Spot, answer: Spot) -> Text {
   }
 }
 
+fn name_pairs(pairs: [Pair]) -> Text {
+  names = pairs.map(((one, other)) => "{one} and {other}")
+  match names {
+    [] => "No pair of chalked pieces lines up."
+    [only] => "Pieces {only} line up."
+    [first, ..] => "Pieces {first} line up, as do {names[1..].join(", and ")}."
+  }
+}
+
 pub view Caption() {
   shown = game.round.puzzle
 
@@ -56,12 +66,12 @@ pub view Caption() {
     if game.phase is :studying {
       <div class="hint"><h2>{lead(shown.act)}</h2><p>{hint(shown.act)}</p></div>
     } else if game.is_lit and game.round.mark is some(mark) {
-      <Verdict mark={mark} shown={shown}/>
+      <Verdict mark={mark} shown={shown} chalk_count={game.round.chalk.numbered().size}/>
     }
   </div>
 }
 
-view Verdict(mark: Mark, shown: Puzzle) {
+view Verdict(mark: Mark, shown: Puzzle, chalk_count: Int) {
   <div class="verdict">
     <p class="points">
       <b>{mark.points}</b>" "
@@ -80,7 +90,10 @@ view Verdict(mark: Mark, shown: Puzzle) {
         }
         "The sculptor's leaves {shown.par.net()}."
       </p>
-      <p class="findings">{where_it_stood(mark.spot, shown.answer)}</p>
+      <p class="findings">
+        {where_it_stood(mark.spot, shown.answer)}
+        if chalk_count >= 2 { " {name_pairs(mark.pairs)}" }
+      </p>
     </div>
   </div>
 }

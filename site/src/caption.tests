@@ -2,7 +2,10 @@ import test_tabs { css, wait }
 import vectors { vec2 }
 import ./camera { Camera, Shot }
 import ./cells
-import ./helpers { drag_heap, light_from, open_show, place_lamp, reading }
+import ./helpers {
+  click_at, cream_can, drag_heap, far_red_can, findings, light_from, lone_pipe, near_red_can,
+  open_show, place_lamp, reading,
+}
 import ./light { Light, position_of, wall_z }
 import ./puzzle { Puzzle, ShowNumber }
 import ./rail { Spot }
@@ -100,10 +103,44 @@ test "the verdict says where the lamp stood, and leaves out a part that's zero" 
   tab = open_show(show: 412)
   light_from(tab, Spot.nearest(along, height))
   tab.click("Skip")
-  expect tab.texts(css(".findings")) == ["Your lamp stood {words}."]
+  expect findings(tab) == "Your lamp stood {words}."
   place_lamp(tab, rail.middle)
-  expect tab.texts(css(".findings")) == ["Your lamp stood {words}."]
+  expect findings(tab) == "Your lamp stood {words}."
 }
+
+test "the verdict names the pair that lines up, and nothing changes its words" {
+  tab = open_show(show: 412)
+  click_at(tab, [near_red_can, far_red_can, lone_pipe])
+  place_lamp(tab, Spot { along: 110, height: 116 })
+  expect not tab.screen().contains("line up")
+  tab.click("Switch on the lamp")
+  click_at(tab, [near_red_can])
+  tab.click("Skip")
+  words = "Your lamp stood 4 cm left of the sculptor's and 16 cm above it. Pieces 1 and 2 line up."
+  expect tab.texts(css(".points b")) == ["77"] and findings(tab) == words
+
+  click_at(tab, [near_red_can, far_red_can, (405.0, 267.0), (503.0, 306.0)])
+  for key in ["e", "c", "r"] { tab.press(key) }
+  place_lamp(tab, rail.middle)
+  expect findings(tab) == words
+}
+
+test "the verdict speaks of pairs only if two or three pieces are chalked" {
+  pixels = [near_red_can, far_red_can, cream_can, lone_pipe]
+  (clicks, words) = each(
+    ("0", ""),
+    ("012", " Pieces 1 and 2 line up, as do 1 and 3, and 2 and 3."),
+    ("03", " No pair of chalked pieces lines up."),
+    ("3013", " Pieces 2 and 3 line up."),
+  )
+  tab = open_show(show: 412)
+  click_at(tab, clicks.bytes.map(digit => pixels[digit - '0']))
+  light_from(tab, Spot { along: 114, height: 100 })
+  tab.click("Skip")
+  expect findings(tab) == "Your lamp stood on the sculptor's spot.{words}"
+}
+
+expect name_pairs([(1, 3), (2, 3)]) == "Pieces 1 and 3 line up, as do 2 and 3."
 
 test "the matinee's hint says where to look from, and what it means if the cans don't come level" {
   tab = open_show(show: 412)

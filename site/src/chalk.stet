@@ -1,4 +1,5 @@
 // The player's hunch: up to three of a heap's pieces, each with a number.
+import ./light { Light }
 import ./pieces { Piece }
 
 pub const most_chalked = 3
@@ -61,4 +62,28 @@ pub fn Chalk.fits(self, heap: [Piece]) -> Bool {
   }
 
   true
+}
+
+// Two of the chalk's numbers, with the lower one first.
+pub type Pair = (Int, Int)
+
+const every_pair: List<Pair> = [(1, 2), (1, 3), (2, 3)]
+
+pub fn Chalk.lined_up(self, heap: [Piece], light: Light) -> List<Pair> {
+  require @fits(heap)
+  claim every a in 1..=most_chalked {
+    every b in 1..=most_chalked {
+      result.has((a, b))
+        == (a < b
+          and @holders[a - 1] is some(one)
+          and @holders[b - 1] is some(other)
+          and light.lines_up(heap[one], heap[other]))
+    }
+  }
+
+  every_pair.filter(((a, b)) => {
+    @holders[a - 1] is some(one)
+      and @holders[b - 1] is some(other)
+      and light.lines_up(heap[one], heap[other])
+  })
 }

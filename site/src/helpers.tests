@@ -29,6 +29,9 @@ pub fn click_at(tab: BrowserTab, pixels: [(F64, F64)]) {
 // What the stage says is chalked, before the try.
 pub fn chalked(tab: BrowserTab) -> Text { tab.texts(css(".chalked")).join("") }
 
+// What the verdict says of the lamp's place and of the chalk.
+pub fn findings(tab: BrowserTab) -> Text { tab.texts(css(".findings")).join("") }
+
 // Drags the heap as far as it goes toward a spot, on a stage of any size.
 pub fn turn_toward(tab: BrowserTab, spot: Spot) {
   box = tab.bounding_box(studio)

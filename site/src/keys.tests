@@ -1,5 +1,5 @@
 import test_tabs { BrowserTab, css, role }
-import ./helpers { chalked, open_show, place_lamp, reading, studio }
+import ./helpers { chalked, findings, open_show, place_lamp, reading, studio }
 import ./rail
 
 with test_tabs
@@ -87,6 +87,26 @@ test "the keys step through the pieces, chalk them and rub them out" {
   expect chalked(tab) == "Chalked: 1 rusty pipe."
   tab.press("r")
   expect chalked(tab) == "" and tab.texts(css(".pointed")) == [""]
+}
+
+test "a hunch can be chalked and checked with the keys alone" {
+  set_time_limit(120s)
+  tab = open_show(show: 412)
+
+  // Of the 129 pieces, the red cans are the 124th and the 29th, and the lone pipe is the last.
+  for (key, steps) in [("q", 6), ("e", 34), ("q", 29)] {
+    for _ in 0..steps { tab.press(key) }
+    tab.press("c")
+  }
+
+  expect chalked(tab) == "Chalked: 1 red can, 2 red can, 3 rusty pipe."
+  tab.key_down("right")
+  for _ in 0..27 { tab.key_repeat("right") }
+  tab.key_up("right")
+  for key in ["right"] + List.filled(11, "up") + ["l", "escape"] { tab.press(key) }
+  expect tab.texts(css(".points b")) == ["77"]
+  expect findings(tab)
+    == "Your lamp stood 4 cm left of the sculptor's and 16 cm above it. Pieces 1 and 2 line up."
 }
 
 test "the help lists the keys, which do nothing while it's open" {

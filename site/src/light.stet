@@ -58,3 +58,17 @@ pub fn Light.shadow_cells(self, heap: [Piece]) -> Grid {
 
   grid
 }
+
+// Whether both shadows cover some one cell of the poster's grid.
+pub fn Light.lines_up(self, one: Piece, other: Piece) -> Bool {
+  claim result == (any cell in 0..cells.cell_count {
+    darkens(@shadow_of(one), cell) and darkens(@shadow_of(other), cell)
+  })
+
+  (first, second) = (@shadow_cells([one]), @shadow_cells([other]))
+  for cell in 0..cells.cell_count {
+    if first.is_dark[cell] and second.is_dark[cell] { return true }
+  }
+
+  false
+}

@@ -1,12 +1,14 @@
 // One act as it's played: the player turns the heap, places the lamp, and switches it on once.
 import ./acts { least_gap }
-import ./chalk { Chalk, no_chalk }
+import ./chalk { Chalk, Pair, no_chalk }
+import ./light { Light }
 import ./puzzle { Puzzle }
 import ./rail { Spot }
 import ./scoring { Points, Tally }
 
-// Where the lamp stood when it was switched on, and what its shadow earned.
-pub data Mark { spot: Spot, tally: Tally, points: Points }
+// Where the lamp stood when it was switched on, what its shadow earned, and which chalked pieces
+// line up. So an unmarked round has nothing that could give those away.
+pub data Mark { spot: Spot, tally: Tally, points: Points, pairs: List<Pair> }
 
 pub type Round {
   pub readonly puzzle: Puzzle,
@@ -27,6 +29,8 @@ pub type Round {
     mark.tally == @puzzle.tally_from(mark.spot)
       and mark.points == scoring.points(mark.tally, @puzzle.par)
   }
+  // Pairs are judged from the sculptor's spot, wherever the lamp stood.
+  claim if @mark is some(mark) { mark.pairs == @chalk.lined_up(@puzzle.heap, Light.at(@puzzle.answer)) }
 
 pub fn Round.new(puzzle: Puzzle) -> Round {
   claim identical(result.puzzle, puzzle) and result.lamp is none and result.mark is none
@@ -67,7 +71,8 @@ pub fn Round.switch_on(edit self) -> Bool {
   spot = @lamp else return false
   if @mark is not none { return false }
   tally = @puzzle.tally_from(spot)
-  @mark = Mark { spot, tally, points: scoring.points(tally, @puzzle.par) }
+  pairs = @chalk.lined_up(@puzzle.heap, Light.at(@puzzle.answer))
+  @mark = Mark { spot, tally, points: scoring.points(tally, @puzzle.par), pairs }
   true
 }
 
