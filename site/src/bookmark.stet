@@ -1,9 +1,10 @@
 // What the browser remembers of each show, so that no tab loses a try or gives another.
 import json { Json }
 import storage
+import ./chalk { Chalk, no_chalk }
 import ./puzzle { ShowNumber, last_show }
 import ./rail { Spot }
-import ./scorecard { Scorecard, Tries, act_count, first_tries }
+import ./scorecard { Scorecard, Tries, Try, act_count, first_tries }
 
 const most_shows = 500
 
@@ -13,15 +14,28 @@ const prefix = "junk-pile-tries/"
 
 // A show's number gives its heaps, so the marked spots are enough to work out the points again.
 // The show that was tried last has the highest `turn`. A time wouldn't do, since clocks get reset.
-data Bookmark { spots: Tries, turn: Int }
+data Bookmark { spots: Spots, turn: Int, chalks: List<Chalk> = [] }
 Bookmark is Json { is_saved = true }
+
+type Spots = List<Spot> where it.size <= act_count
+
+fn Bookmark.new(tries: Tries, turn: Int) -> Bookmark {
+  claim result.tries() == tries
+
+  Bookmark { spots: tries.map(it => it.spot), turn, chalks: tries.map(it => it.chalk) }
+}
+
+// An earlier version saved no chalk.
+fn Bookmark.tries(self) -> Tries {
+  List.filled_by(@spots.size, i => Try { spot: @spots[i], chalk: @chalks.get(i) else no_chalk })
+}
 
 fn key_for(show: ShowNumber) -> Text { "{prefix}{show}" }
 
 fn load(key: Str) -> Bookmark? { json.try_decode<Bookmark>(try Storage.get(:local, key)) }
 
 // This asks the browser each time, since a tab that was asleep may not have heard of a try.
-pub fn tries_of(show: ShowNumber) -> Tries { load(key_for(show))?.spots else [] }
+pub fn tries_of(show: ShowNumber) -> Tries { load(key_for(show))?.tries() else [] }
 
 pub fn pick_new_show() -> ShowNumber {
   claim Storage.get(key: key_for(result)) returned none
@@ -33,15 +47,15 @@ pub fn pick_new_show() -> ShowNumber {
 }
 
 // Adds any tries that aren't remembered yet. Returns false if storage is full.
-pub fn keep(show: ShowNumber, spots: Tries) -> Bool {
-  // Whatever the caller has, a try that's remembered is never replaced or dropped.
+pub fn keep(show: ShowNumber, tries: Tries) -> Bool {
+  // Whatever the caller has, a try that's remembered is never replaced or dropped, nor its chalk.
   claim before save(saved_show, bookmark) {
-    last tries_of(saved_show) returned remembered and bookmark.spots.starts_with(remembered)
+    last tries_of(saved_show) returned remembered and bookmark.tries().starts_with(remembered)
   }
 
   others = newest_first().filter(((key, _)) => key != key_for(show))
   turn = (others.first()?.1 else 0) + 1
-  if not save(show, Bookmark { spots: first_tries(tries_of(show), spots), turn }) { return false }
+  if not save(show, Bookmark(first_tries(tries_of(show), tries), turn)) { return false }
   for i in most_shows - 1..others.size { _ = Storage.set(:local, others[i].0, none) }
 
   true
@@ -62,6 +76,8 @@ data Progress { show: ShowNumber, spots: List<Spot> } where spots.size <= act_co
 
 Progress is Json
 
+fn Progress.tries(self) -> Tries { @spots.map(spot => Try { spot }) }
+
 data Saved { progress: Progress? = none }
 Saved is Json
 
@@ -69,12 +85,12 @@ live saved = storage.slot("junk-pile-show", Saved {}, area: :session)
 
 task move_tabs_own_show {
   progress = @saved.value.progress else return
-  if keep(progress.show, progress.spots) { @saved.set(Saved {}) }
+  if keep(progress.show, progress.tries()) { @saved.set(Saved {}) }
 }
 
 // This is none if the tab has no show from that version, or if a link names another.
 pub fn tabs_own_card(linked: ShowNumber?) -> Scorecard? {
   progress = try @saved.value.progress
   if linked is some(show) and show != progress.show { return none }
-  Scorecard.replay(progress.show, progress.spots)
+  Scorecard.replay(progress.show, progress.tries())
 }

@@ -1,7 +1,10 @@
 import random
 import test_tabs { BrowserTab, css, open_blank_tab, open_tab }
 import ./acts { Act }
-import ./helpers { act_in_play, light_from, open_show, place_lamp, scores }
+import ./helpers {
+  act_in_play, chalked, click_at, far_red_can, light_from, lone_pipe, near_red_can, open_show,
+  place_lamp, scores,
+}
 import ./puzzle { Puzzle }
 
 with test_tabs
@@ -184,7 +187,7 @@ test "a tab whose encore has been tried goes to the curtain call, and sets no be
     == ["You scored 272 of 500 in show 412. Your best is 272."]
 }
 
-fn remember(tab: BrowserTab, show: ShowNumber, spots: Tries, turn: Int = 1) {
+fn remember(tab: BrowserTab, show: ShowNumber, spots: Spots, turn: Int = 1) {
   tab.store(:local, key_for(show), json.encode(Bookmark { spots, turn }), is_heard: false)
 }
 
@@ -289,4 +292,44 @@ test "the last version's show, best total and sound setting are kept" {
   expect scores(other).starts_with("77 ") and other.is_visible(played)
   expect other.has_text(css(".finale"), "Your best is 321.")
     and other.is_visible("Turn the sound on")
+}
+
+// The chalk that's saved with each of show 412's tries.
+fn saved_chalk(tab: BrowserTab) -> List<List<(Int, Int)>> {
+  saved_text = tab.stored(:local, key_for(412)) else panic("nothing is saved")
+  json.decode<Bookmark>(saved_text).tries().map(it => it.chalk.numbered())
+}
+
+// The red cans are the rehearsal's 15th and 16th pieces, counting from 0.
+test "the try that stands keeps its own chalk, even if the other was at the same spot" {
+  (first, second) = (open_show(show: 412), open_show(show: 412))
+  click_at(first, [near_red_can, lone_pipe, far_red_can, lone_pipe])
+  click_at(second, [lone_pipe])
+  if each(false, true) {
+    // The second tab's try comes earlier, but can't be saved.
+    second.set_storage_full(true)
+    light_from(second, guess)
+    second.click("Skip")
+    second.set_storage_full(false)
+    light_from(first, guess)
+    second.click("Next heap")
+  } else {
+    for tab in [first, second] { light_from(tab, guess) }
+  }
+
+  expect act_in_play(second) == "Matinee" and chalked(second) == ""
+  light_from(second, matinee_guess)
+  expect saved_chalk(second) == [[(1, 15), (3, 16)], []]
+}
+
+test "chalk that doesn't fit its heap is dropped, and its try still stands" {
+  tab = open_blank_tab()
+  holders = each("[9999,null,null]", "[-1,2,3]", "[15,15,null]", "[129,0,null]")
+  tab.store(
+    :local,
+    key_for(412),
+    "\{\"spots\":[{json.encode(guess)}],\"turn\":1,\"chalks\":[\{\"holders\":{holders}}]}",
+  )
+  tab.visit("/?show=412")
+  expect scores(tab) == "77 – – – – 77"
 }

@@ -1,4 +1,5 @@
 // The player's hunch: up to three of a heap's pieces, each with a number.
+import json { Json }
 import ./light { Light }
 import ./pieces { Piece }
 
@@ -6,6 +7,7 @@ pub const most_chalked = 3
 
 // For each number from 1, the piece that has it. A piece is known by its place in the heap.
 pub data Chalk { holders: [Int?; most_chalked] }
+pub Chalk is Json
 
 pub const no_chalk = Chalk { holders: [none, none, none] }
 

@@ -190,7 +190,7 @@ pub fn switch_on() {
 fn save_try() {
   var marked = copy @card
   marked.record(@round)
-  if not bookmark.keep(marked.show, marked.spots()) { say_unsaved() }
+  if not bookmark.keep(marked.show, marked.tries()) { say_unsaved() }
   if marked.next_act() is none { preferences.note_total(marked.total()) }
 }
 

@@ -1,5 +1,6 @@
 // The rounds of one show that have been marked so far.
 import ./acts { Act }
+import ./chalk { Chalk, no_chalk }
 import ./puzzle { Puzzle, ShowNumber }
 import ./rail { Spot }
 import ./round { Round }
@@ -8,8 +9,17 @@ import ./scoring { full_marks }
 pub const act_count = 5
 pub const most_points = act_count * full_marks
 
-// Where the lamp was switched on, for each of a show's acts so far.
-pub type Tries = List<Spot> where it.size <= act_count
+// Where the lamp was switched on, and what was chalked then.
+pub data Try { spot: Spot, chalk: Chalk = no_chalk }
+
+// There's one for each of a show's acts so far.
+pub type Tries = List<Try> where it.size <= act_count
+
+// Chalk that doesn't fit the heap can only have been saved by hand. Its try stands without it.
+spec fn is_marked_by(round: Round, tried: Try) -> Bool {
+  round.mark?.spot == tried.spot
+    and round.chalk == (if tried.chalk.fits(round.puzzle.heap) { tried.chalk } else { no_chalk })
+}
 
 // Every try that the browser remembers stands. A tab's own count only for the acts after those.
 pub fn first_tries(remembered: Tries, own: Tries) -> Tries {
@@ -34,16 +44,17 @@ pub fn Scorecard.new(show: ShowNumber) -> Scorecard {
   Scorecard { show, rounds: [] }
 }
 
-// The card of a player who switched the lamp on at each of these spots in turn.
-pub fn Scorecard.replay(show: ShowNumber, spots: [Spot]) -> Scorecard {
-  require spots.size <= act_count
-  claim result.show == show and result.rounds.size == spots.size
-  claim every i in 0..spots.size { result.rounds[i].mark?.spot == spots[i] }
+// The card of a player who made each of these tries in turn.
+pub fn Scorecard.replay(show: ShowNumber, tries: [Try]) -> Scorecard {
+  require tries.size <= act_count
+  claim result.show == show and result.rounds.size == tries.size
+  claim every i in 0..tries.size { is_marked_by(result.rounds[i], tries[i]) }
 
   var card = Scorecard(show)
-  for i, spot in spots {
+  for i, tried in tries {
     var round = Round(Puzzle(show, Act.all[i]))
-    round.place_lamp(spot)
+    round.set_chalk(tried.chalk)
+    round.place_lamp(tried.spot)
     _ = round.switch_on()
     card.record(round)
   }
@@ -51,23 +62,26 @@ pub fn Scorecard.replay(show: ShowNumber, spots: [Spot]) -> Scorecard {
   card
 }
 
-pub fn Scorecard.spots(self) -> Tries {
+pub fn Scorecard.tries(self) -> Tries {
   claim result.size == @rounds.size
-  claim every i in 0..@rounds.size { @rounds[i].mark?.spot == result[i] }
+  claim every i in 0..@rounds.size {
+    @rounds[i].mark?.spot == result[i].spot and @rounds[i].chalk == result[i].chalk
+  }
 
-  @rounds.map(round => round.mark?.spot else panic("a card has only marked rounds"))
+  @rounds.map(round => Try {
+    spot: round.mark?.spot else panic("a card has only marked rounds"),
+    chalk: round.chalk,
+  })
 }
 
 // Takes in the tries that the browser remembers, which another tab may have made.
 pub fn Scorecard.catch_up(edit self, remembered: Tries) {
   claim @show == old @show and @rounds.size == max(remembered.size, old @rounds.size)
-  claim every i in 0..remembered.size { @rounds[i].mark?.spot == remembered[i] }
-  claim every i in remembered.size..old @rounds.size {
-    @rounds[i].mark?.spot == old @rounds[i].mark?.spot
-  }
+  claim every i in 0..remembered.size { is_marked_by(@rounds[i], remembered[i]) }
+  claim every i in remembered.size..old @rounds.size { is_marked_by(@rounds[i], (old @tries())[i]) }
 
-  spots = first_tries(remembered, @spots())
-  if spots != @spots() { self = Scorecard.replay(@show, spots) }
+  standing = first_tries(remembered, @tries())
+  if standing != @tries() { self = Scorecard.replay(@show, standing) }
 }
 
 // This is none once the show is over.

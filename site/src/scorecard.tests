@@ -31,3 +31,16 @@ test "a round from another show doesn't count, and doesn't use up the act" {
   card.record(perfect(7, :rehearsal))
   expect card.total() == 100 and card.next_act() == Act.matinee
 }
+
+test "a card takes a remembered try's chalk in place of its own, and keeps its later chalk" {
+  own = [7, 8].map(piece => Try {
+    spot: rail.middle,
+    chalk: Chalk { holders: [piece, none, none] },
+  })
+
+  remembered = Try { spot: rail.middle, chalk: Chalk { holders: [none, 15, 16] } }
+  var card = Scorecard.replay(412, own)
+  card.catch_up([remembered])
+  expect card.tries() == [remembered, own[1]]
+  expect card.rounds[0].mark?.pairs == some([(2, 3)])
+}
