@@ -53,6 +53,7 @@ h1 { margin: 0; font-size: 1.4rem; color: var(--paper) }
 /* In their usual corner, toasts would cover the lamp's buttons. A phone has no better place. */
 @media (min-width: 46.01rem) and (min-height: 32.01rem) {
   .studio:has(.panel) .toasts { --toasts-inset: 4rem auto auto 1rem }
+  .studio:has(.views) .toasts { --toasts-inset: 7rem auto auto 1rem }
 }
 
 .help { width: min(38rem, 100vw - 2rem); max-width: none; background: var(--dusk) }
@@ -76,6 +77,7 @@ h1 { margin: 0; font-size: 1.4rem; color: var(--paper) }
 #stage:active { cursor: grabbing }
 
 .skip, .notes { position: absolute; top: var(--edge); right: var(--edge) }
+.views { position: absolute; top: var(--edge); left: var(--edge) }
 
 .notes { color: var(--faint); font-variant-numeric: tabular-nums; text-align: end; text-shadow: 0 0 0.25rem var(--night); pointer-events: none }
 .notes p { margin: 0 }

@@ -7,6 +7,9 @@ import ./game
 import ./keys
 import ./light { Light }
 import ./masthead { Masthead }
+import ./paint/lamp_view { paint_through_lamp }
+import ./paint/scrap { Painter }
+import ./paint/studio { paint_studio }
 import ./panel { Panel }
 import ./poster { Poster }
 import ./round { Round }
@@ -16,6 +19,10 @@ import ./stage { Stage }
 
 // Nothing picks a show without asking whether it's remembered.
 claim never uses Random except [bookmark.pick_new_show]
+
+// These are the only two views of a heap's pieces. One keeps off the winning direction, and the
+// other needs a marked try.
+claim never uses Painter.paint except [paint_studio, paint_through_lamp]
 
 // Whether pieces line up is only worked out as a try is marked.
 claim never uses Light.lines_up except [Round.switch_on]

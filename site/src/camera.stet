@@ -1,6 +1,7 @@
-// Turns places in the studio into pixels. A camera always faces the heap's center, from the
-// direction of a viewpoint on the lamp's rail.
+// Turns places in the studio into pixels. A camera looks at the heap from the direction of a
+// viewpoint on the lamp's rail.
 import vectors { Vec2, vec2, vec3 }
+import ./cells { poster_height, poster_width }
 import ./light { heap_center }
 import ./outline { Outline }
 import ./pieces { Piece, Point }
@@ -28,11 +29,12 @@ pub type Camera {
   right: Point,
   up: Point,
   forward: Point,
-  // The pixel that the heap's center is drawn at.
+  // The pixel that's straight ahead.
   origin: Vec2<F64>,
   focal_length: F64,
 }
 
+// This one faces the heap's center.
 pub fn Camera.new(shot: Shot, size: Vec2<F64>) -> Camera {
   claim identical(result.eye, heap_center.mix(shot.viewpoint, shot.distance))
 
@@ -47,6 +49,25 @@ pub fn Camera.new(shot: Shot, size: Vec2<F64>) -> Camera {
     forward,
     origin: size / 2.0 + vec2(-shot.focus.x, shot.focus.y) * scale,
     focal_length: scale * (heap_center - eye).length(),
+  }
+}
+
+// This one faces the wall squarely, and slides its picture over to the heap. So the poster keeps
+// its shape and its place in `area` wherever the lamp is, and a piece looks just like its shadow.
+pub fn Camera.through(lamp: Point, area: Area) -> Camera {
+  claim identical(result.eye, lamp)
+
+  // There's more room at the sides, where the pieces spread as the lamp slides.
+  size = area.high - area.low
+  scale = min(size.x / (poster_width * 1.7), size.y / (poster_height * 1.05))
+  offset = lamp - heap_center
+  Camera {
+    eye: lamp,
+    right: vec3(1.0, 0.0, 0.0),
+    up: vec3(0.0, 1.0, 0.0),
+    forward: vec3(0.0, 0.0, -1.0),
+    origin: area.low.mix(area.high, 0.5) + vec2(offset.x, -offset.y) * scale,
+    focal_length: scale * offset.z,
   }
 }
 
@@ -70,10 +91,8 @@ pub fn Camera.back_to_front(self, heap: [Piece]) -> List<Int> {
   claim every i in result { 0 <= i < heap.size }
   claim every i in 0..heap.size { result.has(i) }
 
-  order = List.filled_by(
-    heap.size,
-    i => (heap[i].kind != :drum, -(heap[i].center() - @eye).length(), i),
-  )
+  order =
+    List.filled_by(heap.size, i => (heap[i].kind != :drum, -(heap[i].center() - @eye).length(), i))
   order.sorted().map(((_, _, i)) => i)
 }
 

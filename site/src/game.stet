@@ -35,6 +35,11 @@ pub var pointed: Int? = none
 pub var pulled_back = 0.0
 pub var glow = 0.0
 
+// Whether the stage shows what the lit lamp sees, in place of the studio.
+pub var is_through_lamp = false
+
+tested claim if @is_through_lamp { @phase is :exploring }
+
 // Until a round is marked, the player has only the close-up and a dark wall to go by.
 tested claim if @round.mark is none { @phase is :studying and @pulled_back == 0.0 and @glow == 0.0 }
 
@@ -112,6 +117,7 @@ fn begin_next_act() {
   @phase = next_phase(@card)
   @pulled_back = 0.0
   @glow = 0.0
+  @is_through_lamp = false
   show_stage()
 }
 
@@ -173,6 +179,10 @@ pub action send_lamp_to(spot: Spot) {
 
   show_stage()
   await glide(spot, 1.2 * glide_length(spot))
+}
+
+pub fn look_through_lamp(is_wanted: Bool) {
+  if @phase is :exploring { @is_through_lamp = is_wanted }
 }
 
 pub fn switch_on() {

@@ -11,6 +11,7 @@ pub type Order =
   | rub_out
   | switch_on
   | skip
+  | change_view
 
 const stride = 4
 
@@ -33,6 +34,7 @@ pub const commands: List<Command<Order>> = [
   Command { id: :rub_out, label: "Rub out all the chalk", keys: "r" },
   Command { id: :switch_on, label: "Switch on the lamp", keys: "l" },
   Command { id: :skip, label: "Skip the reveal", keys: "escape" },
+  Command { id: :change_view, label: "Studio, or through the lamp", keys: "v" },
 ]
 
 var listener = shortcuts.Listener()
@@ -64,5 +66,6 @@ pub fn press(event: KeyEvent) {
     :rub_out => game.rub_out()
     :switch_on => game.switch_on()
     :skip => game.skip_reveal()
+    :change_view => if not event.repeat { game.look_through_lamp(not game.is_through_lamp) }
   }
 }

@@ -57,4 +57,6 @@ fn Presses.forget_tap(edit self, event: PointerEvent) {
 }
 
 // A mouse's slack is within ours, so the drag begins as soon as the tap is over.
-fn as_mouse(event: PointerEvent) -> PointerEvent { PointerEvent { ..event, touch: false, pen: false } }
+fn as_mouse(event: PointerEvent) -> PointerEvent {
+  PointerEvent { ..event, touch: false, pen: false }
+}

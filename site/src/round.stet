@@ -30,7 +30,9 @@ pub type Round {
       and mark.points == scoring.points(mark.tally, @puzzle.par)
   }
   // Pairs are judged from the sculptor's spot, wherever the lamp stood.
-  claim if @mark is some(mark) { mark.pairs == @chalk.lined_up(@puzzle.heap, Light.at(@puzzle.answer)) }
+  claim if @mark is some(mark) {
+    mark.pairs == @chalk.lined_up(@puzzle.heap, Light.at(@puzzle.answer))
+  }
 
 pub fn Round.new(puzzle: Puzzle) -> Round {
   claim identical(result.puzzle, puzzle) and result.lamp is none and result.mark is none

@@ -4,6 +4,7 @@ import vectors { Vec2, vec2 }
 import ./camera { Area, Camera }
 import ./framing
 import ./game
+import ./paint/lamp_view { paint_through_lamp }
 import ./paint/marks
 import ./paint/sheet { Sheet }
 import ./paint/studio { paint_studio }
@@ -20,7 +21,9 @@ pub view Stage() {
   // The view moves in whole centimeters, and this is what's left over from a drag.
   var slack: Vec2<F64> = vec2(0.0, 0.0)
 
-  live description = if game.is_lit {
+  live description = if game.is_through_lamp {
+    "The heap as the lamp sees it, in front of the poster's dancer."
+  } else if game.is_lit {
     "The lamp casts the heap's shadow on the wall."
   } else {
     "The heap. Your viewpoint is {game.round.eye.describe()}."
@@ -53,13 +56,23 @@ pub view Stage() {
       game.round.chalk,
       game.pointed,
       game.pulled_back,
-      game.glow
+      game.glow,
+      game.is_through_lamp
 
     await next_draw()
     canvas = Sheet.open("stage") else return
-    lens = paint_studio(canvas, game.round, game.pulled_back, game.glow)
-    if game.pointed is some(piece) { marks.paint_ring(canvas, lens, game.round.puzzle.heap[piece]) }
-    marks.paint_chalk(canvas, lens, game.round, clear_area())
+    clear = clear_area()
+    lens = if game.is_through_lamp and game.round.mark is not none {
+      paint_through_lamp(canvas, game.round, clear)
+    } else {
+      paint_studio(canvas, game.round, game.pulled_back, game.glow)
+    }
+
+    if game.pointed is some(piece) {
+      marks.paint_ring(canvas, lens, game.round.puzzle.heap[piece])
+    }
+
+    marks.paint_chalk(canvas, lens, game.round, clear)
   }
 
   <canvas
@@ -86,6 +99,18 @@ pub view Stage() {
   // This is far from the other buttons, so that a double click on one of them can't land on it.
   if game.is_revealing {
     <button class="skip" on.click={game.skip_reveal()}>"Skip"</button>
+  }
+
+  // This is in the other corner, so that a double click on Skip can't land on it.
+  if game.phase is :exploring {
+    <div class="segmented views" role="group" aria-label="View">
+      <button aria-pressed={not game.is_through_lamp} on.click={game.look_through_lamp(false)}>
+        "Studio"
+      </button>
+      <button aria-pressed={game.is_through_lamp} on.click={game.look_through_lamp(true)}>
+        "Through the lamp"
+      </button>
+    </div>
   }
 }
 

@@ -22,7 +22,12 @@ pub fn paint_dancer(sheet: Sheet, figure: Dancer) {
     }
   })
 
-  sheet.fill(ink, () => {
+  paint_figure(sheet, figure, ink)
+}
+
+// The pen has to be in the poster's coordinates.
+pub fn paint_figure(sheet: Sheet, figure: Dancer, color: Str) {
+  sheet.fill(color, () => {
     for stroke in figure.strokes { trace_stroke(sheet, stroke) }
   })
 }

@@ -129,7 +129,11 @@ fn Painter.fill_curved(self, piece: Piece, color: Color, gloss: F64) {
   facing = broadside.cross(axis)
   radius = (piece.foot[0].mix(piece.head[0], 0.5) - center).length()
   left = @camera.project(center - broadside * radius)
-  right = @camera.project(center + broadside * radius)
+  far_side = @camera.project(center + broadside * radius)
+
+  // The view through the lamp is slanted, but the gradient has to run straight across the piece.
+  lengthwise = (@camera.project(center + axis) - @camera.project(center)).normalize_or_zero()
+  right = far_side - lengthwise * (far_side - left).dot(lengthwise)
   gradient = @sheet.pen.create_linear_gradient(left.x, left.y, right.x, right.y)
   for across in [-1.0, -0.7, -0.35, 0.0, 0.35, 0.7, 1.0] {
     normal = broadside * across + facing * (1.0 - across * across).sqrt()

@@ -24,7 +24,7 @@ fn could_be_room(color: TestColor) -> Bool { color.r < 70 and color.b > color.r 
 
 // Compares the stage with rays traced from `eye`. The camera is made here, so that it doesn't
 // follow a mistake in the page's framing.
-fn expect_heap_seen_from(tab: BrowserTab, heap: [Piece], eye: Spot) {
+pub fn expect_heap_seen_from(tab: BrowserTab, heap: [Piece], eye: Spot) {
   box = tab.bounding_box(studio)
   from = lamp_at(eye)
   lens = Camera(Shot.close_up(from), vec2(box.width, box.height))
