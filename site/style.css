@@ -216,9 +216,12 @@ h1 { margin: 0; font-size: 1.4rem; color: var(--paper) }
 
 .finale h2 { margin: 0 0 0.4rem; font: 700 clamp(2rem, 5vw, 3.2rem) var(--font-heading); color: var(--paper); outline: none }
 .finale hgroup p { color: var(--faint); font-size: 1.1rem }
+.invitation { margin: -0.75rem 0 0; color: var(--faint) }
 
 .cameos { display: flex; flex-wrap: wrap; justify-content: center; gap: 1rem; width: 100% }
 .cameos figure { width: max(6.4rem, (100% - 4.1rem) / 5); margin: 0 }
+.cameos button { display: block; width: 100%; padding: 0; border-radius: 0.6rem; cursor: pointer }
+.cameos button:hover { box-shadow: 0 0 0 3px var(--glow) }
 .cameos canvas { display: block; width: 100%; height: auto; aspect-ratio: 100 / 108; border-radius: 0.6rem }
 .cameos figcaption { margin-top: 0.5rem; font: 1.1rem var(--font-heading); color: var(--paper) }
 .cameos b { display: block; color: var(--glow); font-size: 1.5rem }

@@ -56,6 +56,7 @@ pub view Finale() {
     <div class="cameos">
       for i, round in game.card.rounds key i { <Cameo round={round} gathered={@gathered}/> }
     </div>
+    <p class="invitation">"Choose a picture to look at its heap again."</p>
     <div class="actions">
       <button on.click={await copy_challenge()}>"Copy a challenge"</button>
       <button class="primary" on.click={game.start_show()}>"Start a new show"</button>
@@ -96,12 +97,18 @@ view Cameo(round: Round, gathered: F64) {
   name = round.puzzle.dancer.name
 
   <figure>
-    <canvas
-      id="cameo-{round.puzzle.act.name}"
-      role="img"
-      aria-label="The shadow for {name}"
-      on.mount={sheet.watch_size(element)}
-    ></canvas>
+    <button
+      class="plain"
+      aria-label="Look again at {name}"
+      on.click={game.look_again(round.puzzle.act)}
+    >
+      <canvas
+        id="cameo-{round.puzzle.act.name}"
+        role="img"
+        aria-label="The shadow for {name}"
+        on.mount={sheet.watch_size(element)}
+      ></canvas>
+    </button>
     <figcaption>{name} " " <b>{round.points()}</b></figcaption>
   </figure>
 }

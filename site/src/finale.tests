@@ -1,7 +1,12 @@
-import test_tabs { BrowserTab, css, role, wait }
+import test_tabs { BrowserTab, css, open_blank_tab, role, wait }
 import ./acts { Act }
 import ./cells
-import ./helpers { light_from, open_show, place_lamp }
+import ./helpers {
+  act_in_play, chalked, click_at, far_red_can, findings, light_from, lone_pipe, near_red_can,
+  open_show, place_lamp, reading, scores,
+}
+import ./paint/lamp_view { expect_view_from, lamp_camera }
+import ./paint/marks { chalk_around, piece_under }
 import ./puzzle { Puzzle, ShowNumber }
 import ./rail { Spot }
 import ./ray_model { Tracer }
@@ -122,4 +127,109 @@ test "the curtain call casts each shadow from the marked spot, wherever the lamp
   tab.click("The sculptor's")
   wait(3s)
   for shown in show { expect_cameo_from(tab, shown, shown.answer) }
+}
+
+const guess = Spot { along: 110, height: 116 }
+
+fn try_and_go_on(tab: BrowserTab, spots: [Spot]) {
+  for spot in spots {
+    light_from(tab, spot)
+    tab.click("Skip")
+    tab.click(css(".actions .primary"))
+  }
+}
+
+fn open_picture(tab: BrowserTab, act: Act) {
+  tab.click("Look again at {Puzzle(412, act).dancer.name}")
+  expect act_in_play(tab) == act.title
+    and reading(tab) == "The lamp is {Puzzle(412, act).answer.describe()}."
+  expect tab.texts(css(".views [aria-pressed=true]")) == ["Studio"]
+  expect tab.texts(css(".actions button")) == ["Yours", "Sculptor's", "Curtain call"]
+}
+
+// The number that's on each of the pieces at these pixels of the opening view. It's read through
+// the lamp, from the middle of the rail, where those pieces are apart.
+fn numbers_on(tab: BrowserTab, act: Act, pixels: [(F64, F64)]) -> List<Int?> {
+  tab.click("Through the lamp")
+  place_lamp(tab, rail.middle)
+  lens = lamp_camera(tab, rail.middle)
+  pixels.map(pixel => chalk_around(tab, lens.outline_of(piece_under(pixel, act: act))))
+}
+
+fn all_that_is_stored(tab: BrowserTab) -> List<(Text, Text?)> {
+  tab.stored_keys(:local).sorted().map(key => (copy key, tab.stored(:local, key)))
+}
+
+test "a remembered show's pictures open its heaps, and looking again changes nothing" {
+  set_time_limit(120s)
+  first = open_show(show: 412)
+  try_and_go_on(first, [guess, Spot { along: 150, height: 140 }])
+  pixels = [(634.0, 171.0), (509.0, 154.0), (433.0, 143.0)]
+  click_at(first, pixels)
+  expect chalked(first) == "Chalked: 1 rusty can, 2 mustard can, 3 copper pipe."
+  try_and_go_on(first, [guess; 3])
+  first.close()
+
+  tab = open_show(show: 412)
+  before = all_that_is_stored(tab)
+  open_picture(tab, :premiere)
+  expect tab.texts(css(".points b, .poster figcaption")) == ["51", "Cancan"]
+  words = "Your lamp stood 28 cm left of the sculptor's and 31 cm above it. Pieces 1 and 2 line up."
+  expect findings(tab) == words
+  for key in ["l", "e", "c", "r"] { tab.press(key) }
+  expect numbers_on(tab, :premiere, pixels) == [1, 2, 3] and findings(tab) == words
+
+  // It's left while the lamp is gliding, and opens as it did before.
+  tab.click("Yours")
+  tab.click("Curtain call")
+  open_picture(tab, :encore)
+  expect findings(tab) == "Your lamp stood 286 cm right of the sculptor's and 21 cm below it."
+  wait(3s)
+  tab.press("v")
+  expect_view_from(tab, Puzzle(412, :encore), Puzzle(412, :encore).answer)
+  tab.click("Curtain call")
+  open_picture(tab, :premiere)
+  tab.click("Curtain call")
+
+  expect scores(tab) == "77 81 51 63 0 272" and all_that_is_stored(tab) == before
+  expect tab.is_visible("You scored 272 of 500 in show 412. Your best is 272.")
+}
+
+test "a picture opens with the chalk of the try that stands, which was another tab's" {
+  set_time_limit(120s)
+  (first, second) = (open_show(show: 412), open_show(show: 412))
+  click_at(first, [near_red_can, far_red_can])
+  click_at(second, [lone_pipe])
+  for tab in [first, second] { light_from(tab, guess) }
+  expect act_in_play(second) == "Matinee" and chalked(second) == ""
+
+  try_and_go_on(second, [guess; 4])
+  open_picture(second, :rehearsal)
+  expect second.texts(css(".points b")) == ["77"]
+  expect numbers_on(second, :rehearsal, [near_red_can, far_red_can, lone_pipe]) == [1, 2, none]
+
+  // A new show starts from the inspection view, whatever was looked at last.
+  second.click("Curtain call")
+  second.click("Start a new show")
+  expect second.is_visible("Your viewpoint is in the middle, 105 cm high.")
+    and chalked(second) == ""
+}
+
+test "tries that were saved before there was chalk open with none" {
+  set_time_limit(120s)
+  tab = open_blank_tab()
+  saved = `{"spots":[{"along":110,"height":116},{"along":150,"height":140}],"turn":1}`
+  tab.store(:local, "junk-pile-tries/412", saved)
+  tab.visit("/?show=412")
+  expect act_in_play(tab) == "Premiere" and scores(tab) == "77 81 – – – 158"
+
+  click_at(tab, [(634.0, 171.0), (509.0, 154.0)])
+  try_and_go_on(tab, [guess; 3])
+  tab.reload()
+  open_picture(tab, :matinee)
+  expect tab.texts(css(".points b")) == ["81"]
+  expect findings(tab) == "Your lamp stood 9 cm left of the sculptor's and 10 cm below it."
+  tab.click("Curtain call")
+  tab.press_in("Look again at Cancan", "enter")
+  expect findings(tab).ends_with("Pieces 1 and 2 line up.")
 }

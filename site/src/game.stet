@@ -18,7 +18,8 @@ import ./sound
 
 // The reveal has three parts: the camera pulls back, the lamp shows the player's shadow, and then
 // it glides to the answer. After that the player may move the lit lamp for fun. After the last
-// act comes the curtain call, where the dancers are bowing.
+// act comes the curtain call, where the dancers are bowing. From there any heap can be explored
+// again.
 pub type Phase = studying | pulling_back | showing | gathering | exploring | bowing
 
 pub var card = opening_card()
@@ -43,13 +44,17 @@ tested claim if @is_through_lamp { @phase is :exploring }
 // Until a round is marked, the player has only the close-up and a dark wall to go by.
 tested claim if @round.mark is none { @phase is :studying and @pulled_back == 0.0 and @glow == 0.0 }
 
-// The round in play is this show's, and its mark is on the card from when the lamp is lit.
+// The round in play is this show's, and its mark and chalk are on the card from when the lamp is
+// lit. It's the card's latest, unless the show is over and the player is looking at it again.
 tested claim @round.puzzle.show == @card.show
 
 tested claim if @phase is :studying | :pulling_back {
   @card.next_act() == @round.puzzle.act
 } else {
-  @card.rounds.last()?.mark == @round.mark
+  @card.rounds.get(Int(@round.puzzle.act)) is some(kept)
+    and kept.mark == @round.mark
+    and kept.chalk == @round.chalk
+    and (@card.next_act() is none or @card.rounds.size == Int(@round.puzzle.act) + 1)
 }
 
 pub live is_revealing = @phase is :pulling_back | :showing | :gathering
@@ -92,6 +97,15 @@ pub fn go_on() {
   if @phase is not :exploring { return }
   _ = catch_up()
   begin_next_act()
+}
+
+// Opens a copy of the act's round as the reveal left it. `go_on` leads back to the curtain call.
+pub fn look_again(act: Act) {
+  claim never uses Storage
+
+  if @phase is not :bowing { return }
+  @round = @card.rounds[Int(act)]
+  jump_to_answer()
 }
 
 // Returns true, and tells the player, if another tab has tried the heap that was due.
@@ -236,6 +250,10 @@ pub fn skip_reveal() {
   play_reveal.stop()
   sound.hush()
   @card.record(@round)
+  jump_to_answer()
+}
+
+fn jump_to_answer() {
   @pulled_back = 1.0
   @glow = 1.0
   @round.place_lamp(@round.puzzle.answer)

@@ -1,4 +1,5 @@
 import test_tabs { BrowserTab }
+import ../acts { Act }
 import ../camera { Shot }
 import ../helpers { click_at, far_red_can, lone_pipe, near_red_can, open_show, studio }
 import ../light { position_of }
@@ -43,9 +44,9 @@ pub fn chalk_around(tab: BrowserTab, outline: Outline) -> Int? {
   [1, 2, 3].first_where(number => 2 * readings.count(it => it == number) > readings.size)
 }
 
-// The piece of show 412's rehearsal that's at a pixel of the opening view.
-pub fn piece_under(pixel: (F64, F64)) -> Piece {
-  heap = Puzzle(412, :rehearsal).heap
+// The piece of one of show 412's heaps that's at a pixel of the opening view.
+pub fn piece_under(pixel: (F64, F64), act: Act = :rehearsal) -> Piece {
+  heap = Puzzle(412, act).heap
   heap[piece_at(heap, camera_at(rail.middle), vec2(pixel.0, pixel.1)) else panic("it missed")]
 }
 
