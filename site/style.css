@@ -56,7 +56,12 @@ h1 { margin: 0; font-size: 1.4rem; color: var(--paper) }
   .studio:has(.views) .toasts { --toasts-inset: 7rem auto auto 1rem }
 }
 
-.help { width: min(38rem, 100vw - 2rem); max-width: none; background: var(--dusk) }
+/* A notice about chalk mustn't cover "Rub out", so on an upright phone it goes over the hint. */
+@media (max-width: 46rem) and (orientation: portrait) {
+  .studio:has(.notes) .toasts { --toasts-inset: auto 1rem 17rem auto }
+}
+
+.help { width: min(52rem, 100vw - 2rem); max-width: none; background: var(--dusk) }
 .help h2 { font: 700 1.5rem var(--font-heading); color: var(--paper); outline: none }
 .help b { color: var(--glow) }
 .help .shortcuts { display: block; columns: 14rem; column-gap: 2rem }

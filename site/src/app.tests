@@ -1,4 +1,4 @@
-import test_tabs { BrowserTab, css, open_tab, wait }
+import test_tabs { BrowserTab, css, open_blank_tab, open_tab, wait }
 import ./helpers { drag_heap, light_from, open_show, place_lamp, rail_chart, reading, studio }
 import ./rail { Spot }
 
@@ -61,6 +61,48 @@ test "a small screen shows the heap, the poster and the controls at once" {
     expect box.y + box.height <= F64(height)
     expect not boxes[..i].any(other => other.overlaps(box))
   }
+}
+
+// Each of these is whole in the window, with none of the others over it.
+fn expect_all_in_sight(tab: BrowserTab, selector: Str, width: Int, height: Int) {
+  expect not tab.overflows_horizontally(css("html"))
+  boxes = tab.bounding_boxes(css(selector))
+  for i, box in boxes {
+    expect box.x >= 0.0 and box.x + box.width <= F64(width)
+    expect box.y >= 0.0 and box.y + box.height <= F64(height)
+    expect not boxes[..i].any(other => other.overlaps(box))
+  }
+}
+
+test "chalk's notice and the longest verdict fit a desktop, and a phone either way up" {
+  set_time_limit(120s)
+  (width, height) = each((1280, 800), (390, 760), (844, 390))
+  tab = open_blank_tab()
+  tab.resize(width, height)
+
+  // The first heap has three pairs that line up, and a try that's far out both ways.
+  tries = `{"spots":[{"along":-200,"height":170},{"along":0,"height":105}],"turn":1,`
+  tab.store(:local, "junk-pile-tries/412", tries + `"chalks":[{"holders":[15,16,17]}]}`)
+  tab.visit("/?show=412")
+  tab.set_frame_rate(5)
+  expect tab.has_text(css(".hint"), "Click or tap a piece to chalk it")
+  for _ in 0..4 {
+    for key in ["e", "c"] { tab.press(key) }
+  }
+
+  controls = ".studio > header, .poster, .chart, .readings, .actions"
+  expect_all_in_sight(tab, "{controls}, .viewpoint, .hint", width, height)
+  expect tab.count(css(".toast")) == 1
+  wait(1s)
+  expect_all_in_sight(tab, ".actions, .viewpoint, .toast", width, height)
+
+  for _ in 0..3 {
+    for key in ["up", "l", "escape", "enter"] { tab.press(key) }
+  }
+
+  tab.click("Look again at Charleston")
+  expect tab.has_text(css(".verdict"), "1 and 2 line up, as do 1 and 3, and 2 and 3.")
+  expect_all_in_sight(tab, "{controls}, .views, .verdict", width, height)
 }
 
 test "on a short phone, the dancer isn't scrolled off the screen as it gathers" {

@@ -23,7 +23,8 @@ fn hint(act: Act) -> Text {
       + "that's the height. "
       + "If they never come level, the lamp stands higher or lower than the view goes. "
       + "Then see how fast they close as you turn, and carry that on."
-    :premiere => "Three big cans make the head. Pipes make the limbs, and boards the costume."
+    :premiere => "Three big cans make the head. Pipes make the limbs, and boards the costume. "
+      + "Click or tap a piece to chalk it, and follow it as you turn."
     :gala => "Many of the long, thin pipes point almost straight at the winning spot."
     :encore => "See which way the pieces gather, and trust your eye."
   }

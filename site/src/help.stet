@@ -13,10 +13,25 @@ pub view Help(on.close) {
         "but the pieces gather as you get closer."
       </li>
       <li>
+        <b>"Chalk up to three pieces"</b>
+        " that you think will line up. A click or tap chalks one, and another rubs it out. "
+        "Or step through the hanging pieces with Q and E, and press C. It's free."
+      </li>
+      <li>
         <b>"Stand the lamp"</b>
         " on the chart, where you think they'd all come together. Its height matters too."
       </li>
-      <li><b>"Switch it on."</b> " You get one try for each of the five heaps."</li>
+      <li>
+        <b>"Switch it on."</b>
+        " You get one try for each of the five heaps, which fixes your chalk. The verdict says where "
+        "your lamp stood, and which chalked pieces line up: from the sculptor's spot, their shadows "
+        "share a cell."
+      </li>
+      <li>
+        <b>"Look through the lamp"</b>
+        " afterwards, with the switch on the stage or V. Move the lamp, and see the scrap hide the "
+        "pale dancer. At the curtain call, each picture opens its heap again."
+      </li>
     </ol>
     <p>
       "Your shadow gains a cell for each cell of the dancer that it covers, and loses one for each "

@@ -1,4 +1,4 @@
-import test_tabs { role }
+import test_tabs { css, role }
 import ./helpers { open_show }
 import ./puzzle { Puzzle }
 import ./rail { Spot }
@@ -13,4 +13,21 @@ test "the help promises only what's proved of the view, which may show a rough d
   tab.click(role(:button, "How to play"))
   expect not tab.has_text(role(:dialog), "see the dancer")
   expect tab.has_text(role(:dialog), "Your view never reaches the winning spot")
+}
+
+test "the help explains chalk, the view through the lamp and looking again, with their keys"
+    with test_tabs {
+  tab = open_show()
+  tab.click(role(:button, "How to play"))
+  for words in [
+    "Chalk up to three pieces",
+    "Look through the lamp",
+    "each picture opens its heap",
+  ] {
+    expect tab.has_text(role(:dialog), words)
+  }
+
+  listed = tab.texts(css(".shortcuts kbd.shortcut"))
+  for key in ["Q", "E", "C", "R", "V"] { expect listed.has(key) }
+  expect tab.bounding_box("Got it").y < 750.0
 }

@@ -80,14 +80,15 @@ async function mouse(type, along, height, buttons) {
   await send("Input.dispatchMouseEvent", { type, x, y, buttons, button: buttons ? "left" : "none" })
 }
 
-// What the keys in the places of W, D, S, A and L give, by themselves and then with Shift.
+// What the keys in the places of W, D, S, A and L give, by themselves and then with Shift, and then
+// those in the places of Q, E, C, R and V.
 const layouts = {
-  english: ["w d s a l", "W D S A"],
-  russian: ["ц в ы ф д", "Ц В Ы Ф"],
-  greek: ["ς δ σ α λ", "Dead Δ Σ Α"],
-  hebrew: ["' ג ד ש ך", "W D S A"],
-  arabic: ["ص ي س ش م", "\u064b ] \u064d \u0650"],
-  thai: ["ไ ก ห ฟ ส", '" ฏ ฆ ฤ'],
+  english: ["w d s a l", "W D S A", "q e c r v"],
+  russian: ["ц в ы ф д", "Ц В Ы Ф", "й у с к м"],
+  greek: ["ς δ σ α λ", "Dead Δ Σ Α", "; ε ψ ρ ω"],
+  hebrew: ["' ג ד ש ך", "W D S A", "/ ק ב ר ה"],
+  arabic: ["ص ي س ش م", "\u064b ] \u064d \u0650", "ض ث ؤ ق ر"],
+  thai: ["ไ ก ห ฟ ส", '" ฏ ฆ ฤ', "ๆ ำ แ พ อ"],
 }
 
 async function goRound(keys, stride, shift) {
@@ -115,13 +116,25 @@ try {
   await expectShown("The lamp is 110 cm right, 116 cm high.")
 
   for (const [i, layout] of Object.values(layouts).entries()) {
-    const [plain, shifted] = layout.map(keys => keys.split(" "))
+    const [plain, shifted, more] = layout.map(keys => keys.split(" "))
     await openShow(1 + i)
     await goRound(plain, 4, false)
     await goRound(shifted, 1, true)
+    const pressAt = place => press(more["QECRV".indexOf(place)], place)
+    for (const place of "ECEC") await pressAt(place)
+    await expectShown(", 2 ")
+    await pressAt("R")
+    for (const place of "QCQC") await pressAt(place)
+    await expectShown(", 2 ")
+    assert.doesNotMatch(await evaluate(`document.querySelector(".chalked").textContent`), /3/)
+
     await mouse("mousePressed", 110, 116, 1)
     await press(plain[4], "L")
     await expectShown("Next heap")
+    await evaluate(`document.querySelector(".skip")?.click()`)
+    await expectShown("Through the lamp")
+    await pressAt("V")
+    await expectShown("The heap as the lamp sees it")
   }
 
   // A Latin letter or an arrow means what it says, wherever it is. These are AZERTY, BÉPO and Neo.
