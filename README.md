@@ -5,9 +5,11 @@ just one spot, and you have to work out which.
 
 1. **Drag the heap** to turn it, or use W, A, S and D, with Shift for small steps. The view never
    reaches the winning spot, though it may show a rough dancer.
-2. **Place the unlit lamp** on the chart, or use the arrow keys. Its height matters too.
-3. **Switch it on,** or press L. You see your shadow, and then the lamp glides to the sculptor's
-   spot as the dancer gathers. After that you can move the lit lamp wherever you like.
+2. **Chalk up to three pieces** with a click or a tap, if you like, to follow them as it turns.
+3. **Place the unlit lamp** on the chart, or use the arrow keys. Its height matters too.
+4. **Switch it on,** or press L. You see your shadow, and then the lamp glides to the sculptor's
+   spot as the dancer gathers. After that you can move the lit lamp wherever you like, and look
+   through it.
 
 A show has five heaps, each worth 100 points. In the first two, a pair of red cans lines up with the
 winning spot. Adding `?show=7` to the address picks a show by number, so friends can play the same
@@ -36,7 +38,8 @@ It's written in Stet, whose pages are experimental. It has only been tried in Ch
 - E and Q step right and left through the hanging pieces, going round at the ends, and C chalks the
   one that they've reached. Those are the whole sculpture, and anything else that has a thread.
 - A chalked piece shows its outline and number in every view of the stage, even behind others. The
-  numbers keep clear of each other and of the words on the stage.
+  numbers keep clear of each other and of the words on the stage. One whose piece is out of sight
+  stays at the edge, with a line that leads to it.
 - Switching on fixes the chalk.
 
 **The verdict** says where the lamp stood, measured from the sculptor's spot. With two or three
@@ -59,7 +62,8 @@ tried most recently. An older show is forgotten, and can be played afresh.
 - A remembered show's link, in any tab, goes on with its next unmarked heap. A finished one opens at
   its curtain call, and says that it has been played before. There's no replay.
 - A try's chalk is remembered with it, and the try that stands keeps its own. A try from before
-  there was chalk has none, and a reload loses an untried heap's.
+  there was chalk has none, and a reload loses an untried heap's. A tab that still runs the version
+  without chalk drops a show's chalk if it saves a try in that show. The tries themselves stand.
 - From its first try, a show's number is in the address, which adds no step to the Back button.
 - The plain address and "Start a new show" pick a show that isn't remembered.
 - If two tabs have the same heap open, the first to switch on stands. The other says so when you
@@ -104,6 +108,36 @@ shows, a lamp at the nearest viewpoint earns 35 or more, and the most found is 6
   round in play. Fifteen heaps are read back from the stage, on a desktop and on a phone both ways
   up, and compared with rays from the viewpoint.
 
+**Until a heap's try is marked, it's never seen from beyond the inspection view's limits.**
+- The compiler checks that only two functions paint a heap's pieces on the stage. One is the
+  studio's, which the rule above covers. Proved: the other, for the view through the lamp, is only
+  ever called with a marked round.
+- Only tested: an unmarked heap gets the close-up, the chalk is drawn through the same camera as the
+  pieces, and the next heap starts in the studio, even if it's asked for during a glide.
+
+**Nothing tells whether chalked pieces line up until the try is marked.**
+- The compiler checks that the function that judges a pair is only reached by switching on. Its
+  answer is kept in the mark, which an untried round doesn't have.
+- Proved: a mark lists just the pairs of its round's chalk whose shadows, from the sculptor's spot,
+  darken a cell in common.
+- Only tested: the verdict's words, and which cells a piece darkens, against the ray tracer.
+
+**Through the lamp, the pieces hide the same cells that are scored for that spot.**
+- Proved: every piece is painted through a camera that stands just where the lamp does. The shadow
+  that they're painted on is traced from the same outlines as the score, cast from that lamp.
+- Only tested: that the pieces stay within that shadow, and that the dancer lies behind it, in the
+  right place and clear of the verdict. Outlines on the stage are compared with every scored cell
+  for generated heaps and spots, and pixels with the ray tracer at three sizes of window.
+
+**Chalking and looking again never change a heap, a try, its points or the best total.**
+- Proved: setting a round's chalk changes nothing else in it, and nothing at all once it's marked.
+  Its chalk is always on different pieces of its own heap, and never on the drum.
+- Proved: a piece takes the lowest free number, or gives up the one that it has, and the others keep
+  theirs. It's refused just when three others are chalked.
+- The compiler checks that opening a picture doesn't use the browser's storage.
+- Only tested: nothing that's stored changes while a heap is looked at again, which piece a click or
+  a key means, where a tap ends and a drag begins, and how the chalk is drawn.
+
 **Scores count matching cells, so equally good figures earn equal credit.**
 - Proved: if the shadows from two spots match as many of the poster's cells, they earn the same,
   and one that matches more never earns less.
@@ -135,15 +169,16 @@ worst 10% in 5,000 heaps, shows a piece that's behind another. Shadows and score
   adds its own points to the total, and leaves the earlier ones as they were.
 - Proved: a card that's rebuilt from a show's marked spots has a mark at each of them, in order.
 - Only tested: until the lamp is switched on, the camera stays close, the wall stays dark and no
-  score shows. The page puts each first try on the card, and offers no second. game.stet has three
+  score shows. The page puts each first try on the card, and offers no second. game.stet has four
   claims about this that are tried after each event of a page test.
 - Only tested: a shared link leads to the same heaps, and a worse show doesn't lower the best total,
   even from another tab.
 
 **A remembered heap's first try is its only try, and one tab never wipes out another's.**
-- Proved: the function that saves a show keeps every try that it has just read for that show. A card
-  that catches up with the remembered tries has a mark at each of them, and keeps its own for the
-  later acts. The function that picks a new show gives one that has nothing saved.
+- Proved: the function that saves a show keeps every try that it has just read for that show, with
+  its chalk. A card that catches up with the remembered tries has a mark at each of them, with that
+  try's chalk if it fits the heap, and keeps its own marks for the later acts. The function that
+  picks a new show gives one that has nothing saved.
 - Only tested: reading and writing the browser's storage, forgetting all but the latest 500 shows,
   and that a tab catches up before each try. Three tabs play, reload, close and change shows in
   drawn orders, against a model. There are also reloads in each part of the reveal.
@@ -168,13 +203,14 @@ layouts in Chromium.
 
 | Part | Files |
 |-|-|
-| Rules, with their claims | rail, acts, cells, scoring, puzzle, round, scorecard |
+| Rules, with their claims | rail, acts, cells, chalk, scoring, puzzle, round, scorecard |
 | Making a heap | poses, dancer, sculptor, mound, pieces, chance |
-| Projection | light, outline, camera, framing |
+| Projection | light, outline, camera, framing, picking |
 | State | game, bookmark, keys, pointer, preferences, motion, sound, speaker |
 | Views | app, masthead, stage, caption, poster, chart, panel, finale, help |
 | Canvas painting | paint/ |
 
-The page uses Stet's look, icons, dialog, toasts, tooltips, shortcuts and extra/gestures. It leaves
-out extra/zoomable, since a drag turns a solid heap and doesn't pan a picture, and extra/data_table,
-since the five acts' points are a strip and a row of pictures, with nothing to sort or filter.
+The page uses Stet's look, icons, dialog, toasts, tooltips, shortcuts and extra/gestures. That has
+its own limits for a tap, so pointer.stet applies the 6 pixels. The page leaves out extra/zoomable,
+since a drag turns a solid heap and doesn't pan a picture, and extra/data_table, since the five
+acts' points are a strip and a row of pictures, with nothing to sort or filter.

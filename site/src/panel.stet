@@ -64,7 +64,11 @@ view Actions() {
       autofocus={not game.is_revealing}
       on.click={game.go_on()}
     >
-      if game.round.puzzle.act is :encore or game.card.next_act() is none { "Curtain call" } else { "Next heap" }
+      if game.round.puzzle.act is :encore or game.card.next_act() is none {
+        "Curtain call"
+      } else {
+        "Next heap"
+      }
     </button>
   } else {
     <button

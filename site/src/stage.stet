@@ -1,4 +1,4 @@
-// The big picture of the studio, where dragging turns the heap, or later moves the lit lamp.
+// The big picture, where a tap chalks a piece and a drag turns the heap, or later moves the lamp.
 import browser
 import vectors { Vec2, vec2 }
 import ./camera { Area, Camera }
