@@ -54,6 +54,28 @@ do. Whatever moves the lamp in the studio moves it the same way here.
 **At the curtain call,** each picture opens its heap as it was after the reveal, and "Curtain call"
 leads back. That changes nothing that's remembered.
 
+## Links to a view
+
+**"Copy this view"** is beside the view switch. It copies the page's address, with the heap, the view
+and the spot where the lamp stands at the press. A notice says so, or gives the link if the browser
+won't copy.
+
+    ?show=412&heap=1&along=-200&height=40&view=lamp
+
+- The link opens that heap at once, as a picture does at the curtain call, but in that view and lit
+  from that spot. The verdict, pins and chalk are those of this browser's own try. In a show that's
+  under way, "Next heap" goes on with the next unmarked one.
+- **A link to a heap that this browser hasn't tried opens the show as its plain link does,** and a
+  notice says to try the heap first. The ticket has a link show its heap at once, but that would
+  give away the answer before the try, which the rules below forbid. So a friend sees your view
+  once they've had their own try, and so do you if the show has been forgotten.
+- Moving the lamp or changing the view leaves the address alone, so a reload opens the link afresh.
+  It becomes the show's plain link when you leave the heap, or at once if the heap is untried.
+  Neither adds a step to the Back button.
+- The parts may come in any order. If `heap`, `along`, `height` or `view` is missing, or isn't
+  written as it could have been copied, all four are ignored. That includes `along=007`. With no
+  valid show, it's as the plain address.
+
 ## What the browser remembers
 
 It keeps your best total, whether the sound is on, and the first tries of the **500 shows** that you
