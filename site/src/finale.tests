@@ -2,8 +2,8 @@ import test_tabs { BrowserTab, css, open_blank_tab, role, wait }
 import ./acts { Act }
 import ./cells
 import ./helpers {
-  act_in_play, chalked, click_at, far_red_can, findings, light_from, lone_pipe, near_red_can,
-  open_show, place_lamp, reading, scores,
+  act_in_play, all_that_is_stored, chalked, click_at, far_red_can, findings, light_from, lone_pipe,
+  near_red_can, open_show, place_lamp, reading, scores, try_and_go_on,
 }
 import ./paint/lamp_view { expect_view_from, lamp_camera }
 import ./paint/marks { chalk_around, piece_under }
@@ -131,14 +131,6 @@ test "the curtain call casts each shadow from the marked spot, wherever the lamp
 
 const guess = Spot { along: 110, height: 116 }
 
-fn try_and_go_on(tab: BrowserTab, spots: [Spot]) {
-  for spot in spots {
-    light_from(tab, spot)
-    tab.click("Skip")
-    tab.click(css(".actions .primary"))
-  }
-}
-
 fn open_picture(tab: BrowserTab, act: Act) {
   tab.click("Look again at {Puzzle(412, act).dancer.name}")
   expect act_in_play(tab) == act.title
@@ -154,10 +146,6 @@ fn numbers_on(tab: BrowserTab, act: Act, pixels: [(F64, F64)]) -> List<Int?> {
   place_lamp(tab, rail.middle)
   lens = lamp_camera(tab, rail.middle)
   pixels.map(pixel => chalk_around(tab, lens.outline_of(piece_under(pixel, act: act))))
-}
-
-fn all_that_is_stored(tab: BrowserTab) -> List<(Text, Text?)> {
-  tab.stored_keys(:local).sorted().map(key => (copy key, tab.stored(:local, key)))
 }
 
 test "a remembered show's pictures open its heaps, and looking again changes nothing" {

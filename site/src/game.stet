@@ -7,6 +7,7 @@ import ./bookmark
 import ./camera { Camera }
 import ./chalk { no_chalk }
 import ./framing
+import ./link { Link }
 import ./motion { animate }
 import ./picking { Side }
 import ./preferences
@@ -18,26 +19,30 @@ import ./sound
 
 // The reveal has three parts: the camera pulls back, the lamp shows the player's shadow, and then
 // it glides to the answer. After that the player may move the lit lamp for fun. After the last
-// act comes the curtain call, where the dancers are bowing. From there any heap can be explored
-// again.
+// act comes the curtain call, where the dancers are bowing. From there, or by a link, a heap that
+// has been tried can be explored again.
 pub type Phase = studying | pulling_back | showing | gathering | exploring | bowing
 
 pub var card = opening_card()
-pub var round = next_round(@card)
-pub var phase = next_phase(@card)
+
+// The link that this page opened at, until the player leaves its heap.
+var followed = if linked_view()?.round_on(@card) is none { none } else { linked_view() }
+
+pub var round = @followed?.round_on(@card) else next_round(@card)
+pub var phase: Phase = if @followed is none { next_phase(@card) } else { :exploring }
 
 // Whether the show was over before this page opened.
-pub var was_played_before = @phase is :bowing
+pub var was_played_before = @card.next_act() is none
 
 // The piece that the keys have stepped to, while the heap is being studied.
 pub var pointed: Int? = none
 
 // How far the camera has pulled back, and how bright the lamp is, each from 0 to 1.
-pub var pulled_back = 0.0
-pub var glow = 0.0
+pub var pulled_back = if @followed is none { 0.0 } else { 1.0 }
+pub var glow = if @followed is none { 0.0 } else { 1.0 }
 
 // Whether the stage shows what the lit lamp sees, in place of the studio.
-pub var is_through_lamp = false
+pub var is_through_lamp = @followed?.is_through_lamp else false
 
 tested claim if @is_through_lamp { @phase is :exploring }
 
@@ -45,7 +50,7 @@ tested claim if @is_through_lamp { @phase is :exploring }
 tested claim if @round.mark is none { @phase is :studying and @pulled_back == 0.0 and @glow == 0.0 }
 
 // The round in play is this show's, and its mark and chalk are on the card from when the lamp is
-// lit. It's the card's latest, unless the show is over and the player is looking at it again.
+// lit. It's the card's latest, unless the show is over or a link led to it.
 tested claim @round.puzzle.show == @card.show
 
 tested claim if @phase is :studying | :pulling_back {
@@ -54,7 +59,9 @@ tested claim if @phase is :studying | :pulling_back {
   @card.rounds.get(Int(@round.puzzle.act)) is some(kept)
     and kept.mark == @round.mark
     and kept.chalk == @round.chalk
-    and (@card.next_act() is none or @card.rounds.size == Int(@round.puzzle.act) + 1)
+    and (@card.next_act() is none
+      or @card.rounds.size == Int(@round.puzzle.act) + 1
+      or @followed?.act == @round.puzzle.act)
 }
 
 pub live is_revealing = @phase is :pulling_back | :showing | :gathering
@@ -69,6 +76,8 @@ pub live shadow = if @is_lit and @round.lamp is some(spot) {
 
 fn linked_show() -> ShowNumber? { ShowNumber.of(try router.query("show")?.to_int()) }
 
+fn linked_view() -> Link? { Link.read(try linked_show(), name => router.query(name)) }
+
 fn opening_card() -> Scorecard {
   linked = linked_show()
   var opened = bookmark.tabs_own_card(linked) else Scorecard(linked else bookmark.pick_new_show())
@@ -80,7 +89,19 @@ fn opening_card() -> Scorecard {
 task put_show_in_address {
   run while @round.mark is not none or not @card.rounds.is_empty()
 
-  if linked_show() != @card.show { router.replace("?show={@card.show}") }
+  if linked_show() != @card.show { use_plain_link() }
+}
+
+fn use_plain_link() { router.replace("?show={@card.show}") }
+
+task arrive_by_link {
+  wanted = linked_view() else return
+  if @followed is not none { return show_stage() }
+
+  // The link may have the winning spot in it, and a later reload shouldn't jump to its heap.
+  use_plain_link()
+  words = "That link shows the {wanted.act.name}'s heap. Open it again once you've had your try."
+  toasts.show(words, duration: 10s)
 }
 
 // A show goes on from its first unmarked act.
@@ -127,6 +148,7 @@ pub fn start_show() {
 
 fn begin_next_act() {
   send_lamp_to.stop()
+  if @followed.take() is not none { use_plain_link() }
   @round = next_round(@card)
   @phase = next_phase(@card)
   @pulled_back = 0.0

@@ -70,8 +70,20 @@ pub fn light_from(tab: BrowserTab, spot: Spot) {
   tab.click("Switch on the lamp")
 }
 
+pub fn try_and_go_on(tab: BrowserTab, spots: [Spot]) {
+  for spot in spots {
+    light_from(tab, spot)
+    tab.click("Skip")
+    tab.click(css(".actions .primary"))
+  }
+}
+
 // The points for each act, and then the total.
 pub fn scores(tab: BrowserTab) -> Text { tab.texts(css(".acts b, .total b")).join(" ") }
 
 // This is empty at the curtain call.
 pub fn act_in_play(tab: BrowserTab) -> Text { tab.texts(css(".acts [aria-current] span")).join("") }
+
+pub fn all_that_is_stored(tab: BrowserTab) -> List<(Text, Text?)> {
+  tab.stored_keys(:local).sorted().map(key => (copy key, tab.stored(:local, key)))
+}

@@ -25,6 +25,14 @@ test "the reveal has a click and then a tune, but no note starts while the sound
   expect Speaker.play.calls.size == (if has_sound { 2 + 17 } else { 0 })
 }
 
+test "a link to a view opens without a sound" {
+  tab = open_show(show: 412)
+  light_from(tab, guess)
+  tab.visit("/?show=412&heap=1&along=-200&height=40&view=lamp")
+  wait(10s)
+  expect tab.is_visible("The lamp is 200 cm left, 40 cm high.") and Speaker.play.calls.size == 0
+}
+
 test "turning the sound off in another tab cuts off this one's tune" {
   (playing, other) = (open_show(show: 412), open_show())
   light_from(playing, guess)
