@@ -53,12 +53,22 @@ h1 { margin: 0; font-size: 1.4rem; color: var(--paper) }
 /* In their usual corner, toasts would cover the lamp's buttons. A phone has no better place. */
 @media (min-width: 46.01rem) and (min-height: 32.01rem) {
   .studio:has(.panel) .toasts { --toasts-inset: 4rem auto auto 1rem }
-  .studio:has(.views) .toasts { --toasts-inset: 7rem auto auto 1rem }
+  .studio:has(.views) .toasts { --toasts-inset: 8rem auto auto 1rem }
+}
+
+/* Here "Copy this view" may be below the switch. */
+@media (min-width: 46.01rem) and (max-width: 56rem) and (min-height: 32.01rem) {
+  .studio:has(.views) .toasts { --toasts-inset: 13rem auto auto 1rem }
 }
 
 /* A notice about chalk mustn't cover "Rub out", so on an upright phone it goes over the hint. */
 @media (max-width: 46rem) and (orientation: portrait) {
   .studio:has(.notes) .toasts { --toasts-inset: auto 1rem 17rem auto }
+}
+
+/* One about a copied link goes there too, clear of "Next heap", if that's well below the switch. */
+@media (max-width: 46rem) and (orientation: portrait) and (min-height: 40rem) {
+  .studio:has(.views) .toasts { --toasts-inset: auto 1rem 17rem auto }
 }
 
 .help { width: min(52rem, 100vw - 2rem); max-width: none; background: var(--dusk) }
@@ -82,7 +92,17 @@ h1 { margin: 0; font-size: 1.4rem; color: var(--paper) }
 #stage:active { cursor: grabbing }
 
 .skip, .notes { position: absolute; top: var(--edge); right: var(--edge) }
-.views { position: absolute; top: var(--edge); left: var(--edge) }
+
+/* These wrap before they reach the place where Skip was. */
+.view-tools {
+  position: absolute;
+  top: var(--edge);
+  left: var(--edge);
+  display: flex;
+  flex-wrap: wrap;
+  gap: var(--edge);
+  max-width: calc(100% - 2 * var(--edge) - 4rem);
+}
 
 .notes { color: var(--faint); font-variant-numeric: tabular-nums; text-align: end; text-shadow: 0 0 0.25rem var(--night); pointer-events: none }
 .notes p { margin: 0 }
@@ -257,6 +277,7 @@ h1 { margin: 0; font-size: 1.4rem; color: var(--paper) }
 
   .stage { --edge: 0.4rem }
   .notes { font-size: 0.8rem }
+  .view-tools button { padding-inline: 0.5rem; font-size: 0.8rem }
 
   /* These would cover the top of the heap, so they're left for screen readers. */
   .chalked, .pointed { position: absolute; width: 1px; height: 1px; overflow: hidden; clip-path: inset(50%) }

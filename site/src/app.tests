@@ -1,5 +1,7 @@
 import test_tabs { BrowserTab, css, open_blank_tab, open_tab, wait }
-import ./helpers { drag_heap, light_from, open_show, place_lamp, rail_chart, reading, studio }
+import ./helpers {
+  drag_heap, expect_all_in_sight, light_from, open_show, place_lamp, rail_chart, reading, studio,
+}
 import ./rail { Spot }
 
 with test_tabs
@@ -63,17 +65,6 @@ test "a small screen shows the heap, the poster and the controls at once" {
   }
 }
 
-// Each of these is whole in the window, with none of the others over it.
-fn expect_all_in_sight(tab: BrowserTab, selector: Str, width: Int, height: Int) {
-  expect not tab.overflows_horizontally(css("html"))
-  boxes = tab.bounding_boxes(css(selector))
-  for i, box in boxes {
-    expect box.x >= 0.0 and box.x + box.width <= F64(width)
-    expect box.y >= 0.0 and box.y + box.height <= F64(height)
-    expect not boxes[..i].any(other => other.overlaps(box))
-  }
-}
-
 test "chalk's notice and the longest verdict fit a desktop, and a phone either way up" {
   set_time_limit(120s)
   (width, height) = each((1280, 800), (390, 760), (844, 390))
@@ -102,7 +93,7 @@ test "chalk's notice and the longest verdict fit a desktop, and a phone either w
 
   tab.click("Look again at Charleston")
   expect tab.has_text(css(".verdict"), "1 and 2 line up, as do 1 and 3, and 2 and 3.")
-  expect_all_in_sight(tab, "{controls}, .views, .verdict", width, height)
+  expect_all_in_sight(tab, "{controls}, .view-tools > *, .verdict", width, height)
 }
 
 test "on a short phone, the dancer isn't scrolled off the screen as it gathers" {

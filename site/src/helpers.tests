@@ -87,3 +87,14 @@ pub fn act_in_play(tab: BrowserTab) -> Text { tab.texts(css(".acts [aria-current
 pub fn all_that_is_stored(tab: BrowserTab) -> List<(Text, Text?)> {
   tab.stored_keys(:local).sorted().map(key => (copy key, tab.stored(:local, key)))
 }
+
+// Each of these is whole in the window, with none of the others over it.
+pub fn expect_all_in_sight(tab: BrowserTab, selector: Str, width: Int, height: Int) {
+  expect not tab.overflows_horizontally(css("html"))
+  boxes = tab.bounding_boxes(css(selector))
+  for i, box in boxes {
+    expect box.x >= 0.0 and box.x + box.width <= F64(width)
+    expect box.y >= 0.0 and box.y + box.height <= F64(height)
+    expect not boxes[..i].any(other => other.overlaps(box))
+  }
+}

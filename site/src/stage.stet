@@ -1,9 +1,11 @@
 // The big picture, where a tap chalks a piece and a drag turns the heap, or later moves the lamp.
 import browser
 import vectors { Vec2, vec2 }
+import widgets/toasts
 import ./camera { Area, Camera }
 import ./framing
 import ./game
+import ./link { Link }
 import ./paint/lamp_view { paint_through_lamp }
 import ./paint/marks
 import ./paint/sheet { Sheet }
@@ -101,16 +103,42 @@ pub view Stage() {
     <button class="skip" on.click={game.skip_reveal()}>"Skip"</button>
   }
 
-  // This is in the other corner, so that a double click on Skip can't land on it.
+  // These are in the other corner, so that a double click on Skip can't land on them.
   if game.phase is :exploring {
-    <div class="segmented views" role="group" aria-label="View">
-      <button aria-pressed={not game.is_through_lamp} on.click={game.look_through_lamp(false)}>
-        "Studio"
-      </button>
-      <button aria-pressed={game.is_through_lamp} on.click={game.look_through_lamp(true)}>
-        "Through the lamp"
-      </button>
+    <div class="view-tools">
+      <div class="segmented views" role="group" aria-label="View">
+        <button aria-pressed={not game.is_through_lamp} on.click={game.look_through_lamp(false)}>
+          "Studio"
+        </button>
+        <button aria-pressed={game.is_through_lamp} on.click={game.look_through_lamp(true)}>
+          "Through the lamp"
+        </button>
+      </div>
+      <button on.click={copy_view()}>"Copy this view"</button>
     </div>
+  }
+}
+
+// Each notice takes the last one's place, so that they don't pile up over the button.
+action copy_view() {
+  restart if running
+
+  claim never uses Storage
+
+  shown = Link {
+    show: game.round.puzzle.show,
+    act: game.round.puzzle.act,
+    spot: game.round.lamp else panic("a marked round has a lamp"),
+    is_through_lamp: game.is_through_lamp,
+  }
+
+  address = "{window.location.origin}{window.location.pathname}{shown.query()}"
+  if await Clipboard.write(address) {
+    words = "Copied a link to this view."
+    _ = await toasts.show_with_button(words, "OK", kind: :success, duration: 5s)
+  } else {
+    words = "This browser wouldn't copy it. The link is {address}"
+    _ = await toasts.show_with_button(words, "OK", kind: :error, duration: 0s)
   }
 }
 
