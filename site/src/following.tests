@@ -158,7 +158,7 @@ test "a link to an untried heap gives nothing away, and opens once that heap has
   expect act_in_play(tab) == due.title and tab.address() == "/?show=412"
   expect tab.count(css(".lamp, .verdict, .tally, .pin, .views")) == 0
   expect_heap_seen_from(tab, Puzzle(412, due).heap, rail.middle)
-  expect tab.has_text(css(".toast"), "That link shows the {act.name}'s heap. Open it again once")
+  expect tab.has_text(css(".toast"), "You haven't tried the {act.name}'s heap yet.")
   expect all_that_is_stored(tab) == before
 
   try_and_go_on(tab, whole_show[tried_count..=Int(act)])

@@ -100,7 +100,7 @@ task arrive_by_link {
 
   // The link may have the winning spot in it, and a later reload shouldn't jump to its heap.
   use_plain_link()
-  words = "That link shows the {wanted.act.name}'s heap. Open it again once you've had your try."
+  words = "You haven't tried the {wanted.act.name}'s heap yet. Open that link again once you have."
   toasts.show(words, duration: 10s)
 }
 

@@ -32,6 +32,11 @@ pub view Help(on.close) {
         " afterwards, with the switch on the stage or V. Move the lamp, and see the scrap hide the "
         "pale dancer. At the curtain call, each picture opens its heap again."
       </li>
+      <li>
+        <b>"Copy this view"</b>
+        ", beside that switch, gives a link to keep or pass on. "
+        "It opens for anyone who has tried that heap."
+      </li>
     </ol>
     <p>
       "Your shadow gains a cell for each cell of the dancer that it covers, and loses one for each "

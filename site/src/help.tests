@@ -15,7 +15,7 @@ test "the help promises only what's proved of the view, which may show a rough d
   expect tab.has_text(role(:dialog), "Your view never reaches the winning spot")
 }
 
-test "the help explains chalk, the view through the lamp and looking again, with their keys"
+test "the help explains chalk, the view through the lamp, looking again and links, with their keys"
     with test_tabs {
   tab = open_show()
   tab.click(role(:button, "How to play"))
@@ -23,6 +23,7 @@ test "the help explains chalk, the view through the lamp and looking again, with
     "Chalk up to three pieces",
     "Look through the lamp",
     "each picture opens its heap",
+    "Copy this view",
   ] {
     expect tab.has_text(role(:dialog), words)
   }
