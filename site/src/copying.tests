@@ -1,4 +1,4 @@
-// Copying a link to a view, in the page.
+// Copying a link to a view, in the page. site/test/links.mjs has a browser that refuses to.
 import test_tabs { BrowserTab, css, open_blank_tab, open_tab, wait }
 import ./helpers {
   all_that_is_stored, click_at, expect_all_in_sight, far_red_can, light_from, near_red_can,

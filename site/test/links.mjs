@@ -1,0 +1,65 @@
+#!/usr/bin/env node
+// Opens a link in the built page. A page test can't watch its first frames, or refuse to copy.
+import assert from "node:assert/strict"
+import { setTimeout as sleep } from "node:timers/promises"
+import { close, evaluate, expectShown, openTab, origin, send } from "./shared/chromium.mjs"
+
+const link = `${origin}/?show=412&heap=2&along=200&height=170&view=lamp`
+
+// A finished show, whose plain link would open at the curtain call.
+const spots = [110, 150, 110, 110, 110].map(along => ({ along, height: along === 150 ? 140 : 116 }))
+
+// This runs before the page's own code, and notes each different thing that the page shows.
+function watch(tries) {
+  localStorage.setItem("junk-pile-tries/412", tries)
+  window.texts = new Set()
+  window.pictures = new Set()
+  const noteText = () => document.querySelector("main") && texts.add(document.body.textContent)
+  new MutationObserver(noteText).observe(document, { subtree: true, childList: true, characterData: true })
+  requestAnimationFrame(function notePicture() {
+    // A canvas has no width of its own until it's painted.
+    const painted = document.querySelector("#stage[width]")
+    if (painted) pictures.add(painted.toDataURL())
+    if (!window.isDone) requestAnimationFrame(notePicture)
+  })
+}
+
+const boxOf = selector => evaluate(`document.querySelector("${selector}").getBoundingClientRect().toJSON()`)
+
+async function click(selector) {
+  const { x, y, width, height } = await boxOf(selector)
+  for (const type of ["mousePressed", "mouseReleased"]) {
+    const place = { x: x + width / 2, y: y + height / 2 }
+    await send("Input.dispatchMouseEvent", { type, ...place, button: "left", clickCount: 1 })
+  }
+}
+
+try {
+  await send("Browser.setPermission", { permission: { name: "clipboard-write" }, setting: "denied" })
+  for (const [width, height] of [[1280, 800], [390, 760], [844, 390]]) {
+    await openTab("about:blank")
+    await send("Emulation.setDeviceMetricsOverride", { width, height, deviceScaleFactor: 1, mobile: false })
+    await send("Page.enable")
+    const source = `(${watch})('${JSON.stringify({ spots, turn: 1 })}')`
+    await send("Page.addScriptToEvaluateOnNewDocument", { source })
+    await send("Page.navigate", { url: link })
+    await expectShown("The heap as the lamp sees it")
+    await expectShown("The lamp is 200 cm right, 170 cm high.")
+    for (let i = 0; i < 300 && !await evaluate("pictures.size"); i++) await sleep(100)
+    await sleep(1000)
+    assert.deepEqual(await evaluate("isDone = true, [texts.size, pictures.size]"), [1, 1])
+
+    for (let i = 0; i < 3; i++) {
+      await click(".view-tools > button")
+      await expectShown(`This browser wouldn't copy it. The link is ${link}`)
+    }
+
+    await sleep(1000)
+    assert.equal(await evaluate(`document.querySelectorAll(".toast").length`), 1)
+    const [notice, tools] = [await boxOf(".toast"), await boxOf(".view-tools")]
+    assert.ok(notice.top >= tools.bottom || notice.left >= tools.right)
+    assert.ok(notice.left >= 0 && notice.right <= width && notice.bottom <= height)
+  }
+} finally {
+  await close()
+}
