@@ -50,6 +50,9 @@ h1 { margin: 0; font-size: 1.4rem; color: var(--paper) }
 
 .tools { display: flex }
 
+/* A link has no spaces to break at. */
+.toast { overflow-wrap: anywhere }
+
 /* In their usual corner, toasts would cover the lamp's buttons. A phone has no better place. */
 @media (min-width: 46.01rem) and (min-height: 32.01rem) {
   .studio:has(.panel) .toasts { --toasts-inset: 4rem auto auto 1rem }

@@ -59,6 +59,7 @@ try {
     const [notice, tools] = [await boxOf(".toast"), await boxOf(".view-tools")]
     assert.ok(notice.top >= tools.bottom || notice.left >= tools.right)
     assert.ok(notice.left >= 0 && notice.right <= width && notice.bottom <= height)
+    assert.ok(await evaluate(`document.querySelector(".toast").scrollWidth`) <= notice.width)
   }
 } finally {
   await close()
