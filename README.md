@@ -81,8 +81,8 @@ won't copy.
 It keeps your best total, whether the sound is on, and the first tries of the **500 shows** that you
 tried most recently. An older show is forgotten, and can be played afresh.
 
-- A remembered show's link, in any tab, goes on with its next unmarked heap. A finished one opens at
-  its curtain call, and says that it has been played before. There's no replay.
+- A remembered show's plain link, in any tab, goes on with its next unmarked heap. A finished one
+  opens at its curtain call, and says that it has been played before. There's no replay.
 - A try's chalk is remembered with it, and the try that stands keeps its own. A try from before
   there was chalk has none, and a reload loses an untried heap's. A tab that still runs the version
   without chalk drops a show's chalk if it saves a try in that show. The tries themselves stand.
@@ -134,8 +134,10 @@ shows, a lamp at the nearest viewpoint earns 35 or more, and the most found is 6
 - The compiler checks that only two functions paint a heap's pieces on the stage. One is the
   studio's, which the rule above covers. Proved: the other, for the view through the lamp, is only
   ever called with a marked round.
+- Proved: a link gives a round just when its heap is on the scorecard, and that round is marked.
 - Only tested: an unmarked heap gets the close-up, the chalk is drawn through the same camera as the
-  pieces, and the next heap starts in the studio, even if it's asked for during a glide.
+  pieces, and the next heap starts in the studio, even if it's asked for during a glide. A link to
+  an untried heap opens the next unmarked one, close up and unlit.
 
 **Nothing tells whether chalked pieces line up until the try is marked.**
 - The compiler checks that the function that judges a pair is only reached by switching on. Its
@@ -159,6 +161,15 @@ shows, a lamp at the nearest viewpoint earns 35 or more, and the most found is 6
 - The compiler checks that opening a picture doesn't use the browser's storage.
 - Only tested: nothing that's stored changes while a heap is looked at again, which piece a click or
   a key means, where a tap ends and a drag begins, and how the chalk is drawn.
+
+**Copying or opening a link never changes a try, its chalk, its points or the best total. A verdict
+is always for the try, wherever a link stands the lamp.**
+- Proved: the round that a link gives has the heap, the mark and the chalk of the scorecard's round
+  for that act, with the lamp at the link's spot. A mark is always for the spot that was tried.
+- The compiler checks that copying doesn't use the browser's storage.
+- Only tested: nothing that's stored changes when a link is opened, the verdict shows the mark, and
+  the page starts from that round, with no other frame first and no sound. So are writing and reading
+  the link, for generated views, and what happens to the address.
 
 **Scores count matching cells, so equally good figures earn equal credit.**
 - Proved: if the shadows from two spots match as many of the poster's cells, they earn the same,
@@ -220,12 +231,12 @@ farther ones is only tested, around the red cans.
 
 ## The code
 
-It's all in site/src, with the tests beside the code. site/test/layouts.mjs tries other keyboard
-layouts in Chromium.
+It's all in site/src, with the tests beside the code. Two scripts in site/test drive Chromium:
+layouts.mjs tries other keyboard layouts, and links.mjs a link's first frames and a refusal to copy.
 
 | Part | Files |
 |-|-|
-| Rules, with their claims | rail, acts, cells, chalk, scoring, puzzle, round, scorecard |
+| Rules, with their claims | rail, acts, cells, chalk, scoring, puzzle, round, scorecard, link |
 | Making a heap | poses, dancer, sculptor, mound, pieces, chance |
 | Projection | light, outline, camera, framing, picking |
 | State | game, bookmark, keys, pointer, preferences, motion, sound, speaker |
