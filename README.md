@@ -110,6 +110,17 @@ Shadow that falls beyond the grid is free. In 1,500 heaps, that was worth at mos
 
 ## The rules, and how they're checked
 
+A heap is *tried* once its lamp has been switched on. Its *mark* is the record of that try: the
+spot, the points and the chalked pairs that line up. The *scorecard* holds a show's tried heaps.
+
+"Proved" means that the code for a rule is right for every input, whenever it returns. No rule rests
+on a check at run time. All the proofs share three gaps:
+- **How the page uses that code is only tested:** that it hands over the heap in play, tries a heap
+  only when you switch on, and shows the answer that it gets.
+- **The geometry is only tested:** the shape of a piece's outline, the cells that it darkens, and
+  where it falls on screen. The tests compare those with a separate ray tracer.
+- The proofs about painting, storage and sound rely on Stet's experimental model of a page.
+
 **The dancer appears from just one direction.** The spec gives no number for that, and a near miss
 is meant to earn some points, so the owner has accepted the limits below. None of this is proved.
 - Checked for all 499,995 heaps, by slow/every_heap.stet: the sculptor's shadow covers at least 85%
@@ -123,111 +134,102 @@ is meant to earn some points, so the owner has accepted the limits below. None o
 **The inspection view never reaches the winning direction.** It may show a rough dancer. In 8.5% of
 shows, a lamp at the nearest viewpoint earns 35 or more, and the most found is 61, in show 54786.
 - Proved: however the heap is turned, the viewpoint is at least 40 cm along the rail from the
-  sculptor's spot. On a stage of any size, the close-up is taken from that viewpoint, and the camera
-  pulls back along lines through the rail that keep the same gap, give or take rounding. Each piece
-  is painted through a camera that stands where that shot says.
-- Only tested: how the camera turns places into pixels, and that the page hands the painter the
-  round in play. Fifteen heaps are read back from the stage, on a desktop and on a phone both ways
-  up, and compared with rays from the viewpoint.
+  sculptor's spot. On a stage of any size, the studio's pieces are painted from that viewpoint. As
+  the camera pulls back, its direction keeps the same gap, give or take rounding.
+- Only tested: the picture itself, for fifteen heaps, on a desktop and on a phone both ways up.
 
-**Until a heap's try is marked, it's never seen from beyond the inspection view's limits.**
-- The compiler checks that only two functions paint a heap's pieces on the stage. One is the
-  studio's, which the rule above covers. Proved: the other, for the view through the lamp, is only
-  ever called with a marked round.
-- Proved: a link gives a round just when its heap is on the scorecard, and that round is marked.
-- Only tested: an unmarked heap gets the close-up, the chalk is drawn through the same camera as the
-  pieces, and the next heap starts in the studio, even if it's asked for during a glide. A link to
-  an untried heap opens the next unmarked one, close up and unlit.
+**Until a heap is tried, it's never seen from beyond the inspection view's limits.**
+- The compiler checks that only the studio and the view through the lamp use the code that paints a
+  solid piece. The rule above covers the studio.
+- Proved: the view through the lamp is only ever given a heap that has a mark. A link gives its heap
+  if that's on the scorecard, and otherwise gives none.
+- Only tested: an untried heap is shown close up and unlit, with its chalk drawn from the same
+  viewpoint. That includes one that's asked for during a glide, or by a link to an untried heap.
 
-**Nothing tells whether chalked pieces line up until the try is marked.**
-- The compiler checks that the function that judges a pair is only reached by switching on. Its
-  answer is kept in the mark, which an untried round doesn't have.
-- Proved: a mark lists just the pairs of its round's chalk whose shadows, from the sculptor's spot,
-  darken a cell in common.
-- Only tested: the verdict's words, and which cells a piece darkens, against the ray tracer.
+**Nothing tells whether chalked pieces line up until the heap is tried.**
+- The compiler checks that a pair is only judged as a mark is made.
+- Proved: a mark lists just the chalked pairs whose shadows, from the sculptor's spot, darken a cell
+  in common.
+- Only tested: the page says nothing of pairs before the try, and the verdict names the right ones.
 
 **Through the lamp, the pieces hide the same cells that are scored for that spot.**
-- Proved: every piece is painted through a camera that stands just where the lamp does. The shadow
-  that they're painted on is traced from the same outlines as the score, cast from that lamp.
-- Only tested: that the pieces stay within that shadow, and that the dancer lies behind it, in the
-  right place and clear of the verdict. Outlines on the stage are compared with every scored cell
-  for generated heaps and spots, and pixels with the ray tracer at three sizes of window.
+- Proved: every piece is painted from just where the lamp stands. That lamp's shadow is traced too,
+  from the same outlines as the score.
+- Only tested: the pieces are trimmed to that shadow, and the dancer lies behind them, in the right
+  place and clear of the verdict. The tests compare every scored cell for generated heaps and spots,
+  and pixels at three sizes of window.
 
 **Chalking and looking again never change a heap, a try, its points or the best total.**
-- Proved: setting a round's chalk changes nothing else in it, and nothing at all once it's marked.
-  Its chalk is always on different pieces of its own heap, and never on the drum.
+- Proved: chalking changes only the chalk, and nothing at all once the heap is tried. The chalk is
+  always on different pieces of its own heap, and never on the drum.
 - Proved: a piece takes the lowest free number, or gives up the one that it has, and the others keep
   theirs. It's refused just when three others are chalked.
 - The compiler checks that opening a picture doesn't use the browser's storage.
-- Only tested: nothing that's stored changes while a heap is looked at again, which piece a click or
-  a key means, where a tap ends and a drag begins, and how the chalk is drawn.
+- Only tested: looking again changes neither the points on the page nor anything that's stored.
+- Only tested: which piece a click or a key means, what counts as a drag, and how chalk is drawn.
 
 **Copying or opening a link never changes a try, its chalk, its points or the best total. A verdict
 is always for the try, wherever a link stands the lamp.**
-- Proved: the round that a link gives has the heap, the mark and the chalk of the scorecard's round
-  for that act, with the lamp at the link's spot. A mark is always for the spot that was tried.
+- Proved: a link gives the heap, the mark and the chalk that are on the scorecard, with the lamp at
+  the link's spot. A mark's points are always for the spot that was tried.
 - The compiler checks that copying doesn't use the browser's storage.
-- Only tested: nothing that's stored changes when a link is opened, the verdict shows the mark, and
-  the page starts from that round, with no other frame first and no sound. So are writing and reading
-  the link, for generated views, and what happens to the address.
+- Only tested: opening a link changes neither the points on the page nor anything that's stored. Its
+  view is the first frame, with the try's verdict and no sound.
+- Only tested: writing and reading a link, and what happens to the address.
 
 **Scores count matching cells, so equally good figures earn equal credit.**
 - Proved: if the shadows from two spots match as many of the poster's cells, they earn the same,
   and one that matches more never earns less.
-- Proved: the counts of covered, missed and spilled cells are right for the two grids. A shadow
-  earns 100 just when it does as well as the sculptor's, so every heap can be won. The poster's grid
-  is made from the puzzle's own dancer.
-- Only tested: the page shows those numbers, and the grid has the shape of the dancer that it shows.
+- Proved: the counts of covered, missed and spilled cells are right for the poster's grid and the
+  shadow's. A shadow earns 100 just when it does as well as the sculptor's, so every heap can be
+  won.
+- Only tested: the poster's grid has the shape of the dancer that's shown.
 
 **Every shadow is projected from the pieces on display.** A heap is one list of solids, from which
 the stage, the wall and the score are all worked out. The threads that they hang by cast no shadow.
 Each piece is painted whole, in the order of their middles, so about 4% of the sculpture, and at
 worst 10% in 5,000 heaps, shows a piece that's behind another. Shadows and scores aren't affected.
-- Proved: the stage paints every piece of the round's heap. While the lamp glows, the wall's shadow
-  is traced from the outline of each of those pieces, as cast from where the lamp stands, and from
-  no other. The score takes in the same outlines, with none left out or added.
-- Proved: each picture that the curtain call paints has its act's whole heap too. Its light starts
-  at the spot that was marked, ends at the sculptor's, and stays between them. The timing of that
-  glide is only tested.
-- Those proofs stop at the calls that paint a piece or trace an outline, and say nothing of whether
-  an outline is the right shape. That's floating-point geometry, so it's only tested, against a
-  separate ray tracer: the scored cells of generated heaps, the pieces that stand clear on the
-  stage, samples from all over the pool of light for eleven heaps, and the curtain call's pictures
-  under both of its buttons.
+- Proved: both views paint every piece of the heap. While the lamp glows, the wall's shadow has each
+  piece's outline, cast from where the lamp stands, and no other. The score counts those same
+  outlines.
+- Proved: each picture at the curtain call has its whole heap's shadow too. Its lamp starts at the
+  spot that was tried, ends at the sculptor's, and stays between them.
+- Only tested: the timing of that glide, and that nearer pieces are painted over farther ones,
+  around the red cans. The ray tracer checks the wall's shadow for eleven heaps, and the curtain
+  call's pictures under both of its buttons.
 
 **The lamp is placed unlit, and there's one try for each heap.**
-- Proved: a round is marked once, for the spot where the lamp then stood. Turning the heap or moving
-  the lamp changes neither the mark nor the pieces.
-- Proved: a scorecard takes only marked rounds of its own show, once for each act and in order. Each
-  adds its own points to the total, and leaves the earlier ones as they were.
-- Proved: a card that's rebuilt from a show's marked spots has a mark at each of them, in order.
+- Proved: switching on marks a heap for the spot where the lamp stands, and doing so again changes
+  nothing. Turning the heap or moving the lamp changes neither the mark nor the pieces.
+- Proved: a scorecard takes only tried heaps of its own show, each once and in order. Each adds its
+  own points to the total, and leaves the earlier ones as they were.
 - Only tested: until the lamp is switched on, the camera stays close, the wall stays dark and no
-  score shows. The page puts each first try on the card, and offers no second. game.stet has four
-  claims about this that are tried after each event of a page test.
+  score shows. The page puts each first try on the scorecard, and offers no second. The four claims
+  about this in game.stet are tested, and not proved.
 - Only tested: a shared link leads to the same heaps, and a worse show doesn't lower the best total,
   even from another tab.
 
-**A remembered heap's first try is its only try, and one tab never wipes out another's.**
-- Proved: the function that saves a show keeps every try that it has just read for that show, with
-  its chalk. A card that catches up with the remembered tries has a mark at each of them, with that
-  try's chalk if it fits the heap, and keeps its own marks for the later acts. The function that
-  picks a new show gives one that has nothing saved.
-- Only tested: reading and writing the browser's storage, forgetting all but the latest 500 shows,
-  and that a tab catches up before each try. Three tabs play, reload, close and change shows in
-  drawn orders, against a model. There are also reloads in each part of the reveal.
+**A remembered heap's first try is its only try, and one tab never wipes out another's.** "What the
+browser remembers", above, gives the exceptions.
+- Proved: what's saved for a show includes every try that was just read for it, with its chalk.
+- Proved: a scorecard that takes in remembered tries has a mark at each of their spots, in order,
+  with any chalk that fits the heap. It keeps its own marks for the later heaps.
+- Proved: a new show is one for which nothing was found saved.
+- Only tested: a new try is saved at all, other shows are left alone unless there are over 500, and
+  a tab looks for others' tries before its own. Reading and writing the storage is only tested too.
+  Three tabs play, reload, close and change shows in random orders, and there are reloads in each
+  part of the reveal.
 
 **Nothing sounds while the sound is off.**
-- Proved: no note is started or scheduled while the tab has the sound off. The compiler checks that
-  only speaker.stet uses the browser's audio, and that its notes are all played by one function.
+- Proved: a tab asks its speaker for no note while it has the sound off. The compiler checks that
+  only that speaker, in speaker.stet, uses the browser's audio.
 - Only tested, with a fake speaker: the click and the tune start when the sound is on, and turning
-  it off in any tab hushes the notes still to come. Nothing checks what the real speaker plays.
+  it off in any tab hushes the notes still to come.
+- Neither proved nor tested: that the real speaker plays only what it's asked to, and stops when
+  it's hushed.
 
-**The matinee's hint is true.** Only tested, in drawn shows: from the middle of the rail, the red
+**The matinee's hint is true.** Only tested, in random shows: from the middle of the rail, the red
 cans come level within a centimeter of the winning height, or else that's beyond the view's reach.
-
-The proofs are about calls that return, and those about painting rely on Stet's experimental model
-of a page. No rule above rests on a check at run time. That nearer pieces are painted over
-farther ones is only tested, around the red cans.
 
 ## The code
 
