@@ -42,3 +42,55 @@ All of it was on the built page in Chromium, apart from the search of all the he
 Also seen, and unlikely to hurt: two tabs that switched on 5 ms apart were both marked, as README.md
 warns, and at 20 ms only the first was. At 740 by 360, a size that the ticket doesn't ask for, "Copy
 this view" drops below the switch and hides most of the dancer's fan in show 90509's rehearsal.
+
+## 2027-01-09, of ef695f0
+
+**One small bug.** This review looked where the one above didn't, whose questions are still open.
+
+### The bug: the poster goes blank if the browser restarts its graphics
+
+- **Input:** open `?show=412`, and have Chromium restart its GPU process. I forced that with the
+  DevTools command `Browser.crashGpuProcess`, and didn't see it happen by itself. A driver reset can
+  do the same, and so can a phone that's short of memory.
+- **The right answer:** the heap and the dancer come back once the browser has restored the
+  canvases. SPEC.md has the player aim for "the dancer on the poster".
+- **What it did:** ten seconds later the stage and the poster were still empty, with no notice.
+  Turning the heap brings the stage back, but the poster has only its title until the window is
+  resized or the lamp is switched on, which spends the one try. In another tab, all five pictures
+  at the curtain call were gone. Nothing that's saved is harmed.
+
+### What I tried
+
+All of it was on the built page in Chromium, apart from the search.
+
+- **The real speaker,** which has no test: its audio closes in mid-tune on Skip, and when the sound
+  is turned off in this tab or another. I watched the browser's audio objects, and didn't listen.
+- **Upgrades:** two tries made in each of 87e9ff2, d84bbc2 and d01b7b5, and then opened by a link in
+  this version. The points were kept, and so was the last one's chalk.
+- **Addresses:** copying over plain HTTP and pasting the link, `/index.html`, and Back to a page that
+  was left in mid-reveal while another tab played on.
+- **Input:** playing by keys as the focused button goes away, Caps Lock, Ctrl and Alt, the help
+  during a reveal, a finger that leaves the stage, a pinch, and taps on the chart's corners.
+- **Devices:** forced colors, a CPU that's six times slower, and 210 pictures opened in a row, over
+  which memory hardly grew.
+- **The limits that the last search left out:** all 499,995 heaps at up to 24 spots about 120 cm away
+  and one on the wrong side, then the 400 most forgiving every 5 cm, and twelve heaps at every spot.
+  The most was 77 points from 40 cm, 54 from 80 cm, 31 from 120 cm and 14 on the wrong side. All are
+  within README.md's limits.
+
+### For the owner to decide
+
+1. **Should a tab say so when another's try replaces its unsaved one?** With storage full, try show
+   412's rehearsal at (114, 100) for 100, and press "Next heap". Free the storage, and in a second
+   tab try the rehearsal at (-100, 100) for 0. In the first, try the matinee at (150, 140) for 81.
+   Its total goes from 100 to 81. README.md lets the saved try stand, but the only notice was the
+   earlier one, that the try couldn't be saved.
+2. **May the buttons clip the dancer on a phone?** At 390 by 760, the reveal of show 72's rehearsal
+   ends with the top of her parasol behind "Copy this view", and show 126's with the top of her head
+   there. Worked out from the page's camera, the button or the switch hides a little of her in about
+   half of 1,000 heaps. The ticket only asks that the button fits at that size.
+
+Also seen, and unlikely to hurt: where the browser won't copy, each press of "Copy a challenge" adds
+a notice that stays until it's closed. At 844 by 390, three of them covered most of the panel of a
+picture that was opened next. If the pointer rests on "Sculptor's" during a reveal, as it may after
+"Switch on the lamp", it takes a second Escape to skip.
