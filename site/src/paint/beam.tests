@@ -9,14 +9,18 @@ import ../round { Round }
 
 with test_tabs
 
-// Reads the whole pool of light, at places that are `step` centimeters apart on the poster, and
-// compares it with rays traced through the pieces. It skips what's hidden from the camera.
-fn expect_shadow_from(tab: BrowserTab, shown: Puzzle, spot: Spot, step: Int) {
+// The camera that has pulled back to show the studio, with the lamp at a spot.
+pub fn studio_camera(tab: BrowserTab, shown: Puzzle, spot: Spot) -> Camera {
   var played = Round(shown)
   played.place_lamp(spot)
   box = tab.bounding_box(studio)
-  shot = framing.shot_for(played, 1.0, is_small: box.width < 560.0)
-  lens = Camera(shot, vec2(box.width, box.height))
+  Camera(framing.shot_for(played, 1.0, is_small: box.width < 560.0), vec2(box.width, box.height))
+}
+
+// Reads the whole pool of light, at places that are `step` centimeters apart on the poster, and
+// compares it with rays traced through the pieces. It skips what's hidden from the camera.
+pub fn expect_shadow_from(tab: BrowserTab, shown: Puzzle, spot: Spot, step: Int) {
+  lens = studio_camera(tab, shown, spot)
   tracer = Tracer(shown.heap)
   in_front = Tracer(shown.heap + lamp_parts(lamp_at(spot)))
   var dark_places = List<Vec2<F64>>(), lit_count = 0
