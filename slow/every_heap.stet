@@ -2,8 +2,16 @@
 // few minutes, so the gate leaves it out. Run it after a change to how heaps are made or scored.
 import parallel
 import /site/src/acts { Act }
+import /site/src/cells { poster_height, poster_width }
+import /site/src/light { Light }
 import /site/src/puzzle { Puzzle, ShowNumber, last_show }
 import /site/src/rail
+
+// The stage keeps its buttons off the poster's frame. The mound's shadow is below the middle.
+fn overtops_poster(heap: Puzzle) -> Bool {
+  corners = heap.heap.flat_map(piece => Light.at(heap.answer).shadow_of(piece).corners)
+  corners.any(at => at.y > poster_height / 2.0 or (at.y > 0.0 and at.x.abs() > poster_width / 2.0))
+}
 
 fn fault_in(heap: Puzzle) -> Text? {
   par = heap.par
@@ -12,6 +20,7 @@ fn fault_in(heap: Puzzle) -> Text? {
   if par.spilled * 100 > par.covered * 20 { return "spills too much" }
   if heap.points_from(nearest_view) >= 70 { return "shows the dancer from the nearest view" }
   if heap.points_from(rail.middle) >= 20 { return "shows the dancer from the middle" }
+  if overtops_poster(heap) { return "casts a shadow past the top of the poster" }
   none
 }
 

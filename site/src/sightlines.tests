@@ -1,6 +1,8 @@
 // The buttons on the stage, and the dancer whom they mustn't hide.
+import random
 import test_tabs { BoundingBox, BrowserTab, css, open_blank_tab, wait }
 import vectors { Vec2, vec2 }
+import ./acts { Act }
 import ./camera { Camera }
 import ./dancer
 import ./helpers { light_from, reading, studio }
@@ -8,13 +10,14 @@ import ./light { Light }
 import ./outline { Outline }
 import ./paint/beam { expect_shadow_from, studio_camera }
 import ./paint/lamp_view { lamp_camera }
-import ./puzzle { Puzzle }
+import ./puzzle { Puzzle, last_show }
 import ./rail { Spot }
 import ./ray_model { wall_point }
 
 with test_tabs
 
 const guess = Spot { along: 110, height: 116 }
+const windows = [(1280, 800), (390, 760), (375, 667), (844, 390), (740, 360), (667, 375)]
 
 fn open_on(width: Int, height: Int, is_touch: Bool, show: Int) -> BrowserTab {
   tab = open_blank_tab()
@@ -44,6 +47,9 @@ fn shadow_corners(shown: Puzzle) -> List<Vec2<F64>> {
   corners = shown.heap.flat_map(piece => Light.at(shown.answer).shadow_of(piece).corners)
   corners.filter(corner => corner.y >= dancer.ground)
 }
+
+// Every dancer is within these. slow/every_heap.stet checks the top of her shadow too.
+const poster_corners = [vec2(-50.0, 54.0), vec2(50.0, 54.0), vec2(-50.0, -54.0), vec2(50.0, -54.0)]
 
 fn expect_dancer_in_sight(tab: BrowserTab, shown: Puzzle) {
   expect reading(tab) == "The lamp is {shown.answer.describe()}."
@@ -78,5 +84,60 @@ test "on a phone, a head, a parasol and a fan are clear of the buttons, also by 
   for name in ["studio", "lamp"] {
     tab.visit("/?show={show}&heap=1&along={answer.along}&height={answer.height}&view={name}")
     expect_dancer_in_sight(tab, shown)
+  }
+}
+
+test "in any of these windows, the buttons are as large as ever, and hide no heap's dancer" {
+  set_time_limit(120s)
+  ((width, height), is_touch) = (windows[each(0..windows.size)], each(false, true))
+  var rng = random.new(width + Int(is_touch))
+  shown = Puzzle(1 + rng.below(last_show), :rehearsal)
+  tab = open_on(width, height, is_touch, shown.show)
+  light_from(tab, guess)
+  tab.click("Skip")
+  boxes = tab.bounding_boxes(css(".view-tools > *"))
+  expect boxes.all(box => box.height >= (if is_touch { 44.0 } else { 32.0 }))
+
+  // That heap's pixels show that the page uses this camera, so the others needn't be opened.
+  expect_dancer_in_sight(tab, shown)
+  for i in 0..30 {
+    other = Puzzle(1 + rng.below(last_show), Act.all[i % 5])
+    lens = studio_camera(tab, other, other.answer)
+    expect_clear_of_buttons(tab, box_on_wall(lens, other, poster_corners))
+  }
+
+  tab.click("Through the lamp")
+  expect_clear_of_buttons(tab, box_on_wall(lamp_camera(tab, shown.answer), shown, poster_corners))
+}
+
+// Some colors from all over the stage.
+fn stage_colors(tab: BrowserTab) -> List<test_tabs.TestColor> {
+  box = tab.bounding_box(studio)
+  List.filled_by(49, i => {
+    tab.color_at(studio, box.width * F64(1 + i % 7) / 8.0, box.height * F64(1 + i / 7) / 8.0)
+  })
+}
+
+test "in any of these windows, the picture doesn't move as the buttons appear" {
+  set_time_limit(120s)
+  ((width, height), is_touch) = (windows[each(0..windows.size)], each(false, true))
+  tab = open_on(width, height, is_touch, 126)
+
+  // From the sculptor's spot the lamp has no way to glide. A miss has a longer verdict.
+  shown = Puzzle(126, :rehearsal)
+  for spot in [shown.answer, Spot { along: 0, height: 40 }] {
+    light_from(tab, spot)
+    expect test_tabs.becomes_true(10s, () => tab.is_visible(css(".verdict")))
+    wait(1.5s)
+    expect tab.is_visible("Skip") and not tab.is_visible("Copy this view")
+    (box, colors) = (tab.bounding_box(studio), stage_colors(tab))
+    if spot == shown.answer { expect_dancer_in_sight(tab, shown) }
+
+    wait(20s)
+    expect tab.is_visible("Copy this view") and tab.bounding_box(studio) == box
+    if spot == shown.answer { expect stage_colors(tab) == colors }
+    actions = tab.bounding_box(css(".actions"))
+    expect actions.y + actions.height < F64(height) + 1.0
+    tab.click("Next heap")
   }
 }
