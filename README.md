@@ -51,6 +51,10 @@ shows the heap from where the lit lamp stands, in front of a pale dancer who's w
 the verdict. She keeps the poster's shape from every spot, so the pieces stretch as their shadows
 do. Whatever moves the lamp in the studio moves it the same way here.
 
+**The buttons on the stage never cover the dancer** while the lamp is at the sculptor's spot. Where
+they would, the studio's picture sits lower, and shrinks if it has to. It leaves that room as the
+camera pulls back, so nothing moves when they appear. A notice may cover her until it goes.
+
 **At the curtain call,** each picture opens its heap as it was after the reveal, and "Curtain call"
 leads back. That changes nothing that's remembered.
 
@@ -227,6 +231,12 @@ browser remembers", above, gives the exceptions.
   it off in any tab hushes the notes still to come.
 - Neither proved nor tested: that the real speaker plays only what it's asked to, and stops when
   it's hushed.
+
+**No button hides the dancer.** None of this is proved.
+- Checked for all 499,995 heaps: the sculptor's shadow doesn't overtop the poster's frame.
+- Tested on a sample of heaps: that frame is clear of the buttons in both views, and the picture
+  keeps still as they appear. That's at 1280 by 800, 390 by 760, 375 by 667, 844 by 390, 740 by 360
+  and 667 by 375, by touch and by mouse. The studio's framing is tested at generated sizes too.
 
 **The matinee's hint is true.** Only tested, in random shows: from the middle of the rail, the red
 cans come level within a centimeter of the winning height, or else that's beyond the view's reach.

@@ -56,12 +56,12 @@ h1 { margin: 0; font-size: 1.4rem; color: var(--paper) }
 /* In their usual corner, toasts would cover the lamp's buttons. A phone has no better place. */
 @media (min-width: 46.01rem) and (min-height: 32.01rem) {
   .studio:has(.panel) .toasts { --toasts-inset: 4rem auto auto 1rem }
-  .studio:has(.views) .toasts { --toasts-inset: 8rem auto auto 1rem }
+  .studio:has(.view-tools:not(.waiting)) .toasts { --toasts-inset: 8rem auto auto 1rem }
 }
 
 /* Here "Copy this view" may be below the switch. */
 @media (min-width: 46.01rem) and (max-width: 56rem) and (min-height: 32.01rem) {
-  .studio:has(.views) .toasts { --toasts-inset: 13rem auto auto 1rem }
+  .studio:has(.view-tools:not(.waiting)) .toasts { --toasts-inset: 13rem auto auto 1rem }
 }
 
 /* A notice about chalk mustn't cover "Rub out", so on an upright phone it goes over the hint. */
@@ -71,7 +71,7 @@ h1 { margin: 0; font-size: 1.4rem; color: var(--paper) }
 
 /* One about a copied link goes there too, clear of "Next heap", if that's well below the switch. */
 @media (max-width: 46rem) and (orientation: portrait) and (min-height: 40rem) {
-  .studio:has(.views) .toasts { --toasts-inset: auto 1rem 17rem auto }
+  .studio:has(.view-tools:not(.waiting)) .toasts { --toasts-inset: auto 1rem 17rem auto }
 }
 
 .help { width: min(52rem, 100vw - 2rem); max-width: none; background: var(--dusk) }
@@ -106,6 +106,8 @@ h1 { margin: 0; font-size: 1.4rem; color: var(--paper) }
   gap: var(--edge);
   max-width: calc(100% - 2 * var(--edge) - 4rem);
 }
+
+.view-tools.waiting { visibility: hidden }
 
 .notes { color: var(--faint); font-variant-numeric: tabular-nums; text-align: end; text-shadow: 0 0 0.25rem var(--night); pointer-events: none }
 .notes p { margin: 0 }

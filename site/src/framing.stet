@@ -1,6 +1,7 @@
 // Chooses what the stage shows: the heap from close up, or the whole studio once the lamp is lit.
 import vectors { Vec2, vec2, vec3 }
 import ./camera { Camera, Shot }
+import ./cells { poster_height, poster_width }
 import ./light { Light, position_of, wall_z }
 import ./pieces { Point }
 import ./rail { Spot }
@@ -9,9 +10,15 @@ import ./round { Round }
 // The pool of light on the wall, in the poster's coordinates. It reaches every cell that's scored.
 pub const pool_radius = 79.0
 
-// `pulled_back` goes from 0 for the close-up to 1 for the whole studio. A small stage leaves
-// the lamp out of frame, so that the dancer isn't tiny.
-pub fn shot_for(round: Round, pulled_back: F64, is_small: Bool = false) -> Shot {
+// A stage that's narrower than this leaves the lamp out of frame, so that the dancer isn't tiny.
+const small_width = 560.0
+
+// How many pixels there are, at least, between the dancer and the buttons above her.
+const clearance = 2.0
+
+// `pulled_back` goes from 0 for the close-up to 1 for the whole studio. There, the dancer keeps out
+// of the stage's top `headroom` pixels.
+pub fn shot_for(round: Round, pulled_back: F64, size: Vec2<F64>, headroom: F64 = 0.0) -> Shot {
   // On a stage of any size, the close-up is taken from the player's own viewpoint.
   claim if pulled_back == 0.0 {
     result.viewpoint == vec3(F64(round.eye.along), F64(round.eye.height), light.rail_z)
@@ -28,7 +35,7 @@ pub fn shot_for(round: Round, pulled_back: F64, is_small: Bool = false) -> Shot 
 
   close_up = Shot.close_up(position_of(round.eye))
   if pulled_back == 0.0 { return close_up }
-  wide = wide_shot(round, round.lamp else rail.middle, is_small)
+  wide = wide_shot(round, round.lamp else rail.middle, size, headroom + clearance)
   proof stays_within(
     close_up.viewpoint,
     wide.viewpoint,
@@ -53,7 +60,7 @@ proof fn stays_within(from: Point, to: Point, fraction: F64, reach: Int, answer:
 
 // The camera keeps to the peephole, on the side away from the lamp, where the heap hides the least
 // of its shadow. It leaves room for the answer too, so that it's nearly still during the glide.
-fn wide_shot(round: Round, lamp: Spot, is_small: Bool) -> Shot {
+fn wide_shot(round: Round, lamp: Spot, size: Vec2<F64>, headroom: F64) -> Shot {
   claim result.viewpoint.x.abs() <= F64(round.puzzle.act.peephole().half_width)
   claim result.viewpoint.z == light.rail_z
 
@@ -62,7 +69,8 @@ fn wide_shot(round: Round, lamp: Spot, is_small: Bool) -> Shot {
   viewpoint = vec3(along, F64(rail.middle.height + peephole.half_height), light.rail_z)
   spots = [lamp, round.puzzle.answer]
   scenery = heap_bounds + spots.flat_map(pool_bounds)
-  fitted_to(viewpoint, if is_small { scenery } else { scenery + spots.flat_map(lamp_bounds) })
+  lamps = if size.x < small_width { List<Point>() } else { spots.flat_map(lamp_bounds) }
+  lowered(fitted_to(viewpoint, scenery + lamps), round.puzzle.answer, size, headroom)
 }
 
 // This eases from -1 for a lamp on the left to 1 for a lamp on the right.
@@ -98,4 +106,25 @@ fn fitted_to(viewpoint: Point, points: [Point]) -> Shot {
   }
 
   Shot { ..unit, focus: low.mix(high, 0.5).times(vec2(1.0, -1.0)), span: (high - low) * 1.03 }
+}
+
+// Moves the picture down, only as far as it takes to keep the dancer out of the headroom. It
+// shrinks if it would otherwise run off the bottom of the stage.
+fn lowered(shot: Shot, answer: Spot, size: Vec2<F64>, headroom: F64) -> Shot {
+  claim identical(result.viewpoint, shot.viewpoint)
+
+  // In this camera a pixel is a centimeter, counted from the top of what has to fit.
+  camera = Camera(shot, shot.span)
+  (left, right) =
+    (vec2(-poster_width, poster_height) / 2.0, vec2(poster_width, poster_height) / 2.0)
+  above_her = min(
+    camera.project(Light.at(answer).ray_point(left, wall_z)).y,
+    camera.project(Light.at(answer).ray_point(right, wall_z)).y,
+  )
+
+  height = max(shot.span.y, (shot.span.y - above_her) * size.y / (size.y - headroom))
+  scale = min(size.x / shot.span.x, size.y / height)
+  her_top = size.y / 2.0 + (above_her - shot.span.y / 2.0) * scale
+  drop = max(0.0, headroom - her_top) / scale
+  Shot { ..shot, focus: shot.focus + vec2(0.0, drop), span: vec2(shot.span.x, height) }
 }

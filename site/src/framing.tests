@@ -10,16 +10,18 @@ fn round_with(act: Act, eye: Spot, lamp: Spot) -> Round {
 
 test "the camera keeps to the peephole all the way back" (act: Act, eye: Spot, lamp: Spot) {
   round = round_with(act, eye, lamp)
-  is_small = each(false, true)
+  size = each(vec2(900.0, 700.0), vec2(390.0, 315.0))
   for step in 0..=10 {
-    viewpoint = shot_for(round, F64(step) / 10.0, is_small: is_small).viewpoint
+    viewpoint = shot_for(round, F64(step) / 10.0, size, headroom: 50.0).viewpoint
     expect viewpoint.x.abs() <= F64(act.turn) + 0.001
     expect (viewpoint.y - 105.0).abs() <= F64(act.tilt) + 0.001
   }
 }
 
 test "the wide shot has room for the lamp and the whole figure" (act: Act, lamp: Spot) {
-  camera = Camera(shot_for(round_with(act, rail.middle, lamp), 1.0), vec2(900.0, 700.0))
+  size = vec2(900.0, 700.0)
+  shot = shot_for(round_with(act, rail.middle, lamp), 1.0, size, headroom: each(0.0, 60.0))
+  camera = Camera(shot, size)
   corners = [vec2(-46.0, 52.0), vec2(46.0, 52.0), vec2(-46.0, -52.0), vec2(46.0, -52.0)]
   for point in corners.map(at => Light.at(lamp).ray_point(at, wall_z)) + [position_of(lamp)] {
     pixel = camera.project(point)
@@ -28,11 +30,28 @@ test "the wide shot has room for the lamp and the whole figure" (act: Act, lamp:
 }
 
 test "a small stage has room for the whole figure" (act: Act, lamp: Spot) {
-  shot = shot_for(round_with(act, rail.middle, lamp), 1.0, is_small: true)
-  camera = Camera(shot, vec2(390.0, 315.0))
+  size = vec2(390.0, 315.0)
+  shot = shot_for(round_with(act, rail.middle, lamp), 1.0, size, headroom: each(0.0, 100.0))
+  camera = Camera(shot, size)
   for corner in [vec2(-46.0, 52.0), vec2(46.0, 52.0), vec2(-46.0, -52.0), vec2(46.0, -52.0)] {
     pixel = camera.project(Light.at(lamp).ray_point(corner, wall_z))
     expect 0.0 < pixel.x < 390.0 and 0.0 < pixel.y < 315.0
+  }
+}
+
+test "the dancer is below the headroom and on the stage, whatever their sizes" (
+  show: ShowNumber,
+  act: Act,
+  sizes: (u8, u8, u8),
+) {
+  var round = Round(Puzzle(show, act))
+  round.place_lamp(round.puzzle.answer)
+  (size, headroom) =
+    (vec2(150.0, 256.0) + vec2(F64(sizes.0), F64(sizes.1)) * 4.0, F64(sizes.2) / 2.0)
+  camera = Camera(shot_for(round, 1.0, size, headroom: headroom), size)
+  for corner in [vec2(-50.0, 54.0), vec2(50.0, 54.0), vec2(-50.0, -54.0), vec2(50.0, -54.0)] {
+    pixel = camera.project(Light.at(round.puzzle.answer).ray_point(corner, wall_z))
+    expect 0.0 < pixel.x < size.x and headroom < pixel.y < size.y
   }
 }
 
@@ -43,7 +62,8 @@ test "the close-up has room for the sculpture, from any view" (
 ) {
   var round = Round(Puzzle(show, act))
   round.look_from(eye.along, eye.height)
-  camera = Camera(shot_for(round, 0.0), vec2(900.0, 700.0))
+  size = vec2(900.0, 700.0)
+  camera = Camera(shot_for(round, 0.0, size), size)
   for piece in round.puzzle.heap {
     if piece.center().y < 85.0 { continue }
     pixel = camera.project(piece.center())

@@ -170,7 +170,8 @@ pub fn point_to_next(side: Side) {
   if @phase is not :studying { return }
 
   // The pieces are in the same order on a stage of any size.
-  close_up = Camera(framing.shot_for(@round, 0.0), vec2(1.0, 1.0))
+  size = vec2(1.0, 1.0)
+  close_up = Camera(framing.shot_for(@round, 0.0, size), size)
   @pointed = picking.next_to(picking.hanging_in_order(@round.puzzle.heap, close_up), @pointed, side)
 }
 
@@ -258,6 +259,11 @@ action play_reveal() {
   @phase = :showing
   sound.click_switch()
   @card.record(@round)
+
+  // The verdict may push the buttons off a short window. If the page waited to scroll until one of
+  // them took the focus, the dancer would jump just as she had gathered.
+  Window.scroll_into_view("lamp-actions")
+  show_stage()
   await animate(0.25, progress => @glow = progress)
   await sleep(2s)
   @phase = :gathering

@@ -16,7 +16,7 @@ pub view Panel() {
     <h2>{heading(game.phase)}</h2>
     <Chart/>
     <Readings/>
-    <div class="actions"><Actions/></div>
+    <div class="actions" id="lamp-actions"><Actions/></div>
   </section>
 }
 

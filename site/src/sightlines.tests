@@ -131,11 +131,13 @@ test "in any of these windows, the picture doesn't move as the buttons appear" {
     wait(1.5s)
     expect tab.is_visible("Skip") and not tab.is_visible("Copy this view")
     (box, colors) = (tab.bounding_box(studio), stage_colors(tab))
-    if spot == shown.answer { expect_dancer_in_sight(tab, shown) }
+    skip = tab.bounding_box("Skip")
 
     wait(20s)
     expect tab.is_visible("Copy this view") and tab.bounding_box(studio) == box
     if spot == shown.answer { expect stage_colors(tab) == colors }
+    tools = tab.bounding_box(css(".view-tools"))
+    expect skip.y + skip.height <= tools.y + tools.height
     actions = tab.bounding_box(css(".actions"))
     expect actions.y + actions.height < F64(height) + 1.0
     tab.click("Next heap")

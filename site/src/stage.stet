@@ -46,7 +46,8 @@ pub view Stage() {
   fn lift(event: PointerEvent) {
     pixel = @presses.lift(event) else return
     if game.phase is not :studying { return }
-    close_up = Camera(framing.shot_for(game.round, 0.0), vec2(event.width, event.height))
+    size = vec2(event.width, event.height)
+    close_up = Camera(framing.shot_for(game.round, 0.0, size), size)
     game.toggle_chalk(picking.piece_at(game.round.puzzle.heap, close_up, pixel) else return)
   }
 
@@ -67,7 +68,7 @@ pub view Stage() {
     lens = if game.is_through_lamp and game.round.mark is not none {
       paint_through_lamp(canvas, game.round, clear)
     } else {
-      paint_studio(canvas, game.round, game.pulled_back, game.glow)
+      paint_studio(canvas, game.round, game.pulled_back, game.glow, clear.low.y)
     }
 
     if game.pointed is some(piece) {
@@ -103,9 +104,11 @@ pub view Stage() {
     <button class="skip" on.click={game.skip_reveal()}>"Skip"</button>
   }
 
-  // These are in the other corner, so that a double click on Skip can't land on them.
-  if game.phase is :exploring {
-    <div class="view-tools">
+  // These are in the other corner, so that a double click on Skip can't land on them. They're
+  // hidden during the reveal, but are already in place, so that the picture can leave room for
+  // them.
+  if game.phase is not :studying {
+    <div class="view-tools" class.waiting={game.is_revealing}>
       <div class="segmented views" role="group" aria-label="View">
         <button aria-pressed={not game.is_through_lamp} on.click={game.look_through_lamp(false)}>
           "Studio"
@@ -152,7 +155,7 @@ fn list_chalk(played: Round) -> Text {
 // screen the caption is off the stage.
 fn clear_area() -> Area {
   whole = box_of("#stage") else panic("the stage is on the page")
-  top = box_of(".stage > :not(canvas)")?.high.y else whole.low.y
+  top = box_of(".notes, .view-tools")?.high.y else whole.low.y
   words = box_of(".caption") else panic("the caption is on the page")
   bottom = if words.low.x < whole.high.x { min(words.low.y, whole.high.y) } else { whole.high.y }
   Area { low: vec2(whole.low.x, top) - whole.low, high: vec2(whole.high.x, bottom) - whole.low }

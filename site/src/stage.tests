@@ -42,7 +42,8 @@ test "a drag that's interrupted lets go of the heap" {
 
 fn camera_for(tab: BrowserTab, played: Round, pulled_back: F64) -> Camera {
   box = tab.bounding_box(studio)
-  Camera(framing.shot_for(played, pulled_back), vec2(box.width, box.height))
+  size = vec2(box.width, box.height)
+  Camera(framing.shot_for(played, pulled_back, size), size)
 }
 
 test "the stage shows the heap's own pieces, and turns them with the view" {

@@ -1,4 +1,4 @@
-import test_tabs { BrowserTab, wait }
+import test_tabs { BrowserTab, css, wait }
 import ../acts { Act }
 import ../framing
 import ../helpers { light_from, open_show, place_lamp, reading, studio }
@@ -9,12 +9,20 @@ import ../round { Round }
 
 with test_tabs
 
+// How far down the stage its buttons reach. During the reveal the view's are hidden, so they can't
+// be measured, and this is only right where they fit in one row.
+fn headroom_of(tab: BrowserTab) -> F64 {
+  buttons = tab.bounding_box(css(".view-tools, .skip"))
+  buttons.y + buttons.height - tab.bounding_box(studio).y
+}
+
 // The camera that has pulled back to show the studio, with the lamp at a spot.
 pub fn studio_camera(tab: BrowserTab, shown: Puzzle, spot: Spot) -> Camera {
   var played = Round(shown)
   played.place_lamp(spot)
   box = tab.bounding_box(studio)
-  Camera(framing.shot_for(played, 1.0, is_small: box.width < 560.0), vec2(box.width, box.height))
+  size = vec2(box.width, box.height)
+  Camera(framing.shot_for(played, 1.0, size, headroom: headroom_of(tab)), size)
 }
 
 // Reads the whole pool of light, at places that are `step` centimeters apart on the poster, and

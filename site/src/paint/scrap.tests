@@ -2,13 +2,12 @@ import test_tabs { BrowserTab, TestColor, wait }
 import vectors { vec2, vec3 }
 import ../acts { Act }
 import ../camera { Shot }
-import ../framing
 import ../helpers { light_from, open_show, studio, turn_toward }
 import ../light { wall_z }
 import ../puzzle { Puzzle }
 import ../rail { Spot }
 import ../ray_model { Tracer, lamp_at, wall_point }
-import ../round { Round }
+import ./beam { studio_camera }
 
 with test_tabs
 
@@ -134,12 +133,10 @@ test "the red cans hide what's behind them, and are hidden by what's in front" {
 
 test "the drum, which is mostly below the close-up, is drawn in the wide shot" {
   tab = open_show()
-  var played = Round(Puzzle(7, :rehearsal))
-  played.place_lamp(played.puzzle.answer)
-  light_from(tab, played.puzzle.answer)
+  shown = Puzzle(7, :rehearsal)
+  light_from(tab, shown.answer)
   tab.click("Skip")
-  box = tab.bounding_box(studio)
-  lens = Camera(framing.shot_for(played, 1.0), vec2(box.width, box.height))
+  lens = studio_camera(tab, shown, shown.answer)
 
   // These are on its foot, its core and its top, which are all brighter than the floor.
   for point in [vec3(-20.0, 2.5, 56.0), vec3(0.0, 18.0, 34.0), vec3(0.0, 39.5, 60.0)] {

@@ -10,8 +10,15 @@ import ./scrap { Painter }
 import ./shading { Lighting }
 import ./sheet { Sheet }
 
-// `pulled_back` and `glow` each go from 0 to 1 during the reveal. Returns the camera that it used.
-pub fn paint_studio(sheet: Sheet, round: Round, pulled_back: F64, glow: F64) -> Camera {
+// `pulled_back` and `glow` each go from 0 to 1 during the reveal. The dancer keeps out of the top
+// `headroom` pixels. Returns the camera that it used.
+pub fn paint_studio(
+  sheet: Sheet,
+  round: Round,
+  pulled_back: F64,
+  glow: F64,
+  headroom: F64,
+) -> Camera {
   // The heap is only seen through the shot for this round, which keeps off the winning direction.
   claim before Painter.paint(painter, _) {
     any framing.shot_for(framed, how_far) returned shot {
@@ -29,7 +36,7 @@ pub fn paint_studio(sheet: Sheet, round: Round, pulled_back: F64, glow: F64) -> 
       and (if round.lamp is some(spot) { identical(caster.light, Light.at(spot)) })
   }
 
-  camera = Camera(framing.shot_for(round, pulled_back, is_small: sheet.size.x < 560.0), sheet.size)
+  camera = Camera(framing.shot_for(round, pulled_back, sheet.size, headroom: headroom), sheet.size)
   lamp = Light.at(round.lamp else rail.middle)
   heap = round.puzzle.heap
   room = Room { sheet, camera }
