@@ -1,0 +1,64 @@
+#!/usr/bin/env node
+// Restarts Chromium's graphics under the built page, which wipes every canvas. A page test can't.
+import assert from "node:assert/strict"
+import { setTimeout as sleep } from "node:timers/promises"
+import { close, evaluate, expectShown, openTab, origin, send } from "./shared/chromium.mjs"
+
+async function open(query) {
+  await openTab("about:blank")
+  await send("Emulation.setDeviceMetricsOverride", { width: 1280, height: 800, deviceScaleFactor: 1, mobile: false })
+  await send("Page.navigate", { url: `${origin}/${query}` })
+  await expectShown("Shadow of the Junk Pile")
+}
+
+async function press(keys) {
+  for (const key of keys) {
+    for (const type of ["keyDown", "keyUp"]) await send("Input.dispatchKeyEvent", { type, key })
+  }
+}
+
+async function clickAt(selector, place) {
+  const box = await evaluate(`document.querySelector("${selector}").getBoundingClientRect().toJSON()`)
+  const [x, y] = place ?? [box.width / 2, box.height / 2]
+  for (const type of ["mousePressed", "mouseReleased"]) {
+    await send("Input.dispatchMouseEvent", { type, x: box.x + x, y: box.y + y, button: "left", clickCount: 1 })
+  }
+}
+
+// The words, what's stored, and a digest of each canvas, which is null if it's blank.
+function readPage() {
+  const pictures = []
+  for (const canvas of document.querySelectorAll("canvas")) {
+    const [picture, blank] = [canvas, canvas.cloneNode()].map(it => it.toDataURL())
+    pictures.push(picture === blank ? null : [...picture].reduce((sum, it) => sum * 31 + it.charCodeAt() | 0, 0))
+  }
+
+  return { pictures, words: document.body.innerText, stored: { ...localStorage } }
+}
+
+async function expectBackAfterRestart(count) {
+  await sleep(1000)
+  const before = await evaluate(`(${readPage})()`)
+  assert.equal(before.pictures.filter(it => it !== null).length, count)
+
+  await evaluate(`restored = new Set(); addEventListener("contextrestored", it => restored.add(it.target), true)`)
+  await send("Browser.crashGpuProcess")
+  for (let i = 0; i < 300 && await evaluate("restored.size") < count; i++) await sleep(100)
+  assert.equal(await evaluate("restored.size"), count, "the browser didn't lose and restore every canvas")
+  await sleep(2000)
+  assert.deepEqual(await evaluate(`(${readPage})()`), before)
+}
+
+try {
+  await open("?show=412")
+  for (const redCan of [[580, 137], [415, 130]]) await clickAt("#stage", redCan)
+  await press(["d", "d", "w", ...Array(110).fill("ArrowRight"), ...Array(11).fill("ArrowUp")])
+  await expectShown("Chalked: 1 red can, 2 red can.")
+  await expectShown("The lamp is 110 cm right, 116 cm high.")
+  for (let i = 0; i < 2; i++) await expectBackAfterRestart(2)
+  assert.equal(await evaluate("localStorage.length"), 0)
+  await press(["l", "Escape"])
+  await expectShown("Total 77")
+} finally {
+  await close()
+}
