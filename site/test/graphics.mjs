@@ -36,10 +36,11 @@ function readPage() {
   return { pictures, words: document.body.innerText, stored: { ...localStorage } }
 }
 
+// Every canvas on the screen comes back just as it was, and nothing else changes.
 async function expectBackAfterRestart(count) {
   await sleep(1000)
   const before = await evaluate(`(${readPage})()`)
-  assert.equal(before.pictures.filter(it => it !== null).length, count)
+  assert.deepEqual(before.pictures.map(it => it !== null), Array(count).fill(true))
 
   await evaluate(`restored = new Set(); addEventListener("contextrestored", it => restored.add(it.target), true)`)
   await send("Browser.crashGpuProcess")
@@ -59,6 +60,18 @@ try {
   assert.equal(await evaluate("localStorage.length"), 0)
   await press(["l", "Escape"])
   await expectShown("Total 77")
+  await expectBackAfterRestart(2)
+
+  const spots = [110, 150, 110, 110, 110].map(along => ({ along, height: along === 150 ? 140 : 116 }))
+  await evaluate(`localStorage.setItem("junk-pile-tries/412", '${JSON.stringify({ spots, turn: 1 })}')`)
+  await open("?show=412")
+  await expectShown("You scored 272")
+  await expectBackAfterRestart(5)
+
+  await open("?show=412&heap=1&along=130&height=90&view=lamp")
+  await expectShown("The heap as the lamp sees it")
+  await expectShown("397 covered\n39 missed\n173 spilled\nworth 56")
+  await expectBackAfterRestart(2)
 } finally {
   await close()
 }
