@@ -17,7 +17,8 @@ heaps. In a window that's too short for the whole page, it scrolls to the stage 
 starts something there.
 
 A key that gives no Latin letter, as on a Cyrillic layout, counts as the English one in its place.
-A mouse that moves with no button down lets go of the lamp or the heap.
+A mouse that moves with no button down lets go of the lamp or the heap. If the browser restarts its
+graphics, every picture is painted again as it was.
 
 It's written in Stet, whose pages are experimental. It has only been tried in Chromium.
 
@@ -238,13 +239,18 @@ browser remembers", above, gives the exceptions.
   keeps still as they appear. That's at 1280 by 800, 390 by 760, 375 by 667, 844 by 390, 740 by 360
   and 667 by 375, by touch and by mouse. The studio's framing is tested at generated sizes too.
 
+**Repainting never spends a try, or shows more of an untried heap.** It's the same painting that the
+rules above cover. Only tested: after Chromium's graphics are restarted, each screen has the same
+pixels and words, and nothing that's stored has changed.
+
 **The matinee's hint is true.** Only tested, in random shows: from the middle of the rail, the red
 cans come level within a centimeter of the winning height, or else that's beyond the view's reach.
 
 ## The code
 
-It's all in site/src, with the tests beside the code. Two scripts in site/test drive Chromium:
-layouts.mjs tries other keyboard layouts, and links.mjs a link's first frames and a refusal to copy.
+It's all in site/src, with the tests beside the code. Three scripts in site/test drive Chromium:
+layouts.mjs tries other keyboard layouts, links.mjs a link's first frames and a refusal to copy, and
+graphics.mjs a restart of the graphics.
 
 | Part | Files |
 |-|-|

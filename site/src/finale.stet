@@ -82,7 +82,7 @@ view Cameo(round: Round, gathered: F64) {
   }
 
   task paint {
-    restart on sheet.resizes, gathered
+    restart on sheet.spoiled, gathered
 
     await next_draw()
     canvas = Sheet.open("cameo-{round.puzzle.act.name}") else return
@@ -106,7 +106,7 @@ view Cameo(round: Round, gathered: F64) {
         id="cameo-{round.puzzle.act.name}"
         role="img"
         aria-label="The shadow for {name}"
-        on.mount={sheet.watch_size(element)}
+        on.mount={sheet.watch(element)}
       ></canvas>
     </button>
     <figcaption>{name} " " <b>{round.points()}</b></figcaption>

@@ -5,7 +5,7 @@ import ./paint/sheet { Sheet }
 
 pub view Poster() {
   task paint {
-    restart on sheet.resizes, game.round.puzzle.act, game.shadow
+    restart on sheet.spoiled, game.round.puzzle.act, game.shadow
 
     await next_draw()
     canvas = Sheet.open("poster") else return
@@ -26,7 +26,7 @@ pub view Poster() {
           "The dancer on the poster"
         }
       }
-      on.mount={sheet.watch_size(element)}
+      on.mount={sheet.watch(element)}
     ></canvas>
     <figcaption>{game.round.puzzle.dancer.name}</figcaption>
   </figure>

@@ -52,7 +52,7 @@ pub view Stage() {
   }
 
   task paint {
-    restart on sheet.resizes,
+    restart on sheet.spoiled,
       game.round.puzzle.act,
       game.round.eye,
       game.round.lamp,
@@ -82,7 +82,7 @@ pub view Stage() {
     id="stage"
     role="img"
     aria-label={@description}
-    on.mount={sheet.watch_size(element)}
+    on.mount={sheet.watch(element)}
     on.pointerdown={if event.button == 0 { @presses.press(event) }}
     on.pointermove={drag(event)}
     on.pointerup={lift(event)}

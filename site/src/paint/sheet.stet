@@ -5,10 +5,14 @@ import vectors { Vec2, vec2 }
 
 pub data Sheet { pen: CanvasRenderingContext2D, size: Vec2<F64> }
 
-// A task that paints a canvas restarts on this.
-pub var resizes = 0
+// How often a picture has been spoiled. A task that paints a canvas restarts on this.
+pub var spoiled = 0
 
-pub fn watch_size(canvas: HTMLCanvasElement) { ResizeObserver(_ => @resizes += 1).observe(canvas) }
+// A picture is spoiled if its canvas is resized, or wiped as the browser restarts its graphics.
+pub fn watch(canvas: HTMLCanvasElement) {
+  ResizeObserver(_ => @spoiled += 1).observe(canvas)
+  canvas.on_contextrestored(_ => @spoiled += 1)
+}
 
 // Wipes the canvas that has this id.
 pub fn Sheet.open(id: Str) -> Sheet? {
