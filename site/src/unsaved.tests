@@ -1,5 +1,6 @@
 // Tries that there was no room to save, in the page.
-import test_tabs { BrowserTab, css, open_tab, wait }
+import json
+import test_tabs { BrowserTab, css, open_blank_tab, open_tab, wait }
 import ./helpers {
   click_at, far_red_can, findings, light_from, near_red_can, open_show, scores, try_and_go_on,
 }
@@ -9,6 +10,7 @@ with test_tabs
 
 const guess = Spot { along: 110, height: 116 }
 const matinee_guess = Spot { along: 150, height: 140 }
+const whole_show = [guess, matinee_guess, guess, guess, guess]
 const unsaved = "Your try couldn't be saved on this device."
 
 fn notices(tab: BrowserTab) -> Text { tab.texts(css(".toast")).join(" | ") }
@@ -55,4 +57,90 @@ test "a closed notice stays closed, and the try is still saved with its chalk" {
   tab.click("Next heap")
   light_from(tab, matinee_guess)
   expect notices(tab).contains(unsaved)
+}
+
+// Opens show 412, whose first few tries were saved before the storage filled.
+fn open_when_full(saved_count: Int) -> BrowserTab {
+  tab = open_blank_tab()
+  spots = whole_show[..saved_count].map(spot => json.encode(spot)).join(",")
+  tab.store(:local, "junk-pile-tries/412", "\{\"spots\":[{spots}],\"turn\":1}")
+  tab.visit("/?show=412")
+  tab.set_frame_rate(2)
+  tab.set_storage_full(true)
+  tab
+}
+
+// Where the player is, after a try. A hidden tab's reveal never gets as far as the verdict.
+type Whereabouts = hidden | in_reveal | at_verdict | gone_on
+
+fn go_to(tab: BrowserTab, place: Whereabouts) {
+  match place {
+    :hidden => tab.hide()
+    :in_reveal => expect test_tabs.becomes_true(5s, () => tab.is_visible(css(".verdict")))
+    :at_verdict => tab.click("Skip")
+    :gone_on => for button in ["Skip", css(".actions .primary")] { tab.click(button) }
+  }
+}
+
+test "five seconds after there's room every try is saved, wherever the player is" {
+  set_time_limit(120s)
+  (saved_count, count, expected) =
+    each((0, 1, "77 – – – – 77"), (1, 3, "77 81 51 – – 209"), (3, 5, "77 81 51 63 0 272"))
+  tab = open_when_full(saved_count)
+  try_and_go_on(tab, whole_show[saved_count..count - 1])
+  light_from(tab, whole_show[count - 1])
+  go_to(tab, Whereabouts.all[each(0..Whereabouts.all.size)])
+  expect tab.count(css(".toast"), showing: unsaved) == 1
+
+  tab.set_storage_full(false)
+  wait(5s)
+  expect stored_best(tab) == (if count == 5 { some(272) } else { none })
+  expect not tab.screen().contains("couldn't be saved")
+  expect scores(open_show(show: 412)) == expected
+}
+
+test "the best total and the sound are saved too, and keep what another tab saved meanwhile" {
+  set_time_limit(120s)
+  (others_best, turns_sound_off) = (each(100, 400), each(false, true))
+  tab = open_when_full(4)
+  if turns_sound_off { tab.click("Turn the sound off") }
+  try_and_go_on(tab, [guess])
+  tab.set_storage_full(false)
+  tab.store(:local, "junk-pile", "\{\"best_total\":{others_best},\"has_sound\":{turns_sound_off}}")
+  wait(5s)
+  expect tab.stored(:local, "junk-pile")
+    == "\{\"best_total\":{max(272, others_best)},\"has_sound\":false}"
+  expect not tab.screen().contains("couldn't be saved")
+}
+
+test "a show that's left is saved if there's room by then, and its best total is in any case" {
+  set_time_limit(120s)
+  has_room = each(false, true)
+  tab = open_when_full(4)
+  try_and_go_on(tab, [guess])
+  tab.set_storage_full(not has_room)
+  tab.click("Start a new show")
+  tab.set_storage_full(false)
+  wait(5s)
+  expect stored_best(tab) == 272 and notices(tab).contains(unsaved) == not has_room
+  expect tab.stored_keys(:local).sorted() == ["junk-pile", "junk-pile-tries/412"]
+  expect scores(open_show(show: 412))
+    == (if has_room { "77 81 51 63 0 272" } else { "77 81 51 63 – 272" })
+}
+
+// A tab that had an earlier version open, which kept its tries to itself.
+fn open_with_own_try(tab: BrowserTab, spot: Spot) {
+  progress = "\{\"show\":412,\"spots\":[{json.encode(spot)}]}"
+  tab.store(:session, "junk-pile-show", "\{\"progress\":{progress}}")
+  tab.set_storage_full(true)
+  tab.visit("/?show=412")
+}
+
+test "an earlier version's tries are saved once there's room" {
+  tab = open_blank_tab()
+  open_with_own_try(tab, guess)
+  expect tab.stored_keys(:local).is_empty()
+  tab.set_storage_full(false)
+  wait(5s)
+  expect scores(open_show(show: 412)) == "77 – – – – 77"
 }

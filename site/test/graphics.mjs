@@ -2,19 +2,13 @@
 // Restarts Chromium's graphics under the built page, which wipes every canvas. A page test can't.
 import assert from "node:assert/strict"
 import { setTimeout as sleep } from "node:timers/promises"
-import { close, evaluate, expectShown, openTab, origin, send } from "./shared/chromium.mjs"
+import { close, evaluate, expectShown, openTab, origin, pressKeys, send } from "./shared/chromium.mjs"
 
 async function open(query) {
   await openTab("about:blank")
   await send("Emulation.setDeviceMetricsOverride", { width: 1280, height: 800, deviceScaleFactor: 1, mobile: false })
   await send("Page.navigate", { url: `${origin}/${query}` })
   await expectShown("Shadow of the Junk Pile")
-}
-
-async function press(keys) {
-  for (const key of keys) {
-    for (const type of ["keyDown", "keyUp"]) await send("Input.dispatchKeyEvent", { type, key })
-  }
 }
 
 async function clickAt(selector, place) {
@@ -53,12 +47,12 @@ async function expectBackAfterRestart(count) {
 try {
   await open("?show=412")
   for (const redCan of [[580, 137], [415, 130]]) await clickAt("#stage", redCan)
-  await press(["d", "d", "w", ...Array(110).fill("ArrowRight"), ...Array(11).fill("ArrowUp")])
+  await pressKeys(["d", "d", "w", ...Array(110).fill("ArrowRight"), ...Array(11).fill("ArrowUp")])
   await expectShown("Chalked: 1 red can, 2 red can.")
   await expectShown("The lamp is 110 cm right, 116 cm high.")
   for (let i = 0; i < 2; i++) await expectBackAfterRestart(2)
   assert.equal(await evaluate("localStorage.length"), 0)
-  await press(["l", "Escape"])
+  await pressKeys(["l", "Escape"])
   await expectShown("Total 77")
   await expectBackAfterRestart(2)
 

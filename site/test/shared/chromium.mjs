@@ -58,11 +58,18 @@ export async function expectShown(words) {
   assert.ok(`${await shown()}`.includes(words), `"${words}" isn't in: ${await shown()}`)
 }
 
-// Later calls go to this tab.
+// Later calls go to this tab. Returns a function that sends them back to it.
 export async function openTab(url) {
   sessionId = undefined
   const { targetId } = await send("Target.createTarget", { url })
-  sessionId = (await send("Target.attachToTarget", { targetId, flatten: true })).sessionId
+  const own = sessionId = (await send("Target.attachToTarget", { targetId, flatten: true })).sessionId
+  return () => { sessionId = own }
+}
+
+export async function pressKeys(keys) {
+  for (const key of keys) {
+    for (const type of ["keyDown", "keyUp"]) await send("Input.dispatchKeyEvent", { type, key })
+  }
 }
 
 export async function close() {
