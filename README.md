@@ -96,12 +96,19 @@ tried most recently. An older show is forgotten, and can be played afresh.
 - If two tabs have the same heap open, the first to switch on stands. The other says so when you
   switch on there, or ask it for a heap that has been tried. It then goes on with the next unmarked
   one, or the curtain call.
-- If storage is full, a notice says so, and play goes on in that tab. Once there's room, its next
-  try saves the earlier ones too, except where another tab has saved a try at the same heap. Until
-  then, a reload loses them.
-- A browser has no lock on its storage, so two tabs that switch on at the same heap within a few
-  milliseconds may both be marked, and only one is remembered. A browser that's killed may lose its
-  last minute of tries.
+- If storage is full, a notice says so, and play goes on in that tab. Within five seconds of there
+  being room, the tab saves its tries, their chalk, the best total and the sound, and the notice
+  goes. One that you've closed comes back only for a new try.
+
+**What can still be lost:**
+- Unsaved tries, and their total, if you reload, close or leave the page before the tab has saved.
+  Those heaps can then be tried again. A tab that the browser has put to sleep saves nothing until
+  it wakes, and one that's long been hidden may take a minute.
+- Unsaved tries, if there's still no room when you press "Start a new show". Their notice stays, and
+  their total still counts toward your best.
+- One of two tries at the same heap that two tabs save within a few milliseconds, since a browser
+  has no lock on its storage. Both may be marked, and only one is remembered.
+- The last minute of tries, if the browser is killed.
 
 ## How a shadow is scored
 
@@ -224,6 +231,8 @@ browser remembers", above, gives the exceptions.
   a tab looks for others' tries before its own. Reading and writing the storage is only tested too.
   Three tabs play, reload, close and change shows in random orders, and there are reloads in each
   part of the reveal.
+- Only tested: what met a full storage is saved once there's room, wherever the player is by then.
+  That includes Chromium's real storage, and a tab that has stalled while another saved.
 
 **Nothing sounds while the sound is off.**
 - Proved: a tab asks its speaker for no note while it has the sound off. The compiler checks that
@@ -248,16 +257,16 @@ cans come level within a centimeter of the winning height, or else that's beyond
 
 ## The code
 
-It's all in site/src, with the tests beside the code. Three scripts in site/test drive Chromium:
-layouts.mjs tries other keyboard layouts, links.mjs a link's first frames and a refusal to copy, and
-graphics.mjs a restart of the graphics.
+It's all in site/src, with the tests beside the code. Four scripts in site/test drive Chromium:
+layouts.mjs tries other keyboard layouts, links.mjs a link's first frames and a refusal to copy,
+graphics.mjs a restart of the graphics, and storage.mjs a storage that's really full.
 
 | Part | Files |
 |-|-|
 | Rules, with their claims | rail, acts, cells, chalk, scoring, puzzle, round, scorecard, link |
 | Making a heap | poses, dancer, sculptor, mound, pieces, chance |
 | Projection | light, outline, camera, framing, picking |
-| State | game, bookmark, keys, pointer, preferences, motion, sound, speaker |
+| State | game, bookmark, keys, pointer, preferences, retry, motion, sound, speaker |
 | Views | app, masthead, stage, caption, poster, chart, panel, finale, help |
 | Canvas painting | paint/ |
 

@@ -4,6 +4,7 @@ import storage
 import ./chalk { Chalk, no_chalk }
 import ./puzzle { ShowNumber, last_show }
 import ./rail { Spot }
+import ./retry
 import ./scorecard { Scorecard, Tries, Try, act_count, first_tries }
 
 const most_shows = 500
@@ -53,6 +54,7 @@ pub fn keep(show: ShowNumber, tries: Tries) -> Bool {
     last tries_of(saved_show) returned remembered and bookmark.tries().starts_with(remembered)
   }
 
+  if tries.size <= tries_of(show).size { return true }
   others = newest_first().filter(((key, _)) => key != key_for(show))
   turn = (others.first()?.1 else 0) + 1
   if not save(show, Bookmark(first_tries(tries_of(show), tries), turn)) { return false }
@@ -85,7 +87,8 @@ live saved = storage.slot("junk-pile-show", Saved {}, area: :session)
 
 task move_tabs_own_show {
   progress = @saved.value.progress else return
-  if keep(progress.show, progress.tries()) { @saved.set(Saved {}) }
+  while not keep(progress.show, progress.tries()) { await retry.wait() }
+  @saved.set(Saved {})
 }
 
 // This is none if the tab has no show from that version, or if a link names another.

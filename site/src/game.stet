@@ -13,6 +13,7 @@ import ./picking { Side }
 import ./preferences
 import ./puzzle { Puzzle, ShowNumber }
 import ./rail { Spot }
+import ./retry
 import ./round { Round }
 import ./scorecard { Scorecard }
 import ./sound
@@ -33,6 +34,9 @@ pub var phase: Phase = if @followed is none { next_phase(@card) } else { :explor
 
 // Whether the show was over before this page opened.
 pub var was_played_before = @card.next_act() is none
+
+// Whether this show has tries that there was no room to save.
+var has_unsaved = false
 
 // The piece that the keys have stepped to, while the heap is being studied.
 pub var pointed: Int? = none
@@ -139,6 +143,10 @@ fn catch_up() -> Bool {
 }
 
 pub fn start_show() {
+  // This is the last chance for the show's tries, but its total still counts without them.
+  if @has_unsaved and not save_tries() { preferences.note_total(@card.total()) }
+  @has_unsaved = false
+
   // A reload shouldn't go back to the show that has ended.
   if linked_show() is not none { router.replace("?") }
   @card = Scorecard(bookmark.pick_new_show())
@@ -228,17 +236,34 @@ pub fn switch_on() {
   if catch_up() {
     begin_next_act()
   } else if @round.switch_on() {
-    save_try()
+    if not save_tries() { say_unsaved() }
     play_reveal()
   }
 }
 
-// A try is saved at once, though the card on show doesn't get it until the lamp is lit.
-fn save_try() {
+// A try is saved at once, though the card on show doesn't get it until the lamp is lit. Returns false
+// if storage is full.
+fn save_tries() -> Bool {
   var marked = copy @card
   marked.record(@round)
-  if not bookmark.keep(marked.show, marked.tries()) { say_unsaved() }
+  is_saved = bookmark.keep(marked.show, marked.tries())
+  if is_saved and @has_unsaved { say_unsaved.stop() }
+  @has_unsaved = not is_saved
+  if not is_saved { return false }
+
+  // A best total can't be taken back, so it waits until it's known which tries stand.
+  marked.catch_up(bookmark.tries_of(marked.show))
   if marked.next_act() is none { preferences.note_total(marked.total()) }
+  true
+}
+
+task save_when_there_is_room {
+  run while @has_unsaved
+
+  loop {
+    await retry.wait()
+    _ = save_tries()
+  }
 }
 
 // Each notice takes the last one's place, so that they don't pile up over the stage.
