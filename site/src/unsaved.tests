@@ -144,3 +144,48 @@ test "an earlier version's tries are saved once there's room" {
   wait(5s)
   expect scores(open_show(show: 412)) == "77 – – – – 77"
 }
+
+const answer = Spot { along: 114, height: 100 }
+const wrong_side = Spot { along: -100, height: 100 }
+const overruled = "The rehearsal's heap was tried in another tab, and that try stands."
+
+fn stored_spots(tab: BrowserTab) -> List<Spot> {
+  saved = tab.stored(:local, "junk-pile-tries/412") else return []
+  json.decode<Stored>(saved).spots
+}
+
+data Stored { spots: List<Spot> }
+Stored is json.Json
+
+test "a tab says so when it goes on with another's try in place of its own" {
+  set_time_limit(120s)
+  (tab, other) = (open_when_full(0), open_show(show: 412))
+  try_and_go_on(tab, [answer])
+  tab.set_storage_full(false)
+  light_from(other, wrong_side)
+  expect scores(tab) == "100 – – – – 100"
+
+  light_from(tab, matinee_guess)
+  wait(10s)
+  expect tab.count(css(".toast")) == 1 and tab.is_visible(overruled)
+  expect scores(tab) == "0 81 – – – 81" and scores(open_show(show: 412)) == "0 81 – – – 81"
+}
+
+test "a verdict gives way to that of the try that stands, along with the total" {
+  set_time_limit(120s)
+  (tab, other) = (open_when_full(0), open_show(show: 412))
+  light_from(tab, answer)
+  tab.click("Skip")
+  tab.set_storage_full(false)
+  light_from(other, wrong_side)
+  always(
+    () => {
+      shown = tab.texts(css(".total b, .points b"))
+      shown == (if tab.is_visible(overruled) { ["0", "0"] } else { ["100", "100"] })
+    },
+    () => wait(5s),
+  )
+
+  expect tab.is_visible(overruled) and stored_spots(tab) == [wrong_side]
+  expect findings(tab) == "Your lamp stood 214 cm left of the sculptor's."
+}
