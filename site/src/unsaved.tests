@@ -1,9 +1,13 @@
 // Tries that there was no room to save, in the page.
 import json
+import random
 import test_tabs { BrowserTab, css, open_blank_tab, open_tab, wait }
+import ./acts { Act }
 import ./helpers {
-  click_at, far_red_can, findings, light_from, near_red_can, open_show, scores, try_and_go_on,
+  act_in_play, click_at, far_red_can, findings, light_from, near_red_can, open_show, scores,
+  try_and_go_on,
 }
+import ./puzzle { Puzzle }
 import ./rail { Spot }
 
 with test_tabs
@@ -59,11 +63,15 @@ test "a closed notice stays closed, and the try is still saved with its chalk" {
   expect notices(tab).contains(unsaved)
 }
 
+fn remember(tab: BrowserTab, spots: [Spot]) {
+  listed = spots.map(spot => json.encode(spot)).join(",")
+  tab.store(:local, "junk-pile-tries/412", "\{\"spots\":[{listed}],\"turn\":1}")
+}
+
 // Opens show 412, whose first few tries were saved before the storage filled.
 fn open_when_full(saved_count: Int) -> BrowserTab {
   tab = open_blank_tab()
-  spots = whole_show[..saved_count].map(spot => json.encode(spot)).join(",")
-  tab.store(:local, "junk-pile-tries/412", "\{\"spots\":[{spots}],\"turn\":1}")
+  remember(tab, whole_show[..saved_count])
   tab.visit("/?show=412")
   tab.set_frame_rate(2)
   tab.set_storage_full(true)
@@ -188,4 +196,143 @@ test "a verdict gives way to that of the try that stands, along with the total" 
 
   expect tab.is_visible(overruled) and stored_spots(tab) == [wrong_side]
   expect findings(tab) == "Your lamp stood 214 cm left of the sculptor's."
+}
+
+test "a try gives way wherever the player is, even to one that differs only in its chalk" {
+  set_time_limit(120s)
+  (tab, other) = (open_when_full(0), open_show(show: 412))
+  place = Whereabouts.all[each(0..Whereabouts.all.size)]
+  light_from(tab, guess)
+  go_to(tab, place)
+  tab.set_storage_full(false)
+  click_at(other, [near_red_can, far_red_can])
+  light_from(other, guess)
+  wait(5s)
+  tab.show()
+  expect tab.count(css(".toast")) == 1 and tab.is_visible(overruled)
+  expect scores(tab) == "77 – – – – 77"
+  expect findings(tab).ends_with("Pieces 1 and 2 line up.") == (place is not :gone_on)
+}
+
+test "nothing is said if the saved try is just the same" {
+  (tab, other) = (open_when_full(0), open_show(show: 412))
+  try_and_go_on(tab, [guess])
+  tab.set_storage_full(false)
+  light_from(other, guess)
+  wait(5s)
+  expect notices(tab) == "" and scores(tab) == "77 – – – – 77"
+}
+
+// Some colors from all over the encore's picture.
+fn encore_colors(tab: BrowserTab) -> List<test_tabs.TestColor> {
+  List.filled_by(64, i => tab.color_at(css("#cameo-encore"), F64(i % 8) * 28.0, F64(i / 8) * 30.0))
+}
+
+test "one notice names them all, and the curtain call and the best total are for those that stand" {
+  set_time_limit(120s)
+  tab = open_when_full(2)
+  try_and_go_on(tab, Act.all[2..].map(act => Puzzle(412, act).answer))
+  expect scores(tab) == "77 81 100 100 100 458"
+  own_colors = encore_colors(tab)
+
+  // The other tab's tries come all at once, or with time for this one to look in between.
+  for count in each(5, 3)..=5 {
+    remember(tab, whole_show[..count])
+    wait(5s)
+  }
+
+  words =
+    "The premiere's, gala's and encore's heaps were tried in another tab, and those tries stand."
+  expect tab.count(css(".toast")) == 1 and tab.is_visible(words)
+  tab.set_storage_full(false)
+  wait(5s)
+  expect tab.is_visible("You scored 272 of 500 in show 412. Your best is 272.")
+  expect stored_best(tab) == 272 and encore_colors(tab) != own_colors
+  expect encore_colors(tab) == encore_colors(open_show(show: 412))
+}
+
+test "a tab says so when a saved try replaces one from an earlier version" {
+  tab = open_blank_tab()
+  remember(tab, [wrong_side])
+  open_with_own_try(tab, answer)
+  expect scores(tab) == "0 – – – – 0" and tab.is_visible(overruled)
+}
+
+type Step = light | go_on | fill | make_room | pause
+
+// A tab, the spots of the tries that it should be going by, and the points that it last showed.
+data Seat { tab: BrowserTab, spots: List<Spot> = [], points: List<Text> = [] }
+
+// Reads the tab's notices and closes them, so that each is only counted once.
+fn Seat.expect_told(edit self, saved: [Spot]) {
+  told = @tab.texts(css(".toast", showing: "in another tab"))
+  expect told.size <= 1
+  points = @tab.texts(css(".acts b"))
+  for i, act in Act.all {
+    if told.any(words => words.contains("{act.name}'s")) {
+      expect @spots[i] != saved[i]
+      @spots[i] = saved[i]
+    } else if @points.get(i) is some(before) and before != "–" {
+      expect points[i] == before
+    }
+
+    if points[i] != "–" {
+      if i == @spots.size { @spots.push(saved[i]) }
+      expect points[i] == "{Puzzle(412, act).points_from(@spots[i])}"
+    }
+
+    for verdict in @tab.texts(css(".points b")) {
+      if act_in_play(@tab) == act.title { expect verdict == points[i] }
+    }
+  }
+
+  @points = points
+  while @tab.count(css(".toast")) > 0 {
+    @tab.click(css(".toast:first-of-type button:last-of-type"))
+  }
+}
+
+fn Seat.take_step(edit self, step: Step, miss: Int) {
+  match step {
+    :light => {
+      @take_step(:go_on, miss)
+      @expect_told(stored_spots(@tab))
+      act = Act.all.first_where(it => it.title == act_in_play(@tab)) else return
+      right = Puzzle(412, act).answer
+      spot = Spot.nearest(right.along + miss, right.height)
+      light_from(@tab, spot)
+      if @tab.is_visible("Skip") { @spots.push(spot) }
+    }
+    :go_on => if @tab.is_visible("Yours") {
+      @tab.press("escape")
+      @tab.click(css(".actions .primary"))
+    }
+    :fill => @tab.set_storage_full(true)
+    :make_room => @tab.set_storage_full(false)
+    :pause => wait(3s)
+  }
+}
+
+test "however two tabs and a full storage interleave, points never change unless the tab says so" {
+  set_time_limit(120s)
+  var rng = random.new(each(1..=4))
+  var seats = [Seat { tab: open_when_full(0) }, Seat { tab: open_show(show: 412) }]
+  var saved = List<Spot>(), miss = 0
+
+  // Each time round, tries pile up unsaved, and then the tabs race to save them.
+  for _ in 0..2 {
+    var when_full: List<Step> = [:light, :light, :light, :go_on, :pause]
+    var with_room: List<Step> = [:light, :go_on, :pause]
+    rng.shuffle(edit when_full)
+    rng.shuffle(edit with_room)
+    for step in [Step.fill] + when_full + [Step.make_room] + with_room + [Step.pause] {
+      miss += 1
+      seats[rng.below(2)].take_step(step, miss)
+      expect stored_spots(seats[0].tab).starts_with(saved)
+      saved = stored_spots(seats[0].tab)
+      for edit seat in seats { seat.expect_told(saved) }
+    }
+
+    for seat in seats { expect saved.starts_with(seat.spots) }
+  }
 }
