@@ -99,6 +99,11 @@ tried most recently. An older show is forgotten, and can be played afresh.
 - If storage is full, a notice says so, and play goes on in that tab. Within five seconds of there
   being room, the tab saves its tries, their chalk, the best total and the sound, and the notice
   goes. One that you've closed comes back only for a new try.
+- If another tab has meanwhile saved a try at the same heap, that one stands. If its spot or its
+  chalk is different, a notice names the act, and stays until you close it or start a new show. Any
+  more that are replaced join that notice. The points, the verdict, the chalk and the curtain call's
+  picture change as it appears, and that heap's reveal ends at once. The best total is only saved
+  for the tries that stand.
 
 **What can still be lost:**
 - Unsaved tries, and their total, if you reload, close or leave the page before the tab has saved.
@@ -233,6 +238,12 @@ browser remembers", above, gives the exceptions.
   part of the reveal.
 - Only tested: what met a full storage is saved once there's room, wherever the player is by then.
   That includes Chromium's real storage, and a tab that has stalled while another saved.
+
+**A tab never changes a try's points without saying so.**
+- Proved: when a scorecard takes in remembered tries, it lists just the acts whose mark or chalk
+  that changes. An open page puts every act whose points it changes on the notice's list.
+- Only tested: the notice shows that list, once, the verdict agrees with the total, and nothing else
+  changes a try. Two tabs play in random orders while the storage fills and empties.
 
 **Nothing sounds while the sound is off.**
 - Proved: a tab asks its speaker for no note while it has the sound off. The compiler checks that

@@ -82,7 +82,7 @@ view Cameo(round: Round, gathered: F64) {
   }
 
   task paint {
-    restart on sheet.spoiled, gathered
+    restart on sheet.spoiled, gathered, round.mark
 
     await next_draw()
     canvas = Sheet.open("cameo-{round.puzzle.act.name}") else return

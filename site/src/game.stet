@@ -15,7 +15,7 @@ import ./puzzle { Puzzle, ShowNumber }
 import ./rail { Spot }
 import ./retry
 import ./round { Round }
-import ./scorecard { Scorecard }
+import ./scorecard { Scorecard, Tries }
 import ./sound
 
 // The reveal has three parts: the camera pulls back, the lamp shows the player's shadow, and then
@@ -37,6 +37,10 @@ pub var was_played_before = @card.next_act() is none
 
 // Whether this show has tries that there was no room to save.
 var has_unsaved = false
+
+// The acts at which another tab's try has replaced this one's, until the player closes their
+// notice.
+var overruled = overruled_on_opening()
 
 // The piece that the keys have stepped to, while the heap is being studied.
 pub var pointed: Int? = none
@@ -85,8 +89,13 @@ fn linked_view() -> Link? { Link.read(try linked_show(), name => router.query(na
 fn opening_card() -> Scorecard {
   linked = linked_show()
   var opened = bookmark.tabs_own_card(linked) else Scorecard(linked else bookmark.pick_new_show())
-  opened.catch_up(bookmark.tries_of(opened.show))
+  _ = opened.catch_up(bookmark.tries_of(opened.show))
   opened
+}
+
+fn overruled_on_opening() -> List<Act> {
+  var own = bookmark.tabs_own_card(linked_show()) else return []
+  own.catch_up(bookmark.tries_of(own.show))
 }
 
 // From a show's first try, history and bookmarks lead back to it.
@@ -135,16 +144,55 @@ pub fn look_again(act: Act) {
 
 // Returns true, and tells the player, if another tab has tried the heap that was due.
 fn catch_up() -> Bool {
-  due = @card.next_act() else return false
-  @card.catch_up(bookmark.tries_of(@card.show))
+  was_due = @card.next_act()
+  take_in(bookmark.tries_of(@card.show))
+  due = was_due else return false
   if @card.next_act() == due { return false }
   toasts.show("The {due.name}'s heap has been tried already, and the first try stands.")
   true
 }
 
+fn take_in(remembered: Tries) {
+  // No act's points change unless the notice names it.
+  claim every i, before in old @card.rounds {
+    @card.rounds[i].points() == before.points() or @overruled.has(Act.all[i])
+  }
+
+  acts = @card.catch_up(remembered)
+  @overruled = Act.all.filter(act => acts.has(act) or @overruled.has(act))
+  if not acts.has(@round.puzzle.act) { return }
+
+  // The verdict and the chalk are now those of the try that stands, but the lamp stays put.
+  lamp = @round.lamp else panic("a marked round has a lamp")
+  @round = @card.rounds[Int(@round.puzzle.act)]
+  @round.place_lamp(lamp)
+}
+
+// This stays until it's closed, since the player may be in the other tab when it appears.
+task say_overruled {
+  run while not @overruled.is_empty()
+  restart on @overruled
+
+  names = @overruled.map(act => "{act.name}'s")
+  words = match names {
+    [only] => "The {only} heap was tried in another tab, and that try stands."
+    else => "The {names[..names.size - 1].join(", ")} and {names[names.size - 1]} heaps "
+      + "were tried in another tab, and those tries stand."
+  }
+
+  _ = await toasts.show_with_button(words, "OK", duration: 0s)
+  @overruled = []
+}
+
 pub fn start_show() {
+  @overruled = []
+
   // This is the last chance for the show's tries, but its total still counts without them.
-  if @has_unsaved and not save_tries() { preferences.note_total(@card.total()) }
+  if @has_unsaved and not save_tries() {
+    _ = catch_up()
+    preferences.note_total(@card.total())
+  }
+
   @has_unsaved = false
 
   // A reload shouldn't go back to the show that has ended.
@@ -241,8 +289,8 @@ pub fn switch_on() {
   }
 }
 
-// A try is saved at once, though the card on show doesn't get it until the lamp is lit. Returns false
-// if storage is full.
+// A try is saved at once, though the card on show doesn't get it until the lamp is lit. Returns
+// false if storage is full.
 fn save_tries() -> Bool {
   var marked = copy @card
   marked.record(@round)
@@ -251,8 +299,13 @@ fn save_tries() -> Bool {
   @has_unsaved = not is_saved
   if not is_saved { return false }
 
+  // Another tab may have got there first. Its tries at later heaps wait until the player asks for
+  // one.
+  remembered = bookmark.tries_of(marked.show)
+  if marked.catch_up(remembered).has(@round.puzzle.act) { skip_reveal() }
+  take_in(copy remembered[..min(remembered.size, @card.rounds.size)])
+
   // A best total can't be taken back, so it waits until it's known which tries stand.
-  marked.catch_up(bookmark.tries_of(marked.show))
   if marked.next_act() is none { preferences.note_total(marked.total()) }
   true
 }

@@ -38,6 +38,7 @@ task save_when_there_is_room {
       best_total: max(@best_total, newest.best_total),
       has_sound: @unsaved_sound else newest.has_sound,
     })
+
     if not @saved.has_failed { @unsaved_sound = none }
   }
 }

@@ -1,4 +1,5 @@
-// A browser doesn't say when its storage has room again, so a save that failed is tried every so often.
+// A browser doesn't say when its storage has room again, so a save that failed is tried every so
+// often.
 const gap = 2s
 
 pub fn wait() {

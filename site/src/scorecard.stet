@@ -74,14 +74,31 @@ pub fn Scorecard.tries(self) -> Tries {
   })
 }
 
-// Takes in the tries that the browser remembers, which another tab may have made.
-pub fn Scorecard.catch_up(edit self, remembered: Tries) {
+// Takes in the tries that the browser remembers, which another tab may have made. Returns the acts
+// at which one of those has overruled the card's own.
+pub fn Scorecard.catch_up(edit self, remembered: Tries) -> List<Act> {
   claim @show == old @show and @rounds.size == max(remembered.size, old @rounds.size)
   claim every i in 0..remembered.size { is_marked_by(@rounds[i], remembered[i]) }
   claim every i in remembered.size..old @rounds.size { is_marked_by(@rounds[i], (old @tries())[i]) }
+  claim every act: Act {
+    result.has(act)
+      == (Int(act) < old @rounds.size
+        and not is_same_try((old @rounds)[Int(act)], @rounds[Int(act)]))
+  }
+
+  // No act's points change unless it's named.
+  claim every i in 0..old @rounds.size {
+    @rounds[i].points() == (old @rounds)[i].points() or result.has(Act.all[i])
+  }
 
   standing = first_tries(remembered, @tries())
-  if standing != @tries() { self = Scorecard.replay(@show, standing) }
+  if standing == @tries() { return [] }
+  own = replace(edit self, Scorecard.replay(@show, standing)).rounds
+  Act.all.filter(act => Int(act) < own.size and not is_same_try(own[Int(act)], @rounds[Int(act)]))
+}
+
+fn is_same_try(one: Round, other: Round) -> Bool {
+  one.mark == other.mark and one.chalk == other.chalk
 }
 
 // This is none once the show is over.
