@@ -34,6 +34,14 @@ async function click(selector) {
   }
 }
 
+async function expectOneNotice(query) {
+  const words = `This browser wouldn't copy it. The link is ${origin}/${query}`
+  await expectShown(words)
+  await sleep(1000)
+  const notices = await evaluate(`[...document.querySelectorAll(".toast")].map(it => it.innerText.split("\\n")[0])`)
+  assert.deepEqual(notices, [words])
+}
+
 try {
   await send("Browser.setPermission", { permission: { name: "clipboard-write" }, setting: "denied" })
   for (const [width, height] of [[1280, 800], [390, 760], [844, 390]]) {
@@ -61,6 +69,22 @@ try {
     assert.ok(notice.left >= 0 && notice.right <= width && notice.bottom <= height)
     assert.ok(await evaluate(`document.querySelector(".toast").scrollWidth`) <= notice.width)
   }
+
+  // The last window is a phone's, on its side.
+  await send("Page.navigate", { url: `${origin}/?show=412` })
+  await expectShown("You scored 272")
+  for (let i = 0; i < 3; i++) {
+    await evaluate(`document.querySelector(".actions").scrollIntoView()`)
+    await click(".actions button")
+    await expectOneNotice("?show=412")
+  }
+
+  await evaluate(`document.querySelector(".cameos").scrollIntoView()`)
+  await click(".cameos button")
+  await expectShown("Copy this view")
+  await click(".view-tools > button")
+  await expectOneNotice("?show=412&heap=1&along=114&height=100&view=studio")
+  assert.ok((await boxOf(".toast")).top >= (await boxOf(".actions")).bottom)
 } finally {
   await close()
 }
