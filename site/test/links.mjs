@@ -34,16 +34,21 @@ async function click(selector) {
   }
 }
 
-async function expectOneNotice(query) {
-  const words = `This browser wouldn't copy it. The link is ${origin}/${query}`
+const refusal = query => `This browser wouldn't copy it. The link is ${origin}/${query}`
+const firstView = "?show=412&heap=1&along=114&height=100&view=studio"
+
+const allowCopying = isAllowed =>
+  send("Browser.setPermission", { permission: { name: "clipboard-write" }, setting: isAllowed ? "granted" : "denied" })
+
+async function expectOneNotice(words) {
   await expectShown(words)
-  await sleep(1000)
+  await sleep(500)
   const notices = await evaluate(`[...document.querySelectorAll(".toast")].map(it => it.innerText.split("\\n")[0])`)
   assert.deepEqual(notices, [words])
 }
 
 try {
-  await send("Browser.setPermission", { permission: { name: "clipboard-write" }, setting: "denied" })
+  await allowCopying(false)
   for (const [width, height] of [[1280, 800], [390, 760], [844, 390]]) {
     await openTab("about:blank")
     await send("Emulation.setDeviceMetricsOverride", { width, height, deviceScaleFactor: 1, mobile: false })
@@ -76,15 +81,35 @@ try {
   for (let i = 0; i < 3; i++) {
     await evaluate(`document.querySelector(".actions").scrollIntoView()`)
     await click(".actions button")
-    await expectOneNotice("?show=412")
+    await expectOneNotice(refusal("?show=412"))
   }
 
   await evaluate(`document.querySelector(".cameos").scrollIntoView()`)
   await click(".cameos button")
   await expectShown("Copy this view")
   await click(".view-tools > button")
-  await expectOneNotice("?show=412&heap=1&along=114&height=100&view=studio")
+  await expectOneNotice(refusal(firstView))
   assert.ok((await boxOf(".toast")).top >= (await boxOf(".actions")).bottom)
+
+  // Each of these comes straight after each, itself included.
+  const presses = [
+    { isView: true, works: true, words: "Copied a link to this view." },
+    { isView: true, works: false, words: refusal(firstView) },
+    { isView: false, works: true, words: "Copied your score, and a link to these five heaps." },
+    { isView: false, works: false, words: refusal("?show=412") },
+  ]
+
+  await send("Emulation.setDeviceMetricsOverride", { width: 1280, height: 800, deviceScaleFactor: 1, mobile: false })
+  await send("Emulation.setFocusEmulationEnabled", { enabled: true })
+  let isAtView = true
+  for (const { isView, works, words } of [..."00102031121322330"].map(i => presses[i])) {
+    await allowCopying(works)
+    if (isView !== isAtView) await click(isView ? ".cameos button" : ".actions .primary")
+    isAtView = isView
+    await expectShown(isView ? "Copy this view" : "Copy a challenge")
+    await click(isView ? ".view-tools > button" : ".actions button")
+    await expectOneNotice(words)
+  }
 } finally {
   await close()
 }
