@@ -9,7 +9,7 @@ just one spot, and you have to work out which.
 3. **Place the unlit lamp** on the chart, or use the arrow keys. Its height matters too.
 4. **Switch it on,** or press L. You see your shadow, and then the lamp glides to the sculptor's
    spot as the dancer gathers. After that you can move the lit lamp wherever you like, and look
-   through it.
+   through it. Escape skips the reveal, though it may close a tooltip first.
 
 A show has five heaps, each worth 100 points. In the first two, a pair of red cans lines up with the
 winning spot. Adding `?show=7` to the address picks a show by number, so friends can play the same
@@ -63,9 +63,14 @@ leads back. That changes nothing that's remembered.
 
 **"Copy this view"** is beside the view switch. It copies the page's address, with the heap, the view
 and the spot where the lamp stands at the press. A notice says so, or gives the link if the browser
-won't copy.
+won't copy. It takes the place of any earlier notice about copying, as does that of "Copy a
+challenge".
 
     ?show=412&heap=1&along=-200&height=40&view=lamp
+
+**A link can give away the answer.** The reveal leaves the lamp on the sculptor's spot, so a link
+that's copied then spells that spot out. Move the lamp first if it's for someone who has yet to try
+the heap.
 
 - The link opens that heap at once, as a picture does at the curtain call, but in that view and lit
   from that spot. The verdict, pins and chalk are those of this browser's own try. In a show that's
@@ -192,7 +197,8 @@ is always for the try, wherever a link stands the lamp.**
 - The compiler checks that copying doesn't use the browser's storage.
 - Only tested: opening a link changes neither the points on the page nor anything that's stored. Its
   view is the first frame, with the try's verdict and no sound.
-- Only tested: writing and reading a link, and what happens to the address.
+- Only tested: writing and reading a link, what happens to the address, and that only the latest
+  notice about copying shows.
 
 **Scores count matching cells, so equally good figures earn equal credit.**
 - Proved: if the shadows from two spots match as many of the poster's cells, they earn the same,
@@ -278,7 +284,7 @@ graphics.mjs a restart of the graphics, and storage.mjs a storage that's really 
 | Making a heap | poses, dancer, sculptor, mound, pieces, chance |
 | Projection | light, outline, camera, framing, picking |
 | State | game, bookmark, keys, pointer, preferences, retry, motion, sound, speaker |
-| Views | app, masthead, stage, caption, poster, chart, panel, finale, help |
+| Views | app, masthead, stage, caption, poster, chart, panel, finale, help, copying |
 | Canvas painting | paint/ |
 
 The page uses Stet's look, icons, dialog, toasts, tooltips, shortcuts and extra/gestures. That has

@@ -2,6 +2,7 @@ import widgets/toasts
 import widgets/tooltips
 import ./bookmark
 import ./caption { Caption }
+import ./copying
 import ./finale { Finale }
 import ./game
 import ./keys
@@ -29,6 +30,9 @@ claim never uses Light.lines_up except [Round.switch_on]
 
 // Every note goes through the one function that asks whether the sound is on.
 claim never uses Speaker.play except [sound.pluck]
+
+// Everything is copied by one action, which has one notice at a time.
+claim never uses Clipboard except [copying.copy_link]
 
 with Speaker = WebAudio {}
 

@@ -12,7 +12,7 @@ const button = "Copy this view"
 const guess = Spot { along: 110, height: 116 }
 
 // The link that the button copies, from its path on.
-fn copy_link(tab: BrowserTab) -> Text {
+fn copied_link(tab: BrowserTab) -> Text {
   tab.click(button)
   address = tab.copied() else panic("nothing was copied")
   address.strip_prefix("https://page.test") else panic("it isn't the page's whole address")
@@ -30,10 +30,10 @@ test "once the reveal is over, the button copies the view, and leaves the addres
   }
 
   wait(3s)
-  expect copy_link(tab) == "/?show=412&heap=1&along=114&height=100&view=studio"
+  expect copied_link(tab) == "/?show=412&heap=1&along=114&height=100&view=studio"
   tab.click("Through the lamp")
   place_lamp(tab, Spot { along: -200, height: 40 })
-  expect copy_link(tab) == "/?show=412&heap=1&along=-200&height=40&view=lamp"
+  expect copied_link(tab) == "/?show=412&heap=1&along=-200&height=40&view=lamp"
   expect tab.count(css(".toast")) == 1 and tab.is_visible("Copied a link to this view.")
   expect tab.address() == "/?show=412" and all_that_is_stored(tab) == before
   expect scores(tab) == "77 – – – – 77"
@@ -48,7 +48,7 @@ test "a picture's view is copied, with the spot that the panel reads, even durin
   try_and_go_on(first, [guess, Spot { along: 150, height: 140 }, guess, guess, guess])
   first.click("Look again at Rain Dance")
   place_lamp(first, Spot { along: 200, height: 170 })
-  address = copy_link(first)
+  address = copied_link(first)
   expect address == "/?show=412&heap=2&along=200&height=170&view=studio"
 
   tab = open_tab(address)
@@ -56,7 +56,7 @@ test "a picture's view is copied, with the spot that the panel reads, even durin
   tab.click("Yours")
   wait(450ms)
   at_the_press = reading(tab)
-  midway = copy_link(tab)
+  midway = copied_link(tab)
   expect midway != address and tab.address() == address
   wait(2s)
   expect reading(tab) == "The lamp is 150 cm right, 140 cm high." and reading(tab) != at_the_press

@@ -1,6 +1,6 @@
 // The curtain call: the show's five shadows side by side, which gather into their dancers.
 import browser
-import widgets/toasts
+import ./copying
 import ./game
 import ./light { Light }
 import ./motion { animate }
@@ -58,7 +58,7 @@ pub view Finale() {
     </div>
     <p class="invitation">"Choose a picture to look at its heap again."</p>
     <div class="actions">
-      <button on.click={await copy_challenge()}>"Copy a challenge"</button>
+      <button on.click={copy_challenge()}>"Copy a challenge"</button>
       <button class="primary" on.click={game.start_show()}>"Start a new show"</button>
     </div>
   </section>
@@ -114,11 +114,8 @@ view Cameo(round: Round, gathered: F64) {
 }
 
 fn copy_challenge() {
-  link = "{window.location.origin}{window.location.pathname}?show={game.card.show}"
-  words = "I scored {game.card.total()} of {most_points} in Shadow of the Junk Pile. Try the same heaps: {link}"
-  if await Clipboard.write(words) {
-    toasts.show("Copied your score, and a link to these five heaps.", kind: :success)
-  } else {
-    toasts.show("This browser wouldn't copy it. The link is {link}", kind: :error, duration: 0s)
-  }
+  boast =
+    "I scored {game.card.total()} of {most_points} in Shadow of the Junk Pile. Try the same heaps: "
+  notice = "Copied your score, and a link to these five heaps."
+  copying.copy_link("?show={game.card.show}", notice, preface: boast)
 }

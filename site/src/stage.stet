@@ -1,8 +1,8 @@
 // The big picture, where a tap chalks a piece and a drag turns the heap, or later moves the lamp.
 import browser
 import vectors { Vec2, vec2 }
-import widgets/toasts
 import ./camera { Area, Camera }
+import ./copying
 import ./framing
 import ./game
 import ./link { Link }
@@ -122,10 +122,7 @@ pub view Stage() {
   }
 }
 
-// Each notice takes the last one's place, so that they don't pile up over the button.
-action copy_view() {
-  restart if running
-
+fn copy_view() {
   claim never uses Storage
 
   shown = Link {
@@ -135,14 +132,7 @@ action copy_view() {
     is_through_lamp: game.is_through_lamp,
   }
 
-  address = "{window.location.origin}{window.location.pathname}{shown.query()}"
-  if await Clipboard.write(address) {
-    words = "Copied a link to this view."
-    _ = await toasts.show_with_button(words, "OK", kind: :success, duration: 5s)
-  } else {
-    words = "This browser wouldn't copy it. The link is {address}"
-    _ = await toasts.show_with_button(words, "OK", kind: :error, duration: 0s)
-  }
+  copying.copy_link(shown.query(), "Copied a link to this view.")
 }
 
 fn list_chalk(played: Round) -> Text {

@@ -87,9 +87,9 @@ try {
   await evaluate(`document.querySelector(".cameos").scrollIntoView()`)
   await click(".cameos button")
   await expectShown("Copy this view")
+  assert.ok((await boxOf(".toast")).top >= (await boxOf(".actions")).bottom)
   await click(".view-tools > button")
   await expectOneNotice(refusal(firstView))
-  assert.ok((await boxOf(".toast")).top >= (await boxOf(".actions")).bottom)
 
   // Each of these comes straight after each, itself included.
   const presses = [
