@@ -111,9 +111,9 @@ tried most recently. An older show is forgotten, and can be played afresh.
   for the tries that stand.
 
 **What can still be lost:**
-- Unsaved tries, and their total, if you reload, close or leave the page before the tab has saved.
-  Those heaps can then be tried again. A tab that the browser has put to sleep saves nothing until
-  it wakes, and one that's long been hidden may take a minute.
+- Unsaved tries, or an unsaved best total, if you reload, close or leave the page before the tab has
+  saved. Those heaps can then be tried again. A tab that the browser has put to sleep saves nothing
+  until it wakes, and one that has long been hidden may take a minute or two.
 - Unsaved tries, if there's still no room when you press "Start a new show". Their notice stays, and
   their total still counts toward your best.
 - One of two tries at the same heap that two tabs save within a few milliseconds, since a browser
@@ -247,7 +247,8 @@ browser remembers", above, gives the exceptions.
 
 **A tab never changes a try's points without saying so.**
 - Proved: when a scorecard takes in remembered tries, it lists just the acts whose mark or chalk
-  that changes. An open page puts every act whose points it changes on the notice's list.
+  that changes. The page's code for taking them in puts every act whose points change on the
+  notice's list.
 - Only tested: the notice shows that list, once, the verdict agrees with the total, and nothing else
   changes a try. Two tabs play in random orders while the storage fills and empties.
 

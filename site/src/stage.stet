@@ -57,6 +57,7 @@ pub view Stage() {
       game.round.eye,
       game.round.lamp,
       game.round.chalk,
+      game.round.mark,
       game.pointed,
       game.pulled_back,
       game.glow,

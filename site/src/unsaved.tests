@@ -1,4 +1,4 @@
-// Tries that there was no room to save, in the page.
+// Tries that there was no room to save, in the page. site/test/storage.mjs fills a real storage.
 import json
 import random
 import test_tabs { BrowserTab, css, open_blank_tab, open_tab, wait }

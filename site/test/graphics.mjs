@@ -32,6 +32,8 @@ function readPage() {
 
 // Every canvas on the screen comes back just as it was, and nothing else changes.
 async function expectBackAfterRestart(count) {
+  // A canvas has no width of its own until it's painted.
+  for (let i = 0; i < 300 && await evaluate(`!!document.querySelector("canvas:not([width])")`); i++) await sleep(100)
   await sleep(1000)
   const before = await evaluate(`(${readPage})()`)
   assert.deepEqual(before.pictures.map(it => it !== null), Array(count).fill(true))
