@@ -2,15 +2,13 @@ import random
 import test_tabs { BrowserTab, css, open_blank_tab, open_tab }
 import ./acts { Act }
 import ./helpers {
-  act_in_play, chalked, click_at, far_red_can, light_from, lone_pipe, near_red_can, open_show,
-  place_lamp, scores,
+  act_in_play, chalked, click_at, far_red_can, guess, light_from, lone_pipe, matinee_guess,
+  near_red_can, open_show, place_lamp, rehearsal_answer, scores, try_and_go_on, whole_show,
 }
 import ./puzzle { Puzzle }
 
 with test_tabs
 
-const guess = Spot { along: 110, height: 116 }
-const matinee_guess = Spot { along: 150, height: 140 }
 const played = "This show has been played before, and its first tries stand."
 
 fn tried(act: Act) -> Text {
@@ -41,12 +39,7 @@ test "a try outlasts another show in the same tab" {
 test "a finished show opens at its curtain call, and can't be played again" {
   set_time_limit(120s)
   first = open_show(show: 412)
-  for i, spot in [guess, matinee_guess, guess, guess, guess] {
-    light_from(first, spot)
-    first.click("Skip")
-    first.click(if i == 4 { "Curtain call" } else { "Next heap" })
-  }
-
+  try_and_go_on(first, whole_show)
   expect not first.is_visible(played)
 
   tab = open_show(show: 412)
@@ -60,7 +53,7 @@ test "a finished show opens at its curtain call, and can't be played again" {
 
 test "of two tabs at the same heap, the first to switch on stands" {
   (first, second) = (open_show(show: 412), open_show(show: 412))
-  place_lamp(second, Spot { along: 114, height: 100 })
+  place_lamp(second, rehearsal_answer)
   light_from(first, guess)
   second.click("Switch on the lamp")
   expect second.is_visible(tried(:rehearsal)) and not first.is_visible(tried(:rehearsal))
@@ -194,7 +187,7 @@ fn remember(tab: BrowserTab, show: ShowNumber, spots: Spots, turn: Int = 1) {
 test "a tab that slept through another's try gives no second one" {
   tab = open_show(show: 412)
   remember(tab, 412, [guess])
-  light_from(tab, Spot { along: 114, height: 100 })
+  light_from(tab, rehearsal_answer)
   expect tab.is_visible(tried(:rehearsal)) and scores(tab) == "77 – – – – 77"
 }
 
@@ -225,12 +218,7 @@ test "a new show starts from nothing after one that was played before" {
   tab.visit("/?show=7")
   tab.click("Start a new show")
   expect scores(tab) == "– – – – – 0" and tab.address() == "/"
-  for act in Act.all {
-    light_from(tab, guess)
-    tab.click("Skip")
-    tab.click(if act is :encore { "Curtain call" } else { "Next heap" })
-  }
-
+  try_and_go_on(tab, [guess; 5])
   expect tab.address().starts_with("/?show=") and not tab.is_visible(played)
   tab.reload()
   expect tab.is_visible(played)
@@ -239,12 +227,7 @@ test "a new show starts from nothing after one that was played before" {
 test "with storage full, play goes on with a notice, and is saved once there's room" {
   tab = open_show(show: 412)
   tab.set_storage_full(true)
-  for spot in [guess, matinee_guess] {
-    light_from(tab, spot)
-    tab.click("Skip")
-    tab.click("Next heap")
-  }
-
+  try_and_go_on(tab, [guess, matinee_guess])
   expect tab.count(css(".toast"), showing: "Your try couldn't be saved on this device.") == 1
   expect scores(tab) == "77 81 – – – 158"
   tab.set_storage_full(false)
@@ -255,9 +238,7 @@ test "with storage full, play goes on with a notice, and is saved once there's r
 test "a try that couldn't be saved never replaces one that another tab saved" {
   unsaved = open_show(show: 412)
   unsaved.set_storage_full(true)
-  light_from(unsaved, Spot { along: 114, height: 100 })
-  unsaved.click("Skip")
-  unsaved.click("Next heap")
+  try_and_go_on(unsaved, [rehearsal_answer])
   unsaved.set_storage_full(false)
   light_from(open_show(show: 412), guess)
   light_from(unsaved, matinee_guess)

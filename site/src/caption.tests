@@ -3,8 +3,8 @@ import vectors { vec2 }
 import ./camera { Camera, Shot }
 import ./cells
 import ./helpers {
-  click_at, cream_can, drag_heap, far_red_can, findings, light_from, lone_pipe, near_red_can,
-  open_show, place_lamp, reading,
+  click_at, cream_can, drag_heap, far_red_can, findings, guess, light_from, lone_pipe, near_red_can,
+  open_show, place_lamp, reading, rehearsal_answer, try_and_go_on,
 }
 import ./light { Light, position_of, wall_z }
 import ./puzzle { Puzzle, ShowNumber }
@@ -14,7 +14,7 @@ import ./ray_model { blocks }
 with test_tabs
 
 const answer = Spot { along: -131, height: 108 }
-const guess = Spot { along: -111, height: 118 }
+const near_miss = Spot { along: -111, height: 118 }
 
 // The cells that are covered, missed and spilled, found by tracing a ray to each.
 fn count_by_rays(spot: Spot) -> (Int, Int, Int) {
@@ -35,13 +35,13 @@ fn count_by_rays(spot: Spot) -> (Int, Int, Int) {
 
 test "the verdict and the key give the counts that tracing rays does" {
   set_time_limit(120s)
-  (covered, missed, spilled) = count_by_rays(guess)
+  (covered, missed, spilled) = count_by_rays(near_miss)
   (par_covered, _, par_spilled) = count_by_rays(answer)
   points = 100 * (covered - spilled) / (par_covered - par_spilled)
   expect 50 < points < 90
 
   tab = open_show()
-  light_from(tab, guess)
+  light_from(tab, near_miss)
   wait(3s)
   expect tab.texts(css(".points b")) == ["{points}"]
   expect tab.texts(css(".working")) == [
@@ -77,7 +77,7 @@ test "the wrong side earns nothing, and moving the lit lamp doesn't change that"
 
 test "the lamp can be sent between the two spots, and caught on the way" {
   tab = open_show()
-  light_from(tab, guess)
+  light_from(tab, near_miss)
   tab.click("Skip")
   tab.click("Yours")
   wait(2s)
@@ -111,7 +111,7 @@ test "the verdict says where the lamp stood, and leaves out a part that's zero" 
 test "the verdict names the pair that lines up, and nothing changes its words" {
   tab = open_show(show: 412)
   click_at(tab, [near_red_can, far_red_can, lone_pipe])
-  place_lamp(tab, Spot { along: 110, height: 116 })
+  place_lamp(tab, guess)
   expect not tab.screen().contains("line up")
   tab.click("Switch on the lamp")
   click_at(tab, [near_red_can])
@@ -135,7 +135,7 @@ test "the verdict speaks of pairs only if two or three pieces are chalked" {
   )
   tab = open_show(show: 412)
   click_at(tab, clicks.bytes.map(digit => pixels[digit - '0']))
-  light_from(tab, Spot { along: 114, height: 100 })
+  light_from(tab, rehearsal_answer)
   tab.click("Skip")
   expect findings(tab) == "Your lamp stood on the sculptor's spot.{words}"
 }
@@ -146,9 +146,7 @@ test "the matinee's hint says where to look from, and what it means if the cans 
   tab = open_show(show: 412)
   (width, height) = each((1280, 800), (390, 760))
   tab.resize(width, height)
-  light_from(tab, rail.middle)
-  tab.click("Skip")
-  tab.click("Next heap")
+  try_and_go_on(tab, [rail.middle])
   words = css(".hint p")
   expect tab.has_text(words, "From the middle of the rail, drag up and down until the red cans are")
   expect tab.has_text(words, "never come level, the lamp stands higher or lower than the view goes")

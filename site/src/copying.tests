@@ -1,15 +1,14 @@
 // Copying a link to a view, in the page. site/test/links.mjs has a browser that refuses to.
 import test_tabs { BrowserTab, css, open_blank_tab, open_tab, wait }
 import ./helpers {
-  all_that_is_stored, click_at, expect_all_in_sight, far_red_can, light_from, near_red_can,
-  open_show, place_lamp, reading, scores, try_and_go_on,
+  all_that_is_stored, click_at, expect_all_in_sight, far_red_can, guess, light_from, near_red_can,
+  open_show, place_lamp, reading, scores, try_and_go_on, whole_show,
 }
 import ./rail { Spot }
 
 with test_tabs
 
 const button = "Copy this view"
-const guess = Spot { along: 110, height: 116 }
 
 // The link that the button copies, from its path on.
 fn copied_link(tab: BrowserTab) -> Text {
@@ -45,7 +44,7 @@ test "once the reveal is over, the button copies the view, and leaves the addres
 test "a picture's view is copied, with the spot that the panel reads, even during a glide" {
   set_time_limit(120s)
   first = open_show(show: 412)
-  try_and_go_on(first, [guess, Spot { along: 150, height: 140 }, guess, guess, guess])
+  try_and_go_on(first, whole_show)
   first.click("Look again at Rain Dance")
   place_lamp(first, Spot { along: 200, height: 170 })
   address = copied_link(first)

@@ -2,8 +2,9 @@ import test_tabs { BrowserTab, css, open_blank_tab, role, wait }
 import ./acts { Act }
 import ./cells
 import ./helpers {
-  act_in_play, all_that_is_stored, chalked, click_at, far_red_can, findings, light_from, lone_pipe,
-  near_red_can, open_show, place_lamp, reading, scores, try_and_go_on,
+  act_in_play, all_that_is_stored, chalked, click_at, far_red_can, findings, guess, leave_heap,
+  light_from, lone_pipe, matinee_guess, near_red_can, open_show, place_lamp, reading, scores,
+  try_and_go_on,
 }
 import ./paint/lamp_view { expect_view_from, lamp_camera }
 import ./paint/marks { chalk_around, piece_under }
@@ -13,19 +14,17 @@ import ./ray_model { Tracer }
 
 with test_tabs
 
-// Gets the first `right` acts exactly, and stands the lamp on the wrong side for the rest.
-fn play(tab: BrowserTab, right: Int, show: ShowNumber = 7) {
-  for act in Act.all {
+// These get the first `count` acts exactly, and stand the lamp on the wrong side for the rest.
+fn right_at_first(count: Int, show: ShowNumber = 7) -> List<Spot> {
+  Act.all.map(act => {
     answer = Puzzle(show, act).answer
-    light_from(tab, if Int(act) < right { answer } else { Spot { ..answer, along: -answer.along } })
-    tab.click("Skip")
-    tab.click(if act is :encore { "Curtain call" } else { "Next heap" })
-  }
+    if Int(act) < count { answer } else { Spot { ..answer, along: -answer.along } }
+  })
 }
 
 test "the curtain call lists each act, and offers a link to the same show" {
   tab = open_show()
-  play(tab, 3)
+  try_and_go_on(tab, right_at_first(3))
   expect tab.texts(css(".finale hgroup > *"))
     == ["Warm applause", "You scored 300 of 500 in show 7. Your best is 300."]
   expect tab.texts(css(".cameos figcaption"))
@@ -39,10 +38,10 @@ test "the curtain call lists each act, and offers a link to the same show" {
 test "the best total outlasts its tab and a worse show, and a new show starts from nothing" {
   set_time_limit(120s)
   first = open_show()
-  play(first, 2)
+  try_and_go_on(first, right_at_first(2))
   first.close()
   tab = open_show(show: 31)
-  play(tab, 1, show: 31)
+  try_and_go_on(tab, right_at_first(1, show: 31))
   expect tab.texts(css(".finale hgroup p"))
     == ["You scored 100 of 500 in show 31. Your best is 200."]
 
@@ -72,7 +71,7 @@ fn waltzer_covered(tab: BrowserTab) -> Int {
 test "the player's shadows gather into the sculptor's, and scatter again" {
   set_time_limit(120s)
   tab = open_show()
-  play(tab, 0)
+  try_and_go_on(tab, right_at_first(0))
   wait(1s)
   jumbled = waltzer_covered(tab)
   expect jumbled < 80
@@ -117,7 +116,7 @@ test "the curtain call casts each shadow from the marked spot, wherever the lamp
     light_from(tab, guess_for(shown))
     tab.click("Skip")
     place_lamp(tab, rail.middle)
-    tab.click(if shown.act is :encore { "Curtain call" } else { "Next heap" })
+    leave_heap(tab)
   }
 
   wait(1s)
@@ -128,8 +127,6 @@ test "the curtain call casts each shadow from the marked spot, wherever the lamp
   wait(3s)
   for shown in show { expect_cameo_from(tab, shown, shown.answer) }
 }
-
-const guess = Spot { along: 110, height: 116 }
 
 fn open_picture(tab: BrowserTab, act: Act) {
   tab.click("Look again at {Puzzle(412, act).dancer.name}")
@@ -151,7 +148,7 @@ fn numbers_on(tab: BrowserTab, act: Act, pixels: [(F64, F64)]) -> List<Int?> {
 test "a remembered show's pictures open its heaps, and looking again changes nothing" {
   set_time_limit(120s)
   first = open_show(show: 412)
-  try_and_go_on(first, [guess, Spot { along: 150, height: 140 }])
+  try_and_go_on(first, [guess, matinee_guess])
   pixels = [(634.0, 171.0), (509.0, 154.0), (433.0, 143.0)]
   click_at(first, pixels)
   expect chalked(first) == "Chalked: 1 rusty can, 2 mustard can, 3 copper pipe."

@@ -2,8 +2,9 @@
 import test_tabs { BrowserTab, css, open_blank_tab, open_tab, wait }
 import ./acts { Act }
 import ./helpers {
-  act_in_play, all_that_is_stored, click_at, far_red_can, findings, light_from, near_red_can,
-  open_show, place_lamp, reading, scores, studio, try_and_go_on,
+  act_in_play, all_that_is_stored, click_at, far_red_can, findings, guess, light_from,
+  matinee_guess, near_red_can, open_show, place_lamp, reading, scores, studio, try_and_go_on,
+  whole_show,
 }
 import ./paint/lamp_view { expect_view_from, lamp_camera }
 import ./paint/marks { chalk_around, piece_under }
@@ -13,9 +14,6 @@ import ./rail { Spot }
 
 with test_tabs
 
-const guess = Spot { along: 110, height: 116 }
-const matinee_guess = Spot { along: 150, height: 140 }
-const whole_show = [guess, matinee_guess, guess, guess, guess]
 const corner = Spot { along: -200, height: 40 }
 const corner_link = "/?show=412&heap=1&along=-200&height=40&view=lamp"
 const encore_link = "/?show=412&heap=5&along=-170&height=130&view=lamp"

@@ -1,6 +1,6 @@
 import random
 import test_tabs { BrowserTab, css, open_tab, wait }
-import ./helpers { light_from, open_show, turn_toward }
+import ./helpers { leave_heap, light_from, open_show, try_and_go_on, turn_toward }
 
 with test_tabs
 
@@ -164,20 +164,12 @@ fn show_in_link(tab: BrowserTab) -> ShowNumber {
   ShowNumber.of(number.to_int() else 0) else panic("the link has no show")
 }
 
-fn finish_show(tab: BrowserTab) {
-  for act in Act.all {
-    light_from(tab, rail.middle)
-    tab.click("Skip")
-    tab.click(if act is :encore { "Curtain call" } else { "Next heap" })
-  }
-}
-
 test "a new show has its own heaps, and its link leads a friend to the same ones" {
   set_time_limit(120s)
   tab = open_show()
-  finish_show(tab)
+  try_and_go_on(tab, [rail.middle; 5])
   tab.click("Start a new show")
-  finish_show(tab)
+  try_and_go_on(tab, [rail.middle; 5])
   show = show_in_link(tab)
   expect show != 7
   dancers = Act.all.map(act => Puzzle(show, act).dancer.name)
@@ -197,7 +189,7 @@ test "two tabs play at once, and the one that ends worse doesn't lower the best 
     light_from(better, Puzzle(31, act).answer)
     for tab in [better, worse] {
       tab.click("Skip")
-      tab.click(if act is :encore { "Curtain call" } else { "Next heap" })
+      leave_heap(tab)
     }
   }
 

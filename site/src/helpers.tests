@@ -5,6 +5,15 @@ import ./rail { Spot }
 pub const studio = css("#stage")
 pub const rail_chart = css(".chart")
 
+// In show 412, `guess` earns 77 at the rehearsal and `matinee_guess` 81 at the matinee. The five
+// tries of `whole_show` earn 77, 81, 51, 63 and 0, which is 272.
+pub const guess = Spot { along: 110, height: 116 }
+pub const matinee_guess = Spot { along: 150, height: 140 }
+pub const whole_show = [guess, matinee_guess, guess, guess, guess]
+
+// The sculptor's spot for that show's rehearsal.
+pub const rehearsal_answer = Spot { along: 114, height: 100 }
+
 pub fn drag_heap(tab: BrowserTab, x: F64, y: F64) {
   tab.point_at(studio, 400.0, 300.0)
   tab.pointer_down()
@@ -70,11 +79,17 @@ pub fn light_from(tab: BrowserTab, spot: Spot) {
   tab.click("Switch on the lamp")
 }
 
+// Presses the button by its name, which is "Curtain call" only after the last act.
+pub fn leave_heap(tab: BrowserTab) {
+  is_last = tab.count(css(".acts li:last-child[aria-current]")) == 1
+  tab.click(if is_last { "Curtain call" } else { "Next heap" })
+}
+
 pub fn try_and_go_on(tab: BrowserTab, spots: [Spot]) {
   for spot in spots {
     light_from(tab, spot)
     tab.click("Skip")
-    tab.click(css(".actions .primary"))
+    leave_heap(tab)
   }
 }
 

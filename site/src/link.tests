@@ -1,3 +1,4 @@
+import ./helpers { guess }
 import ./scorecard { Try }
 
 fn read_query(show: ShowNumber, query: Str) -> Link? {
@@ -35,7 +36,6 @@ test "a link is ignored if a part is missing, or couldn't have been copied" {
 }
 
 test "a link opens only a heap that's on the card, and its mark is still the try's" {
-  guess = Spot { along: 110, height: 116 }
   card = Scorecard.replay(412, [Try { spot: guess }])
   round = corner.round_on(card) else panic("the rehearsal has been tried")
   expect round.lamp == corner.spot and round.mark?.spot == guess and round.points() == 77

@@ -1,7 +1,7 @@
 import test_tabs { BrowserTab, css, open_tab, wait }
 import ./acts { Act }
 import ./cells
-import ./helpers { light_from, open_show }
+import ./helpers { light_from, open_show, try_and_go_on }
 import ./puzzle { Puzzle }
 import ./rail { Spot }
 
@@ -34,9 +34,7 @@ test "in each act, the poster shows the dancer that shadows are scored against" 
   for act in Act.all {
     expect_dancer(tab, Puzzle(7, act).poster.is_dark)
     if act is :encore { break }
-    light_from(tab, rail.middle)
-    tab.click("Skip")
-    tab.click("Next heap")
+    try_and_go_on(tab, [rail.middle])
   }
 }
 

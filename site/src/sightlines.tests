@@ -5,7 +5,7 @@ import vectors { Vec2, vec2 }
 import ./acts { Act }
 import ./camera { Camera }
 import ./dancer
-import ./helpers { light_from, reading, studio }
+import ./helpers { guess, light_from, reading, studio }
 import ./light { Light }
 import ./outline { Outline }
 import ./paint/beam { expect_shadow_from, studio_camera }
@@ -16,7 +16,6 @@ import ./ray_model { wall_point }
 
 with test_tabs
 
-const guess = Spot { along: 110, height: 116 }
 const windows = [(1280, 800), (390, 760), (375, 667), (844, 390), (740, 360), (667, 375)]
 
 fn open_on(width: Int, height: Int, is_touch: Bool, show: Int) -> BrowserTab {

@@ -1,6 +1,5 @@
 import test_tabs { becomes_true, wait }
-import ./helpers { light_from, open_show }
-import ./rail { Spot }
+import ./helpers { guess, light_from, open_show }
 
 type Silent {}
 
@@ -10,8 +9,6 @@ Silent is Speaker {
 }
 
 with test_tabs, Speaker = Silent {}
-
-const guess = Spot { along: 110, height: 116 }
 
 test "the reveal has a click and then a tune, but no note starts while the sound is off" {
   tab = open_show(show: 412)

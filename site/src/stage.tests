@@ -3,7 +3,7 @@ import ./camera { Camera }
 import ./framing
 import ./helpers {
   chalked, click_at, cream_can, drag_heap, far_red_can, light_from, lone_pipe, near_red_can,
-  open_show, place_lamp, reading, studio,
+  open_show, place_lamp, reading, studio, try_and_go_on,
 }
 import ./light { Light }
 import ./puzzle { Puzzle }
@@ -88,9 +88,7 @@ test "neither the lamp nor the heap can be moved during the reveal, but it can b
 
 test "the next act's whole heap is shown from close up" {
   tab = open_show()
-  light_from(tab, rail.middle)
-  tab.click("Skip")
-  tab.click("Next heap")
+  try_and_go_on(tab, [rail.middle])
   played = Round(Puzzle(7, :matinee))
   lens = camera_for(tab, played, 0.0)
   bottom = tab.bounding_box(studio).height - 1.0

@@ -4,17 +4,14 @@ import random
 import test_tabs { BrowserTab, css, open_blank_tab, open_tab, wait }
 import ./acts { Act }
 import ./helpers {
-  act_in_play, click_at, far_red_can, findings, light_from, near_red_can, open_show, scores,
-  try_and_go_on,
+  act_in_play, click_at, far_red_can, findings, guess, light_from, matinee_guess, near_red_can,
+  open_show, rehearsal_answer, scores, try_and_go_on, whole_show,
 }
 import ./puzzle { Puzzle }
 import ./rail { Spot }
 
 with test_tabs
 
-const guess = Spot { along: 110, height: 116 }
-const matinee_guess = Spot { along: 150, height: 140 }
-const whole_show = [guess, matinee_guess, guess, guess, guess]
 const unsaved = "Your try couldn't be saved on this device."
 
 fn notices(tab: BrowserTab) -> Text { tab.texts(css(".toast")).join(" | ") }
@@ -153,7 +150,6 @@ test "an earlier version's tries are saved once there's room" {
   expect scores(open_show(show: 412)) == "77 – – – – 77"
 }
 
-const answer = Spot { along: 114, height: 100 }
 const wrong_side = Spot { along: -100, height: 100 }
 const overruled = "The rehearsal's heap was tried in another tab, and that try stands."
 
@@ -168,7 +164,7 @@ Stored is json.Json
 test "a tab says so when it goes on with another's try in place of its own" {
   set_time_limit(120s)
   (tab, other) = (open_when_full(0), open_show(show: 412))
-  try_and_go_on(tab, [answer])
+  try_and_go_on(tab, [rehearsal_answer])
   tab.set_storage_full(false)
   light_from(other, wrong_side)
   expect scores(tab) == "100 – – – – 100"
@@ -182,7 +178,7 @@ test "a tab says so when it goes on with another's try in place of its own" {
 test "a verdict gives way to that of the try that stands, along with the total" {
   set_time_limit(120s)
   (tab, other) = (open_when_full(0), open_show(show: 412))
-  light_from(tab, answer)
+  light_from(tab, rehearsal_answer)
   tab.click("Skip")
   tab.set_storage_full(false)
   light_from(other, wrong_side)
@@ -254,7 +250,7 @@ test "one notice names them all, and the curtain call and the best total are for
 test "a tab says so when a saved try replaces one from an earlier version" {
   tab = open_blank_tab()
   remember(tab, [wrong_side])
-  open_with_own_try(tab, answer)
+  open_with_own_try(tab, rehearsal_answer)
   expect scores(tab) == "0 – – – – 0" and tab.is_visible(overruled)
 }
 

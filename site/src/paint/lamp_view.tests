@@ -3,8 +3,8 @@ import vectors { Vec2, vec2, vec3 }
 import ../acts { Act }
 import ../cells
 import ../helpers {
-  chalked, click_at, far_red_can, light_from, near_red_can, open_show, place_lamp, reading, scores,
-  studio,
+  chalked, click_at, far_red_can, guess, light_from, near_red_can, open_show, place_lamp, reading,
+  rehearsal_answer, scores, studio,
 }
 import ../puzzle { Puzzle, ShowNumber }
 import ../rail { Spot }
@@ -12,8 +12,6 @@ import ../ray_model { Tracer, lamp_at }
 import ./marks { chalk_around }
 import ./scrap { expect_heap_seen_from }
 
-const guess = Spot { along: 110, height: 116 }
-const answer = Spot { along: 114, height: 100 }
 const corner = Spot { along: -200, height: 40 }
 const any_area = Area { low: vec2(0.0, 50.0), high: vec2(896.0, 600.0) }
 
@@ -30,7 +28,7 @@ fn hidden_cells(shown: Puzzle, spot: Spot) -> List<Bool> {
 }
 
 test "the pieces hide as many of the dancer's 436 cells as the ticket says" {
-  (spot, count) = each((answer, 418), (guess, 396), (corner, 302))
+  (spot, count) = each((rehearsal_answer, 418), (guess, 396), (corner, 302))
   shown = Puzzle(412, :rehearsal)
   hidden = hidden_cells(shown, spot)
   hers = List.filled_by(cells.cell_count, i => i).filter(cell => shown.poster.is_dark[cell])
@@ -92,7 +90,7 @@ test "the view follows the lamp, whatever moves it, on a stage of any size" with
   light_from(tab, guess)
   tab.click("Skip")
   tab.click("Through the lamp")
-  expect_view_from(tab, shown, answer)
+  expect_view_from(tab, shown, rehearsal_answer)
   tab.click("Yours")
   wait(2s)
   expect_view_from(tab, shown, guess)
@@ -149,7 +147,7 @@ test "the chalk shows through the lamp, and none of it reaches the next heap" wi
   tab.click("Skip")
   tab.press("v")
   [near, far] = Puzzle(412, :rehearsal).heap.filter(it => it.paint is :red) else panic("no sights")
-  lens = lamp_camera(tab, answer)
+  lens = lamp_camera(tab, rehearsal_answer)
   expect lens.depth_of(near.center()) < lens.depth_of(far.center())
   expect lens.outline_of(near).covers(lens.project(far.center()))
 

@@ -2,7 +2,7 @@ import test_tabs { BrowserTab, TestColor, wait }
 import vectors { vec2, vec3 }
 import ../acts { Act }
 import ../camera { Shot }
-import ../helpers { light_from, open_show, studio, turn_toward }
+import ../helpers { light_from, open_show, studio, try_and_go_on, turn_toward }
 import ../light { wall_z }
 import ../puzzle { Puzzle }
 import ../rail { Spot }
@@ -79,9 +79,7 @@ test "each heap is drawn from the player's viewpoint, on a phone as on a desktop
 
     expect_heap_seen_from(tab, played.heap, corner)
     if act is :encore { break }
-    light_from(tab, rail.middle)
-    tab.click("Skip")
-    tab.click("Next heap")
+    try_and_go_on(tab, [rail.middle])
   }
 }
 
