@@ -1,6 +1,7 @@
 import test_tabs { BrowserTab, css, open_blank_tab, open_tab, wait }
 import ./helpers {
-  drag_heap, expect_all_in_sight, light_from, open_show, place_lamp, rail_chart, reading, studio,
+  drag_heap, expect_all_in_sight, light_from, open_show, place_lamp, rail_chart, reading, remember,
+  studio,
 }
 import ./rail { Spot }
 
@@ -72,8 +73,7 @@ test "chalk's notice and the longest verdict fit a desktop, and a phone either w
   tab.resize(width, height)
 
   // The first heap has three pairs that line up, and a try that's far out both ways.
-  tries = `{"spots":[{"along":-200,"height":170},{"along":0,"height":105}],"turn":1,`
-  tab.store(:local, "junk-pile-tries/412", tries + `"chalks":[{"holders":[15,16,17]}]}`)
+  remember(tab, [Spot { along: -200, height: 170 }, rail.middle], holders: "[15,16,17]")
   tab.visit("/?show=412")
   tab.set_frame_rate(5)
   expect tab.has_text(css(".hint"), "Click or tap a piece to chalk it")

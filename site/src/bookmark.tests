@@ -3,7 +3,8 @@ import test_tabs { BrowserTab, css, open_blank_tab, open_tab }
 import ./acts { Act }
 import ./helpers {
   act_in_play, chalked, click_at, far_red_can, guess, light_from, lone_pipe, matinee_guess,
-  near_red_can, open_show, place_lamp, rehearsal_answer, scores, try_and_go_on, whole_show,
+  near_red_can, open_show, place_lamp, rehearsal_answer, remember, scores, spots_json,
+  store_old_show, try_and_go_on, whole_show,
 }
 import ./puzzle { Puzzle }
 
@@ -170,7 +171,7 @@ test "whatever three tabs do, each heap keeps its first try and gets no other" {
 
 test "a tab whose encore has been tried goes to the curtain call, and sets no best total" {
   first = open_blank_tab()
-  remember(first, 412, [guess, matinee_guess, guess, guess])
+  remember(first, whole_show[..4])
   first.visit("/?show=412")
   second = open_show(show: 412)
   light_from(first, guess)
@@ -180,13 +181,9 @@ test "a tab whose encore has been tried goes to the curtain call, and sets no be
     == ["You scored 272 of 500 in show 412. Your best is 272."]
 }
 
-fn remember(tab: BrowserTab, show: ShowNumber, spots: Spots, turn: Int = 1) {
-  tab.store(:local, key_for(show), json.encode(Bookmark { spots, turn }), is_heard: false)
-}
-
 test "a tab that slept through another's try gives no second one" {
   tab = open_show(show: 412)
-  remember(tab, 412, [guess])
+  remember(tab, [guess], is_heard: false)
   light_from(tab, rehearsal_answer)
   expect tab.is_visible(tried(:rehearsal)) and scores(tab) == "77 – – – – 77"
 }
@@ -194,9 +191,9 @@ test "a tab that slept through another's try gives no second one" {
 test "the 500 shows that were tried most recently are remembered, and no others" {
   set_time_limit(120s)
   tab = open_blank_tab()
-  remember(tab, 412, [guess], turn: 1)
-  remember(tab, 7, [guess], turn: 2)
-  for turn in 3..=499 { remember(tab, 2000 - turn, [guess], turn: turn) }
+  remember(tab, [guess], turn: 1)
+  remember(tab, [guess], show: 7, turn: 2)
+  for turn in 3..=499 { remember(tab, [guess], show: 2000 - turn, turn: turn) }
 
   // Show 412 is tried again, 31 is the 500th, and 32 is one too many. Show 7 is only looked at.
   for show in [412, 31, 7, 32] {
@@ -214,7 +211,7 @@ test "the 500 shows that were tried most recently are remembered, and no others"
 test "a new show starts from nothing after one that was played before" {
   set_time_limit(120s)
   tab = open_blank_tab()
-  remember(tab, 7, [guess; 5])
+  remember(tab, [guess; 5], show: 7)
   tab.visit("/?show=7")
   tab.click("Start a new show")
   expect scores(tab) == "– – – – – 0" and tab.address() == "/"
@@ -224,32 +221,9 @@ test "a new show starts from nothing after one that was played before" {
   expect tab.is_visible(played)
 }
 
-test "with storage full, play goes on with a notice, and is saved once there's room" {
-  tab = open_show(show: 412)
-  tab.set_storage_full(true)
-  try_and_go_on(tab, [guess, matinee_guess])
-  expect tab.count(css(".toast"), showing: "Your try couldn't be saved on this device.") == 1
-  expect scores(tab) == "77 81 – – – 158"
-  tab.set_storage_full(false)
-  light_from(tab, guess)
-  expect scores(open_show(show: 412)) == "77 81 51 – – 209"
-}
-
-test "a try that couldn't be saved never replaces one that another tab saved" {
-  unsaved = open_show(show: 412)
-  unsaved.set_storage_full(true)
-  try_and_go_on(unsaved, [rehearsal_answer])
-  unsaved.set_storage_full(false)
-  light_from(open_show(show: 412), guess)
-  light_from(unsaved, matinee_guess)
-  unsaved.click("Skip")
-  expect scores(unsaved) == "77 81 – – – 158"
-  expect scores(open_show(show: 412)) == "77 81 – – – 158"
-}
-
 test "a bookmark that can't be read counts as none, and spoils no other" {
   tab = open_blank_tab()
-  remember(tab, 412, [guess])
+  remember(tab, [guess])
   spots = each("[", `[{"along":0,"height":0}]`, "[{[json.encode(guess); 6].join(",")}]")
   tab.store(:local, key_for(7), "\{\"spots\":{spots},\"turn\":2}")
   tab.visit("/?show=7")
@@ -261,8 +235,7 @@ test "a bookmark that can't be read counts as none, and spoils no other" {
 test "the last version's show, best total and sound setting are kept" {
   tab = open_blank_tab()
   tab.store(:local, "junk-pile", `{"best_total":321,"has_sound":false}`)
-  spots = [`{"along":110,"height":116}`; 5].join(",")
-  tab.store(:session, "junk-pile-show", "\{\"progress\":\{\"show\":412,\"spots\":[{spots}]}}")
+  store_old_show(tab, spots_json([guess; 5]))
   (opened, address) = each(("/", "/?show=412"), ("/?show=7", "/?show=7"))
   tab.visit(opened)
   expect tab.address() == address
@@ -306,11 +279,7 @@ test "the try that stands keeps its own chalk, even if the other was at the same
 test "chalk that doesn't fit its heap is dropped, and its try still stands" {
   tab = open_blank_tab()
   holders = each("[9999,null,null]", "[-1,2,3]", "[15,15,null]", "[129,0,null]")
-  tab.store(
-    :local,
-    key_for(412),
-    "\{\"spots\":[{json.encode(guess)}],\"turn\":1,\"chalks\":[\{\"holders\":{holders}}]}",
-  )
+  remember(tab, [guess], holders: holders)
   tab.visit("/?show=412")
   expect scores(tab) == "77 – – – – 77"
 }

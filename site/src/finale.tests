@@ -3,8 +3,8 @@ import ./acts { Act }
 import ./cells
 import ./helpers {
   act_in_play, all_that_is_stored, chalked, click_at, far_red_can, findings, guess, leave_heap,
-  light_from, lone_pipe, matinee_guess, near_red_can, open_show, place_lamp, reading, scores,
-  try_and_go_on,
+  light_from, lone_pipe, matinee_guess, near_red_can, open_show, place_lamp, reading, remember,
+  scores, try_and_go_on,
 }
 import ./paint/lamp_view { expect_view_from, lamp_camera }
 import ./paint/marks { chalk_around, piece_under }
@@ -203,8 +203,7 @@ test "a picture opens with the chalk of the try that stands, which was another t
 test "tries that were saved before there was chalk open with none" {
   set_time_limit(120s)
   tab = open_blank_tab()
-  saved = `{"spots":[{"along":110,"height":116},{"along":150,"height":140}],"turn":1}`
-  tab.store(:local, "junk-pile-tries/412", saved)
+  remember(tab, [guess, matinee_guess])
   tab.visit("/?show=412")
   expect act_in_play(tab) == "Premiere" and scores(tab) == "77 81 – – – 158"
 

@@ -3,8 +3,8 @@ import test_tabs { BrowserTab, css, open_blank_tab, open_tab, wait }
 import ./acts { Act }
 import ./helpers {
   act_in_play, all_that_is_stored, click_at, far_red_can, findings, guess, light_from,
-  matinee_guess, near_red_can, open_show, place_lamp, reading, scores, studio, try_and_go_on,
-  whole_show,
+  matinee_guess, near_red_can, open_show, place_lamp, reading, scores, stage_colors, studio,
+  try_and_go_on, whole_show,
 }
 import ./paint/lamp_view { expect_view_from, lamp_camera }
 import ./paint/marks { chalk_around, piece_under }
@@ -80,11 +80,6 @@ test "in a show that's under way, the next heap is where the player left off" {
   // The plain link took no step of its own.
   tab.back()
   expect tab.address() == "/?show=7"
-}
-
-// Some colors from all over the stage.
-fn stage_colors(tab: BrowserTab) -> List<test_tabs.TestColor> {
-  List.filled_by(88, i => tab.color_at(studio, F64(40 + 80 * (i % 11)), F64(90 + 70 * (i / 11))))
 }
 
 test "a link's studio is the one that the reveal ends in" {

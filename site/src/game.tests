@@ -1,6 +1,6 @@
 import random
 import test_tabs { BrowserTab, css, open_tab, wait }
-import ./helpers { leave_heap, light_from, open_show, try_and_go_on, turn_toward }
+import ./helpers { leave_heap, light_from, open_show, store_old_show, try_and_go_on, turn_toward }
 
 with test_tabs
 
@@ -145,17 +145,9 @@ test "an earlier version's saved show is taken up, unless it's one that nobody c
     (7, [spot; 6].join(","), "– – – – –"),
   )
   tab = open_tab("/")
-  tab.store(:session, "junk-pile-show", "\{\"progress\":\{\"show\":{show},\"spots\":[{spots}]}}")
+  store_old_show(tab, "[{spots}]", show: show)
   tab.reload()
   expect tab.texts(css(".acts b")).join(" ") == acts
-}
-
-test "a try that can't be saved still counts" {
-  tab = open_show()
-  tab.set_storage_full(true)
-  light_from(tab, Puzzle(7, :rehearsal).answer)
-  tab.click("Skip")
-  expect tab.texts(css(".total b")) == ["100"]
 }
 
 fn show_in_link(tab: BrowserTab) -> ShowNumber {

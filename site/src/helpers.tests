@@ -1,5 +1,8 @@
-// What a player does, for the page tests to share.
-import test_tabs { BrowserTab, css, open_tab }
+// What a player does and sees, and what a browser has stored, for the tests to share.
+import test_tabs { BrowserTab, TestColor, css, open_tab }
+import vectors { vec2 }
+import ./camera { Camera, Shot }
+import ./light { position_of }
 import ./rail { Spot }
 
 pub const studio = css("#stage")
@@ -26,6 +29,11 @@ pub const near_red_can = (580.0, 137.0)
 pub const far_red_can = (415.0, 130.0)
 pub const lone_pipe = (688.0, 141.0)
 pub const cream_can = (457.0, 132.0)
+
+// The close-up on the stage of a window that's 1280 by 800.
+pub fn camera_at(eye: Spot) -> Camera {
+  Camera(Shot.close_up(position_of(eye)), vec2(896.0, 748.0))
+}
 
 pub fn click_at(tab: BrowserTab, pixels: [(F64, F64)]) {
   for (x, y) in pixels {
@@ -98,6 +106,42 @@ pub fn scores(tab: BrowserTab) -> Text { tab.texts(css(".acts b, .total b")).joi
 
 // This is empty at the curtain call.
 pub fn act_in_play(tab: BrowserTab) -> Text { tab.texts(css(".acts [aria-current] span")).join("") }
+
+pub fn notices(tab: BrowserTab) -> Text { tab.texts(css(".toast")).join(" | ") }
+
+// Some colors from all over the stage.
+pub fn stage_colors(tab: BrowserTab) -> List<TestColor> {
+  box = tab.bounding_box(studio)
+  List.filled_by(88, i => {
+    tab.color_at(studio, box.width * F64(1 + i % 11) / 12.0, box.height * F64(1 + i / 11) / 9.0)
+  })
+}
+
+// What's stored is spelled out here, and not left to the page's own types, since its keys and its
+// text must never change.
+pub fn spots_json(spots: [Spot]) -> Text {
+  "[{spots.map(spot => "\{\"along\":{spot.along},\"height\":{spot.height}}").join(",")}]"
+}
+
+// Stores a show's tries. `holders` is the first one's chalk, such as "[15,16,null]". Without that,
+// they're as they were saved before there was chalk.
+pub fn remember(
+  tab: BrowserTab,
+  spots: [Spot],
+  show: Int = 412,
+  turn: Int = 1,
+  holders: Str? = none,
+  is_heard: Bool = true,
+) {
+  chalks = if holders is some(pieces) { ",\"chalks\":[\{\"holders\":{pieces}}]" } else { "" }
+  text = "\{\"spots\":{spots_json(spots)},\"turn\":{turn}{chalks}}"
+  tab.store(:local, "junk-pile-tries/{show}", text, is_heard: is_heard)
+}
+
+// Stores a show as an earlier version did, for this tab alone. `spots` is JSON.
+pub fn store_old_show(tab: BrowserTab, spots: Str, show: Int = 412) {
+  tab.store(:session, "junk-pile-show", "\{\"progress\":\{\"show\":{show},\"spots\":{spots}}}")
+}
 
 pub fn all_that_is_stored(tab: BrowserTab) -> List<(Text, Text?)> {
   tab.stored_keys(:local).sorted().map(key => (copy key, tab.stored(:local, key)))

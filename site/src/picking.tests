@@ -1,13 +1,9 @@
 import vectors { vec2 }
 import ./acts { Act }
-import ./camera { Shot }
-import ./light { position_of }
+import ./helpers { camera_at }
 import ./puzzle { Puzzle, ShowNumber }
 import ./rail { Spot }
 import ./ray_model { blocks, lamp_at, wall_point }
-
-// The stage of a window that's 1280 by 800.
-fn camera_at(eye: Spot) -> Camera { Camera(Shot.close_up(position_of(eye)), vec2(896.0, 748.0)) }
 
 fn opening_piece(heap: [Piece], x: F64, y: F64) -> Int? {
   piece_at(heap, camera_at(rail.middle), vec2(x, y))

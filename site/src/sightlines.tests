@@ -5,7 +5,7 @@ import vectors { Vec2, vec2 }
 import ./acts { Act }
 import ./camera { Camera }
 import ./dancer
-import ./helpers { guess, light_from, reading, studio }
+import ./helpers { guess, light_from, reading, stage_colors, studio }
 import ./light { Light }
 import ./outline { Outline }
 import ./paint/beam { expect_shadow_from, studio_camera }
@@ -107,14 +107,6 @@ test "in any of these windows, the buttons are as large as ever, and hide no hea
 
   tab.click("Through the lamp")
   expect_clear_of_buttons(tab, box_on_wall(lamp_camera(tab, shown.answer), shown, poster_corners))
-}
-
-// Some colors from all over the stage.
-fn stage_colors(tab: BrowserTab) -> List<test_tabs.TestColor> {
-  box = tab.bounding_box(studio)
-  List.filled_by(49, i => {
-    tab.color_at(studio, box.width * F64(1 + i % 7) / 8.0, box.height * F64(1 + i / 7) / 8.0)
-  })
 }
 
 test "in any of these windows, the picture doesn't move as the buttons appear" {

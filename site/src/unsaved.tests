@@ -4,8 +4,9 @@ import random
 import test_tabs { BrowserTab, css, open_blank_tab, open_tab, wait }
 import ./acts { Act }
 import ./helpers {
-  act_in_play, click_at, far_red_can, findings, guess, light_from, matinee_guess, near_red_can,
-  open_show, rehearsal_answer, scores, try_and_go_on, whole_show,
+  act_in_play, click_at, far_red_can, findings, guess, leave_heap, light_from, matinee_guess,
+  near_red_can, notices, open_show, rehearsal_answer, remember, scores, spots_json, store_old_show,
+  try_and_go_on, whole_show,
 }
 import ./puzzle { Puzzle }
 import ./rail { Spot }
@@ -14,11 +15,40 @@ with test_tabs
 
 const unsaved = "Your try couldn't be saved on this device."
 
-fn notices(tab: BrowserTab) -> Text { tab.texts(css(".toast")).join(" | ") }
-
 fn stored_best(tab: BrowserTab) -> Int? {
   (_, rest) = (try tab.stored(:local, "junk-pile")).cut_text(`"best_total":`)
   (try rest).cut(',').0.to_int()
+}
+
+test "a try that can't be saved still counts" {
+  tab = open_show()
+  tab.set_storage_full(true)
+  light_from(tab, Puzzle(7, :rehearsal).answer)
+  tab.click("Skip")
+  expect tab.texts(css(".total b")) == ["100"]
+}
+
+test "with storage full, play goes on with a notice, and is saved once there's room" {
+  tab = open_show(show: 412)
+  tab.set_storage_full(true)
+  try_and_go_on(tab, [guess, matinee_guess])
+  expect tab.count(css(".toast"), showing: unsaved) == 1
+  expect scores(tab) == "77 81 – – – 158"
+  tab.set_storage_full(false)
+  light_from(tab, guess)
+  expect scores(open_show(show: 412)) == "77 81 51 – – 209"
+}
+
+test "a try that couldn't be saved never replaces one that another tab saved" {
+  tab = open_show(show: 412)
+  tab.set_storage_full(true)
+  try_and_go_on(tab, [rehearsal_answer])
+  tab.set_storage_full(false)
+  light_from(open_show(show: 412), guess)
+  light_from(tab, matinee_guess)
+  tab.click("Skip")
+  expect scores(tab) == "77 81 – – – 158"
+  expect scores(open_show(show: 412)) == "77 81 – – – 158"
 }
 
 test "an encore that couldn't be saved is saved once there's room, with its best total" {
@@ -60,11 +90,6 @@ test "a closed notice stays closed, and the try is still saved with its chalk" {
   expect notices(tab).contains(unsaved)
 }
 
-fn remember(tab: BrowserTab, spots: [Spot]) {
-  listed = spots.map(spot => json.encode(spot)).join(",")
-  tab.store(:local, "junk-pile-tries/412", "\{\"spots\":[{listed}],\"turn\":1}")
-}
-
 // Opens show 412, whose first few tries were saved before the storage filled.
 fn open_when_full(saved_count: Int) -> BrowserTab {
   tab = open_blank_tab()
@@ -83,7 +108,10 @@ fn go_to(tab: BrowserTab, place: Whereabouts) {
     :hidden => tab.hide()
     :in_reveal => expect test_tabs.becomes_true(5s, () => tab.is_visible(css(".verdict")))
     :at_verdict => tab.click("Skip")
-    :gone_on => for button in ["Skip", css(".actions .primary")] { tab.click(button) }
+    :gone_on => {
+      tab.click("Skip")
+      leave_heap(tab)
+    }
   }
 }
 
@@ -135,8 +163,7 @@ test "a show that's left is saved if there's room by then, and its best total is
 
 // A tab that had an earlier version open, which kept its tries to itself.
 fn open_with_own_try(tab: BrowserTab, spot: Spot) {
-  progress = "\{\"show\":412,\"spots\":[{json.encode(spot)}]}"
-  tab.store(:session, "junk-pile-show", "\{\"progress\":{progress}}")
+  store_old_show(tab, spots_json([spot]))
   tab.set_storage_full(true)
   tab.visit("/?show=412")
 }

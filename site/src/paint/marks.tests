@@ -1,8 +1,6 @@
 import test_tabs { BrowserTab }
 import ../acts { Act }
-import ../camera { Shot }
-import ../helpers { click_at, far_red_can, lone_pipe, near_red_can, open_show, studio }
-import ../light { position_of }
+import ../helpers { camera_at, click_at, far_red_can, lone_pipe, near_red_can, open_show, studio }
 import ../picking { piece_at }
 import ../pieces { Piece }
 import ../puzzle { Puzzle }
@@ -24,8 +22,6 @@ test "the numbers keep apart and in sight, wherever the pieces are" (places: [(u
     expect discs[..i].all(other => (other - disc).length() >= 22.0)
   }
 }
-
-fn camera_at(eye: Spot) -> Camera { Camera(Shot.close_up(position_of(eye)), vec2(896.0, 748.0)) }
 
 // The number whose chalk is at a pixel, if any is.
 pub fn chalk_at(tab: BrowserTab, pixel: Vec2<F64>) -> Int? {
