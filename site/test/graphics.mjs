@@ -2,21 +2,14 @@
 // Restarts Chromium's graphics under the built page, which wipes every canvas. A page test can't.
 import assert from "node:assert/strict"
 import { setTimeout as sleep } from "node:timers/promises"
-import { close, evaluate, expectShown, openTab, origin, pressKeys, send } from "./shared/chromium.mjs"
+import { click, close, evaluate, expectShown, openTab, origin, pressKeys, resize, send } from "./shared/chromium.mjs"
+import { remembering, wholeShow } from "./shared/show.mjs"
 
 async function open(query) {
   await openTab("about:blank")
-  await send("Emulation.setDeviceMetricsOverride", { width: 1280, height: 800, deviceScaleFactor: 1, mobile: false })
+  await resize(1280, 800)
   await send("Page.navigate", { url: `${origin}/${query}` })
   await expectShown("Shadow of the Junk Pile")
-}
-
-async function clickAt(selector, place) {
-  const box = await evaluate(`document.querySelector("${selector}").getBoundingClientRect().toJSON()`)
-  const [x, y] = place ?? [box.width / 2, box.height / 2]
-  for (const type of ["mousePressed", "mouseReleased"]) {
-    await send("Input.dispatchMouseEvent", { type, x: box.x + x, y: box.y + y, button: "left", clickCount: 1 })
-  }
 }
 
 // The words, what's stored, and a digest of each canvas, which is null if it's blank.
@@ -48,7 +41,7 @@ async function expectBackAfterRestart(count) {
 
 try {
   await open("?show=412")
-  for (const redCan of [[580, 137], [415, 130]]) await clickAt("#stage", redCan)
+  for (const redCan of [[580, 137], [415, 130]]) await click("#stage", redCan)
   await pressKeys(["d", "d", "w", ...Array(110).fill("ArrowRight"), ...Array(11).fill("ArrowUp")])
   await expectShown("Chalked: 1 red can, 2 red can.")
   await expectShown("The lamp is 110 cm right, 116 cm high.")
@@ -58,8 +51,7 @@ try {
   await expectShown("Total 77")
   await expectBackAfterRestart(2)
 
-  const spots = [110, 150, 110, 110, 110].map(along => ({ along, height: along === 150 ? 140 : 116 }))
-  await evaluate(`localStorage.setItem("junk-pile-tries/412", '${JSON.stringify({ spots, turn: 1 })}')`)
+  await evaluate(remembering(wholeShow))
   await open("?show=412")
   await expectShown("You scored 272")
   await expectBackAfterRestart(5)

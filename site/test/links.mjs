@@ -2,16 +2,13 @@
 // Opens a link in the built page. A page test can't watch its first frames, or refuse to copy.
 import assert from "node:assert/strict"
 import { setTimeout as sleep } from "node:timers/promises"
-import { close, evaluate, expectShown, openTab, origin, send } from "./shared/chromium.mjs"
+import { boxOf, click, close, evaluate, expectShown, openTab, origin, resize, send } from "./shared/chromium.mjs"
+import { remembering, wholeShow } from "./shared/show.mjs"
 
 const link = `${origin}/?show=412&heap=2&along=200&height=170&view=lamp`
 
-// A finished show, whose plain link would open at the curtain call.
-const spots = [110, 150, 110, 110, 110].map(along => ({ along, height: along === 150 ? 140 : 116 }))
-
 // This runs before the page's own code, and notes each different thing that the page shows.
-function watch(tries) {
-  localStorage.setItem("junk-pile-tries/412", tries)
+function watch() {
   window.texts = new Set()
   window.pictures = new Set()
   const noteText = () => document.querySelector("main") && texts.add(document.body.textContent)
@@ -22,16 +19,6 @@ function watch(tries) {
     if (painted) pictures.add(painted.toDataURL())
     if (!window.isDone) requestAnimationFrame(notePicture)
   })
-}
-
-const boxOf = selector => evaluate(`document.querySelector("${selector}").getBoundingClientRect().toJSON()`)
-
-async function click(selector) {
-  const { x, y, width, height } = await boxOf(selector)
-  for (const type of ["mousePressed", "mouseReleased"]) {
-    const place = { x: x + width / 2, y: y + height / 2 }
-    await send("Input.dispatchMouseEvent", { type, ...place, button: "left", clickCount: 1 })
-  }
 }
 
 const refusal = query => `This browser wouldn't copy it. The link is ${origin}/${query}`
@@ -51,9 +38,11 @@ try {
   await allowCopying(false)
   for (const [width, height] of [[1280, 800], [390, 760], [844, 390]]) {
     await openTab("about:blank")
-    await send("Emulation.setDeviceMetricsOverride", { width, height, deviceScaleFactor: 1, mobile: false })
+    await resize(width, height)
     await send("Page.enable")
-    const source = `(${watch})('${JSON.stringify({ spots, turn: 1 })}')`
+
+    // The show is finished, so its plain link would open at the curtain call.
+    const source = `${remembering(wholeShow)}; (${watch})()`
     await send("Page.addScriptToEvaluateOnNewDocument", { source })
     await send("Page.navigate", { url: link })
     await expectShown("The heap as the lamp sees it")
@@ -99,7 +88,7 @@ try {
     { isView: false, works: false, words: refusal("?show=412") },
   ]
 
-  await send("Emulation.setDeviceMetricsOverride", { width: 1280, height: 800, deviceScaleFactor: 1, mobile: false })
+  await resize(1280, 800)
   await send("Emulation.setFocusEmulationEnabled", { enabled: true })
   let isAtView = true
   for (const { isView, works, words } of [..."00102031121322330"].map(i => presses[i])) {

@@ -3,8 +3,8 @@
 import assert from "node:assert/strict"
 import { setTimeout as sleep } from "node:timers/promises"
 import { close, evaluate, expectShown, openTab, origin, pressKeys } from "./shared/chromium.mjs"
+import { guess, remembering, wholeShow } from "./shared/show.mjs"
 
-const guess = { along: 110, height: 116 }
 const unsaved = "couldn't be saved"
 
 function fill() {
@@ -19,8 +19,7 @@ function fill() {
 
 // Tries the heap that's due in show 412, with no room for it.
 async function tryWhenFull(spots) {
-  await evaluate(`localStorage.clear()
-    localStorage["junk-pile-tries/412"] = '${JSON.stringify({ spots, turn: 1 })}'`)
+  await evaluate(`localStorage.clear(); ${remembering(spots)}`)
   const backToTab = await openTab(`${origin}/?show=412`)
   await expectShown("Your viewpoint is")
   await evaluate(`(${fill})()`)
@@ -36,7 +35,7 @@ try {
   await expectShown("Your viewpoint is")
 
   // Room comes a little at a time, so the encore fits before the best total does.
-  await tryWhenFull([guess, { along: 150, height: 140 }, guess, guess])
+  await tryWhenFull(wholeShow.slice(0, 4))
   const spots = [...(await stored("junk-pile-tries/412")).spots, { along: 0, height: 106 }]
   const chalks = Array(5).fill({ holders: [null, null, null] })
   const needed = JSON.stringify({ spots, turn: 1, chalks }).length
@@ -57,7 +56,7 @@ try {
   const stall = evaluate(`delete localStorage.filler; for (const end = Date.now() + 5000; Date.now() < end;);`)
   backToOther()
   await sleep(1000)
-  await evaluate(`localStorage["junk-pile-tries/412"] = '${JSON.stringify({ spots: [guess], turn: 1 })}'`)
+  await evaluate(remembering([guess]))
   await stall
   await sleep(5000)
   assert.deepEqual((await stored("junk-pile-tries/412")).spots, [guess])

@@ -66,6 +66,21 @@ export async function openTab(url) {
   return () => { sessionId = own }
 }
 
+export async function resize(width, height) {
+  await send("Emulation.setDeviceMetricsOverride", { width, height, deviceScaleFactor: 1, mobile: false })
+}
+
+export const boxOf = selector => evaluate(`document.querySelector("${selector}").getBoundingClientRect().toJSON()`)
+
+// Clicks an element in its middle, or at `place`, which is in pixels from its top left corner.
+export async function click(selector, place) {
+  const box = await boxOf(selector)
+  const [x, y] = place ?? [box.width / 2, box.height / 2]
+  for (const type of ["mousePressed", "mouseReleased"]) {
+    await send("Input.dispatchMouseEvent", { type, x: box.x + x, y: box.y + y, button: "left", clickCount: 1 })
+  }
+}
+
 export async function pressKeys(keys) {
   for (const key of keys) {
     for (const type of ["keyDown", "keyUp"]) await send("Input.dispatchKeyEvent", { type, key })
