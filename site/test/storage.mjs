@@ -56,7 +56,10 @@ try {
   const stall = evaluate(`delete localStorage.filler; for (const end = Date.now() + 5000; Date.now() < end;);`)
   backToOther()
   await sleep(1000)
-  await evaluate(remembering([guess]))
+
+  // The other tab may not hear of the room until the stall is over, so it makes its own too.
+  await evaluate(`delete localStorage.filler; ${remembering([guess])}`)
+  assert.deepEqual((await stored("junk-pile-tries/412")).spots, [guess], "the other tab couldn't save")
   await stall
   await sleep(5000)
   assert.deepEqual((await stored("junk-pile-tries/412")).spots, [guess])
