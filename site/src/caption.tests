@@ -4,7 +4,7 @@ import ./camera { Camera, Shot }
 import ./cells
 import ./helpers {
   click_at, cream_can, drag_heap, far_red_can, findings, guess, light_from, lone_pipe, near_red_can,
-  open_show, place_lamp, reading, rehearsal_answer, try_and_go_on,
+  open_show, place_lamp, reading, rehearsal_answer, try_and_go_on, whole_show,
 }
 import ./light { Light, position_of, wall_z }
 import ./puzzle { Puzzle, ShowNumber }
@@ -92,6 +92,25 @@ test "the lamp can be sent between the two spots, and caught on the way" {
   expect reading(tab) == "The lamp is in the middle, 105 cm high."
 }
 
+test "the verdict's heading follows the points" {
+  set_time_limit(120s)
+  (along, height, points, heading) = each(
+    (110, 110, "85 points", "The very image"),
+    (110, 111, "84 points", "A fine likeness"),
+    (110, 75, "60 points", "A fine likeness"),
+    (100, 75, "59 points", "A dancer, roughly"),
+    (130, 75, "35 points", "A dancer, roughly"),
+    (115, 60, "34 points", "Something is stirring"),
+    (90, 40, "10 points", "Something is stirring"),
+    (120, 50, "9 points", "Just a pile of junk"),
+    (140, 60, "1 point", "Just a pile of junk"),
+  )
+  tab = open_show(show: 412)
+  light_from(tab, Spot.nearest(along, height))
+  tab.click("Skip")
+  expect tab.texts(css(".points, .verdict h2")) == [points, heading]
+}
+
 test "the verdict says where the lamp stood, and leaves out a part that's zero" {
   (along, height, words) = each(
     (110, 116, "4 cm left of the sculptor's and 16 cm above it"),
@@ -157,6 +176,24 @@ test "the matinee's hint says where to look from, and what it means if the cans 
   expect not tab.overflows_horizontally(words)
   for other in tab.bounding_boxes(css(".studio > header, .poster, .chart, .actions")) {
     expect not other.overlaps(box) and other.y + other.height <= F64(height)
+  }
+}
+
+test "the last two acts' hints say that the view is narrower, and it is" {
+  set_time_limit(120s)
+  tab = open_show(show: 412)
+  try_and_go_on(tab, whole_show[..2])
+  for (heading, keys, viewpoint) in [
+    ("Fourth act: a narrower view", ["d", "w"], "50 cm right, 130 cm high"),
+    ("Last act: barely a glimpse", ["a", "s"], "40 cm left, 85 cm high"),
+  ] {
+    try_and_go_on(tab, [guess])
+    expect tab.texts(css(".hint h2")) == [heading]
+    for key in keys {
+      for _ in 0..20 { tab.press(key) }
+    }
+
+    expect tab.is_visible("Your viewpoint is {viewpoint}.")
   }
 }
 

@@ -35,6 +35,25 @@ test "the curtain call lists each act, and offers a link to the same show" {
   expect challenge.starts_with("I scored 300 of 500") and challenge.ends_with("/?show=7")
 }
 
+test "the curtain call's heading follows the total" {
+  set_time_limit(120s)
+  [first, second, third, fourth] = [(114, 100), (159, 150), (138, 85), (131, 133)]
+  miss = (0, 105)
+  (tries, total, heading) = each(
+    ([first, second, third, fourth, (-150, 100)], "425", "A standing ovation"),
+    ([first, second, third, fourth, (-200, 70)], "424", "Bravo!"),
+    ([first, second, third, (120, 60), miss], "325", "Bravo!"),
+    ([first, second, third, (110, 65), miss], "324", "Warm applause"),
+    ([first, second, miss, miss, miss], "200", "Warm applause"),
+    ([(100, 110), second, miss, (110, 65), miss], "199", "Polite applause"),
+    ([(100, 110), miss, miss, miss, miss], "75", "Polite applause"),
+    ([(130, 110), miss, miss, miss, miss], "74", "A puzzled silence"),
+  )
+  tab = open_show(show: 412)
+  try_and_go_on(tab, tries.map(((along, height)) => Spot.nearest(along, height)))
+  expect tab.texts(css(".total b, .finale h2")) == [total, heading]
+}
+
 test "the best total outlasts its tab and a worse show, and a new show starts from nothing" {
   set_time_limit(120s)
   first = open_show()

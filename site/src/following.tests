@@ -2,7 +2,7 @@
 import test_tabs { BrowserTab, css, open_blank_tab, open_tab, wait }
 import ./acts { Act }
 import ./helpers {
-  act_in_play, all_that_is_stored, click_at, far_red_can, findings, guess, light_from,
+  act_in_play, all_that_is_stored, chosen_view, click_at, far_red_can, findings, guess, light_from,
   matinee_guess, near_red_can, open_show, place_lamp, reading, scores, stage_colors, studio,
   try_and_go_on, whole_show,
 }
@@ -25,8 +25,6 @@ fn after_trying(spots: [Spot]) -> BrowserTab {
 }
 
 fn tally(tab: BrowserTab) -> Text { tab.texts(css(".tally li")).join(", ") }
-
-fn chosen_view(tab: BrowserTab) -> Text { tab.texts(css(".views [aria-pressed=true]")).join("") }
 
 test "a link opens its heap at once, with the try's verdict and chalk, and so does a reload" {
   set_time_limit(120s)

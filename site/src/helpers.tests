@@ -107,7 +107,14 @@ pub fn scores(tab: BrowserTab) -> Text { tab.texts(css(".acts b, .total b")).joi
 // This is empty at the curtain call.
 pub fn act_in_play(tab: BrowserTab) -> Text { tab.texts(css(".acts [aria-current] span")).join("") }
 
-pub fn notices(tab: BrowserTab) -> Text { tab.texts(css(".toast")).join(" | ") }
+// The words of each notice, newest first, without its button's.
+pub fn notices(tab: BrowserTab) -> List<Text> {
+  tab.texts(css(".toast")).map(text => "{text.cut_last('.').0}.")
+}
+
+pub fn chosen_view(tab: BrowserTab) -> Text {
+  tab.texts(css(".views [aria-pressed=true]")).join("")
+}
 
 // Some colors from all over the stage.
 pub fn stage_colors(tab: BrowserTab) -> List<TestColor> {

@@ -4,9 +4,9 @@ import random
 import test_tabs { BrowserTab, css, open_blank_tab, open_tab, wait }
 import ./acts { Act }
 import ./helpers {
-  act_in_play, click_at, far_red_can, findings, guess, leave_heap, light_from, matinee_guess,
-  near_red_can, notices, open_show, rehearsal_answer, remember, scores, spots_json, store_old_show,
-  try_and_go_on, whole_show,
+  act_in_play, chosen_view, click_at, far_red_can, findings, guess, leave_heap, light_from,
+  matinee_guess, near_red_can, notices, open_show, place_lamp, reading, rehearsal_answer, remember,
+  scores, spots_json, store_old_show, try_and_go_on, whole_show,
 }
 import ./puzzle { Puzzle }
 import ./rail { Spot }
@@ -57,7 +57,7 @@ test "an encore that couldn't be saved is saved once there's room, with its best
   try_and_go_on(tab, [guess, matinee_guess, guess, guess])
   tab.set_storage_full(true)
   try_and_go_on(tab, [guess])
-  expect notices(tab).contains(unsaved)
+  expect notices(tab).has(unsaved)
   expect tab.is_visible("You scored 272 of 500 in show 412. Your best is 272.")
 
   tab.set_storage_full(false)
@@ -87,7 +87,7 @@ test "a closed notice stays closed, and the try is still saved with its chalk" {
   tab.set_storage_full(true)
   tab.click("Next heap")
   light_from(tab, matinee_guess)
-  expect notices(tab).contains(unsaved)
+  expect notices(tab).has(unsaved)
 }
 
 // Opens show 412, whose first few tries were saved before the storage filled.
@@ -155,7 +155,7 @@ test "a show that's left is saved if there's room by then, and its best total is
   tab.click("Start a new show")
   tab.set_storage_full(false)
   wait(5s)
-  expect stored_best(tab) == 272 and notices(tab).contains(unsaved) == not has_room
+  expect stored_best(tab) == 272 and notices(tab).has(unsaved) == not has_room
   expect tab.stored_keys(:local).sorted() == ["junk-pile", "junk-pile-tries/412"]
   expect scores(open_show(show: 412))
     == (if has_room { "77 81 51 63 0 272" } else { "77 81 51 63 – 272" })
@@ -221,6 +221,49 @@ test "a verdict gives way to that of the try that stands, along with the total" 
   expect findings(tab) == "Your lamp stood 214 cm left of the sculptor's."
 }
 
+test "the lamp and the view stay put as a try gives way, and later tries wait for the next heap" {
+  set_time_limit(120s)
+  (tab, other) = (open_show(show: 412), open_show(show: 412))
+  tab.set_storage_full(true)
+  light_from(tab, rehearsal_answer)
+  tab.click("Skip")
+  tab.click("Through the lamp")
+  place_lamp(tab, Spot { along: 130, height: 90 })
+  tab.set_storage_full(false)
+  try_and_go_on(other, [wrong_side, matinee_guess])
+  wait(5s)
+  expect notices(tab) == [overruled] and chosen_view(tab) == "Through the lamp"
+  expect tab.texts(css(".total b, .points b, .worth")) == ["0", "0", "worth 56"]
+  expect reading(tab) == "The lamp is 130 cm right, 90 cm high."
+
+  tab.click("Next heap")
+  expect act_in_play(tab) == "Premiere" and scores(tab) == "0 81 – – – 81"
+  expect notices(tab)
+    == ["The matinee's heap has been tried already, and the first try stands.", overruled]
+}
+
+test "the notice of replaced tries stays through the curtain call, until a new show" {
+  set_time_limit(120s)
+  (tab, other) = (open_show(show: 412), open_show(show: 412))
+  tab.set_storage_full(true)
+  try_and_go_on(tab, [rehearsal_answer, Spot { along: 159, height: 150 }])
+  expect scores(tab) == "100 100 – – – 200"
+  tab.set_storage_full(false)
+  try_and_go_on(other, [guess, matinee_guess])
+  wait(5s)
+  words = "The rehearsal's and matinee's heaps were tried in another tab, and those tries stand."
+  expect scores(tab) == "77 81 – – – 158" and notices(tab) == [words]
+
+  try_and_go_on(tab, [guess; 3])
+  expect scores(tab) == "77 81 51 63 0 272" and notices(tab) == [words]
+  tab.click("Copy a challenge")
+  expect tab.copied()
+    == "I scored 272 of 500 in Shadow of the Junk Pile. Try the same heaps: "
+      + "https://page.test/?show=412"
+  tab.click("Start a new show")
+  expect not notices(tab).has(words)
+}
+
 test "a try gives way wherever the player is, even to one that differs only in its chalk" {
   set_time_limit(120s)
   (tab, other) = (open_when_full(0), open_show(show: 412))
@@ -243,7 +286,7 @@ test "nothing is said if the saved try is just the same" {
   tab.set_storage_full(false)
   light_from(other, guess)
   wait(5s)
-  expect notices(tab) == "" and scores(tab) == "77 – – – – 77"
+  expect notices(tab).is_empty() and scores(tab) == "77 – – – – 77"
 }
 
 // Some colors from all over the encore's picture.
