@@ -1,11 +1,9 @@
 // What the browser remembers of each show, so that no tab loses a try or gives another.
 import json { Json }
-import storage
 import ./chalk { Chalk, no_chalk }
 import ./puzzle { ShowNumber, last_show }
 import ./rail { Spot }
-import ./retry
-import ./scorecard { Scorecard, Tries, Try, act_count, first_tries }
+import ./scorecard { Tries, Try, act_count, first_tries }
 
 const most_shows = 500
 
@@ -13,7 +11,9 @@ const most_shows = 500
 // of shows at the same moment could wipe out each other's tries.
 const prefix = "junk-pile-tries/"
 
-// A show's number gives its heaps, so the marked spots are enough to work out the points again.
+// This is how a show's `Tries` are stored, and no other file sees it. A show's number gives its
+// heaps, so the marked spots are enough to work out the points again.
+//
 // The show that was tried last has the highest `turn`. A time wouldn't do, since clocks get reset.
 data Bookmark { spots: Spots, turn: Int, chalks: List<Chalk> = [] }
 Bookmark is Json { is_saved = true }
@@ -71,29 +71,4 @@ fn save(show: ShowNumber, bookmark: Bookmark) -> Bool {
 fn newest_first() -> List<(Text, Int)> {
   keys = Storage.keys(:local).filter(key => key.starts_with(prefix))
   keys.filter_map(key => (copy key, (try load(key)).turn)).sorted_by(((_, turn)) => -turn)
-}
-
-// An earlier version kept one show for each tab, and a tab that's still open may have one.
-data Progress { show: ShowNumber, spots: List<Spot> } where spots.size <= act_count
-
-Progress is Json
-
-fn Progress.tries(self) -> Tries { @spots.map(spot => Try { spot }) }
-
-data Saved { progress: Progress? = none }
-Saved is Json
-
-live saved = storage.slot("junk-pile-show", Saved {}, area: :session)
-
-task move_tabs_own_show {
-  progress = @saved.value.progress else return
-  while not keep(progress.show, progress.tries()) { await retry.wait() }
-  @saved.set(Saved {})
-}
-
-// This is none if the tab has no show from that version, or if a link names another.
-pub fn tabs_own_card(linked: ShowNumber?) -> Scorecard? {
-  progress = try @saved.value.progress
-  if linked is some(show) and show != progress.show { return none }
-  Scorecard.replay(progress.show, progress.tries())
 }

@@ -3,14 +3,12 @@ import test_tabs { BrowserTab, css, open_blank_tab, open_tab }
 import ./acts { Act }
 import ./helpers {
   act_in_play, chalked, click_at, far_red_can, guess, light_from, lone_pipe, matinee_guess,
-  near_red_can, open_show, place_lamp, rehearsal_answer, remember, scores, spots_json,
-  store_old_show, try_and_go_on, whole_show,
+  near_red_can, open_show, place_lamp, played_before, rehearsal_answer, remember, scores,
+  try_and_go_on, whole_show,
 }
 import ./puzzle { Puzzle }
 
 with test_tabs
-
-const played = "This show has been played before, and its first tries stand."
 
 fn tried(act: Act) -> Text {
   "The {act.name}'s heap has been tried already, and the first try stands."
@@ -41,12 +39,12 @@ test "a finished show opens at its curtain call, and can't be played again" {
   set_time_limit(120s)
   first = open_show(show: 412)
   try_and_go_on(first, whole_show)
-  expect not first.is_visible(played)
+  expect not first.is_visible(played_before)
 
   tab = open_show(show: 412)
   expect scores(tab) == "77 81 51 63 0 272"
   expect tab.texts(css(".finale hgroup p"))
-    == ["You scored 272 of 500 in show 412. Your best is 272.", played]
+    == ["You scored 272 of 500 in show 412. Your best is 272.", played_before]
   expect tab.count(css(".chart, .panel")) == 0
   tab.click("Copy a challenge")
   expect (tab.copied() else "").starts_with("I scored 272 of 500")
@@ -216,9 +214,9 @@ test "a new show starts from nothing after one that was played before" {
   tab.click("Start a new show")
   expect scores(tab) == "– – – – – 0" and tab.address() == "/"
   try_and_go_on(tab, [guess; 5])
-  expect tab.address().starts_with("/?show=") and not tab.is_visible(played)
+  expect tab.address().starts_with("/?show=") and not tab.is_visible(played_before)
   tab.reload()
-  expect tab.is_visible(played)
+  expect tab.is_visible(played_before)
 }
 
 test "a bookmark that can't be read counts as none, and spoils no other" {
@@ -230,22 +228,6 @@ test "a bookmark that can't be read counts as none, and spoils no other" {
   light_from(tab, Spot { along: -100, height: 100 })
   tab.reload()
   expect scores(tab) == "49 – – – – 49" and scores(open_show(show: 412)) == "77 – – – – 77"
-}
-
-test "the last version's show, best total and sound setting are kept" {
-  tab = open_blank_tab()
-  tab.store(:local, "junk-pile", `{"best_total":321,"has_sound":false}`)
-  store_old_show(tab, spots_json([guess; 5]))
-  (opened, address) = each(("/", "/?show=412"), ("/?show=7", "/?show=7"))
-  tab.visit(opened)
-  expect tab.address() == address
-  tab.visit("/")
-  expect scores(tab) == "– – – – – 0"
-
-  other = open_show(show: 412)
-  expect scores(other).starts_with("77 ") and other.is_visible(played)
-  expect other.has_text(css(".finale"), "Your best is 321.")
-    and other.is_visible("Turn the sound on")
 }
 
 // The chalk that's saved with each of show 412's tries.

@@ -3,8 +3,8 @@ import test_tabs { BrowserTab, css, open_blank_tab, open_tab, wait }
 import ./acts { Act }
 import ./helpers {
   act_in_play, all_that_is_stored, chosen_view, click_at, far_red_can, findings, guess, light_from,
-  matinee_guess, near_red_can, open_show, place_lamp, reading, scores, stage_colors, studio,
-  try_and_go_on, whole_show,
+  matinee_guess, near_red_can, open_show, place_lamp, played_before, reading, scores, stage_colors,
+  studio, try_and_go_on, whole_show,
 }
 import ./paint/lamp_view { expect_view_from, lamp_camera }
 import ./paint/marks { chalk_around, piece_under }
@@ -107,10 +107,8 @@ test "a link into a finished show leads on to its curtain call, and changes noth
   expect tab.screen() == shown
 
   tab.click("Curtain call")
-  expect tab.texts(css(".finale hgroup p")) == [
-    "You scored 272 of 500 in show 412. Your best is 272.",
-    "This show has been played before, and its first tries stand.",
-  ]
+  expect tab.texts(css(".finale hgroup p"))
+    == ["You scored 272 of 500 in show 412. Your best is 272.", played_before]
   expect tab.address() == "/?show=412" and all_that_is_stored(tab) == before
 }
 

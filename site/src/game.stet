@@ -9,6 +9,7 @@ import ./chalk { no_chalk }
 import ./framing
 import ./link { Link }
 import ./motion { animate }
+import ./old_show
 import ./picking { Side }
 import ./preferences
 import ./puzzle { Puzzle, ShowNumber }
@@ -88,13 +89,13 @@ fn linked_view() -> Link? { Link.read(try linked_show(), name => router.query(na
 
 fn opening_card() -> Scorecard {
   linked = linked_show()
-  var opened = bookmark.tabs_own_card(linked) else Scorecard(linked else bookmark.pick_new_show())
+  var opened = old_show.card_for(linked) else Scorecard(linked else bookmark.pick_new_show())
   _ = opened.catch_up(bookmark.tries_of(opened.show))
   opened
 }
 
 fn overruled_on_opening() -> List<Act> {
-  var own = bookmark.tabs_own_card(linked_show()) else return []
+  var own = old_show.card_for(linked_show()) else return []
   own.catch_up(bookmark.tries_of(own.show))
 }
 

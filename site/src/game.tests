@@ -1,6 +1,6 @@
 import random
 import test_tabs { BrowserTab, css, open_tab, wait }
-import ./helpers { leave_heap, light_from, open_show, store_old_show, try_and_go_on, turn_toward }
+import ./helpers { leave_heap, light_from, open_show, try_and_go_on, turn_toward }
 
 with test_tabs
 
@@ -134,20 +134,6 @@ test "a link to another show starts that one" {
   light_from(tab, rail.middle)
   tab.visit("/?show=52312")
   expect tab.texts(css(".acts [aria-current], .poster figcaption")) == ["Rehearsal –", "Waltz"]
-}
-
-test "an earlier version's saved show is taken up, unless it's one that nobody could have played" {
-  spot = `{"along":-131,"height":108}`
-  (show, spots, acts) = each(
-    (7, spot, "100 – – – –"),
-    (0, spot, "– – – – –"),
-    (7, `{"along":0,"height":0}`, "– – – – –"),
-    (7, [spot; 6].join(","), "– – – – –"),
-  )
-  tab = open_tab("/")
-  store_old_show(tab, "[{spots}]", show: show)
-  tab.reload()
-  expect tab.texts(css(".acts b")).join(" ") == acts
 }
 
 fn show_in_link(tab: BrowserTab) -> ShowNumber {

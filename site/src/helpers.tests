@@ -17,6 +17,8 @@ pub const whole_show = [guess, matinee_guess, guess, guess, guess]
 // The sculptor's spot for that show's rehearsal.
 pub const rehearsal_answer = Spot { along: 114, height: 100 }
 
+pub const played_before = "This show has been played before, and its first tries stand."
+
 pub fn drag_heap(tab: BrowserTab, x: F64, y: F64) {
   tab.point_at(studio, 400.0, 300.0)
   tab.pointer_down()

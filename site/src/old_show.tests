@@ -1,8 +1,8 @@
 // A tab that still has a show from an earlier version, in the page.
-import test_tabs { css, open_blank_tab }
+import test_tabs { css, open_blank_tab, open_tab }
 import ./helpers {
-  chosen_view, guess, notices, open_show, rehearsal_answer, remember, scores, spots_json,
-  store_old_show,
+  chosen_view, guess, notices, open_show, played_before, rehearsal_answer, remember, scores,
+  spots_json, store_old_show,
 }
 
 with test_tabs
@@ -37,4 +37,34 @@ test "a link to an untried heap and a replaced try each get their notice, in tha
   tab.visit(link_to_rehearsal.replace("heap=1", "heap=2"))
   untried = "You haven't tried the matinee's heap yet. Open that link again once you have."
   expect notices(tab) == [overruled, untried]
+}
+
+test "an earlier version's saved show is taken up, unless it's one that nobody could have played" {
+  spot = `{"along":-131,"height":108}`
+  (show, spots, acts) = each(
+    (7, spot, "100 – – – –"),
+    (0, spot, "– – – – –"),
+    (7, `{"along":0,"height":0}`, "– – – – –"),
+    (7, [spot; 6].join(","), "– – – – –"),
+  )
+  tab = open_tab("/")
+  store_old_show(tab, "[{spots}]", show: show)
+  tab.reload()
+  expect tab.texts(css(".acts b")).join(" ") == acts
+}
+
+test "the last version's show, best total and sound setting are kept" {
+  tab = open_blank_tab()
+  tab.store(:local, "junk-pile", `{"best_total":321,"has_sound":false}`)
+  store_old_show(tab, spots_json([guess; 5]))
+  (opened, address) = each(("/", "/?show=412"), ("/?show=7", "/?show=7"))
+  tab.visit(opened)
+  expect tab.address() == address
+  tab.visit("/")
+  expect scores(tab) == "– – – – – 0"
+
+  other = open_show(show: 412)
+  expect scores(other).starts_with("77 ") and other.is_visible(played_before)
+  expect other.has_text(css(".finale"), "Your best is 321.")
+    and other.is_visible("Turn the sound on")
 }

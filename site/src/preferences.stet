@@ -3,12 +3,12 @@ import json { Json }
 import storage
 import ./retry
 
-data Saved { best_total: Int = 0, has_sound: Bool = true }
-Saved is Json
+data Preferences { best_total: Int = 0, has_sound: Bool = true }
+Preferences is Json
 
 const storage_key = "junk-pile"
 
-live saved = storage.slot(storage_key, Saved {})
+live saved = storage.slot(storage_key, Preferences {})
 
 // The player's choice, while there's no room to save it.
 var unsaved_sound: Bool? = none
@@ -33,8 +33,9 @@ task save_when_there_is_room {
 
   loop {
     await retry.wait()
-    newest = json.try_decode<Saved>(Storage.get(:local, storage_key) else "") else Saved {}
-    @saved.set(Saved {
+    newest = json.try_decode<Preferences>(Storage.get(:local, storage_key) else "")
+      else Preferences {}
+    @saved.set(Preferences {
       best_total: max(@best_total, newest.best_total),
       has_sound: @unsaved_sound else newest.has_sound,
     })

@@ -5,8 +5,8 @@ import test_tabs { BrowserTab, css, open_blank_tab, open_tab, wait }
 import ./acts { Act }
 import ./helpers {
   act_in_play, chosen_view, click_at, far_red_can, findings, guess, leave_heap, light_from,
-  matinee_guess, near_red_can, notices, open_show, place_lamp, reading, rehearsal_answer, remember,
-  scores, spots_json, store_old_show, try_and_go_on, whole_show,
+  matinee_guess, near_red_can, notices, open_show, place_lamp, played_before, reading,
+  rehearsal_answer, remember, scores, spots_json, store_old_show, try_and_go_on, whole_show,
 }
 import ./puzzle { Puzzle }
 import ./rail { Spot }
@@ -65,7 +65,7 @@ test "an encore that couldn't be saved is saved once there's room, with its best
   expect not tab.screen().contains("couldn't be saved") and stored_best(tab) == 272
   tab.reload()
   expect scores(tab) == "77 81 51 63 0 272"
-  expect tab.is_visible("This show has been played before, and its first tries stand.")
+  expect tab.is_visible(played_before)
 }
 
 test "a closed notice stays closed, and the try is still saved with its chalk" {
