@@ -314,10 +314,7 @@ fn save_tries() -> Bool {
 task save_when_there_is_room {
   run while @has_unsaved
 
-  loop {
-    await retry.wait()
-    _ = save_tries()
-  }
+  await retry.until_saved(() => save_tries())
 }
 
 // Each notice takes the last one's place, so that they don't pile up over the stage.

@@ -14,6 +14,9 @@ OldShow is Json
 
 fn OldShow.tries(self) -> Tries { @spots.map(spot => Try { spot }) }
 
+// Returns false if storage is full.
+fn OldShow.save(self) -> Bool { bookmark.keep(@show, @tries()) }
+
 data OldSlot { progress: OldShow? = none }
 OldSlot is Json
 
@@ -21,7 +24,7 @@ live old_slot = storage.slot("junk-pile-show", OldSlot {}, area: :session)
 
 task move_to_bookmarks {
   kept = @old_slot.value.progress else return
-  while not bookmark.keep(kept.show, kept.tries()) { await retry.wait() }
+  if not kept.save() { await retry.until_saved(() => kept.save()) }
   @old_slot.set(OldSlot {})
 }
 

@@ -26,22 +26,25 @@ pub fn note_total(total: Int) {
   if not @saved.has_failed { @unsaved_sound = none }
 }
 
-// Once a save has failed, the slot neither takes another tab's value nor changes it. So this merges
-// the two itself.
 task save_when_there_is_room {
   run while @saved.has_failed
 
-  loop {
-    await retry.wait()
-    newest = json.try_decode<Preferences>(Storage.get(:local, storage_key) else "")
-      else Preferences {}
-    @saved.set(Preferences {
-      best_total: max(@best_total, newest.best_total),
-      has_sound: @unsaved_sound else newest.has_sound,
-    })
+  await retry.until_saved(() => merge_and_save())
+}
 
-    if not @saved.has_failed { @unsaved_sound = none }
-  }
+// Once a save has failed, the slot neither takes another tab's value nor changes it. So this merges
+// the two itself. Returns false if storage is still full.
+fn merge_and_save() -> Bool {
+  newest = json.try_decode<Preferences>(Storage.get(:local, storage_key) else "")
+    else Preferences {}
+  @saved.set(Preferences {
+    best_total: max(@best_total, newest.best_total),
+    has_sound: @unsaved_sound else newest.has_sound,
+  })
+
+  if @saved.has_failed { return false }
+  @unsaved_sound = none
+  true
 }
 
 // A tab that's frozen, or kept for the Back button, doesn't hear what others save.

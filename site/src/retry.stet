@@ -2,7 +2,15 @@
 // often.
 const gap = 2s
 
-pub fn wait() {
+// Waits and then calls `save`, over and over, until that returns true.
+pub fn until_saved(save: fn() -> Bool) {
+  loop {
+    await wait()
+    if save() { return }
+  }
+}
+
+fn wait() {
   due = Clock.monotonic() + gap
   await sleep(gap)
 
