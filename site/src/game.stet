@@ -1,37 +1,29 @@
 // The state of play, and the only code that changes it.
-import router
 import vectors { vec2 }
 import widgets/toasts
 import ./acts { Act }
+import ./address
 import ./bookmark
 import ./camera { Camera }
 import ./chalk { no_chalk }
 import ./framing
-import ./link { Link }
 import ./motion { animate }
-import ./old_show
+import ./opening
 import ./picking { Side }
 import ./preferences
-import ./puzzle { Puzzle, ShowNumber }
 import ./rail { Spot }
 import ./retry
-import ./round { Round }
+import ./scene { Scene }
 import ./scorecard { Scorecard, Tries }
 import ./sound
 
-// The reveal has three parts: the camera pulls back, the lamp shows the player's shadow, and then
-// it glides to the answer. After that the player may move the lit lamp for fun. After the last
-// act comes the curtain call, where the dancers are bowing. From there, or by a link, a heap that
-// has been tried can be explored again.
-pub type Phase = studying | pulling_back | showing | gathering | exploring | bowing
-
-pub var card = opening_card()
+pub var card = opening.start.card
 
 // The link that this page opened at, until the player leaves its heap.
-var followed = if linked_view()?.round_on(@card) is none { none } else { linked_view() }
+var followed = opening.start.followed
 
-pub var round = @followed?.round_on(@card) else next_round(@card)
-pub var phase: Phase = if @followed is none { next_phase(@card) } else { :exploring }
+pub var round = opening.start.scene.round
+pub var phase = opening.start.scene.phase
 
 // Whether the show was over before this page opened.
 pub var was_played_before = @card.next_act() is none
@@ -41,17 +33,29 @@ var has_unsaved = false
 
 // The acts at which another tab's try has replaced this one's, until the player closes their
 // notice.
-var overruled = overruled_on_opening()
+var overruled = opening.start.overruled
 
 // The piece that the keys have stepped to, while the heap is being studied.
 pub var pointed: Int? = none
 
+// How far the camera has got with pulling back, or the lamp with lighting up, from 0 to 1.
+var progress = 0.0
+
 // How far the camera has pulled back, and how bright the lamp is, each from 0 to 1.
-pub var pulled_back = if @followed is none { 0.0 } else { 1.0 }
-pub var glow = if @followed is none { 0.0 } else { 1.0 }
+pub live pulled_back = match @phase {
+  :studying | :bowing => 0.0
+  :pulling_back => @progress
+  :showing | :gathering | :exploring => 1.0
+}
+
+pub live glow = match @phase {
+  :studying | :pulling_back | :bowing => 0.0
+  :showing => @progress
+  :gathering | :exploring => 1.0
+}
 
 // Whether the stage shows what the lit lamp sees, in place of the studio.
-pub var is_through_lamp = @followed?.is_through_lamp else false
+pub var is_through_lamp = opening.start.scene.is_through_lamp
 
 tested claim if @is_through_lamp { @phase is :exploring }
 
@@ -83,49 +87,11 @@ pub live shadow = if @is_lit and @round.lamp is some(spot) {
   none
 }
 
-fn linked_show() -> ShowNumber? { ShowNumber.of(try router.query("show")?.to_int()) }
-
-fn linked_view() -> Link? { Link.read(try linked_show(), name => router.query(name)) }
-
-fn opening_card() -> Scorecard {
-  linked = linked_show()
-  var opened = old_show.card_for(linked) else Scorecard(linked else bookmark.pick_new_show())
-  _ = opened.catch_up(bookmark.tries_of(opened.show))
-  opened
-}
-
-fn overruled_on_opening() -> List<Act> {
-  var own = old_show.card_for(linked_show()) else return []
-  own.catch_up(bookmark.tries_of(own.show))
-}
-
 // From a show's first try, history and bookmarks lead back to it.
 task put_show_in_address {
   run while @round.mark is not none or not @card.rounds.is_empty()
 
-  if linked_show() != @card.show { use_plain_link() }
-}
-
-fn use_plain_link() { router.replace("?show={@card.show}") }
-
-task arrive_by_link {
-  wanted = linked_view() else return
-  if @followed is not none { return show_stage() }
-
-  // The link may have the winning spot in it, and a later reload shouldn't jump to its heap.
-  use_plain_link()
-  words = "You haven't tried the {wanted.act.name}'s heap yet. Open that link again once you have."
-  toasts.show(words, duration: 10s)
-}
-
-// A show goes on from its first unmarked act.
-fn next_round(resumed: Scorecard) -> Round {
-  act = resumed.next_act() else return resumed.rounds[Int(Act.encore)]
-  Round(Puzzle(resumed.show, act))
-}
-
-fn next_phase(resumed: Scorecard) -> Phase {
-  if resumed.next_act() is none { :bowing } else { :studying }
+  if address.linked_show() != @card.show { address.use_plain_link(@card.show) }
 }
 
 pub fn go_on() {
@@ -197,25 +163,24 @@ pub fn start_show() {
   @has_unsaved = false
 
   // A reload shouldn't go back to the show that has ended.
-  if linked_show() is not none { router.replace("?") }
+  address.forget_show()
   @card = Scorecard(bookmark.pick_new_show())
   @was_played_before = false
   begin_next_act()
 }
 
 fn begin_next_act() {
-  send_lamp_to.stop()
-  if @followed.take() is not none { use_plain_link() }
-  @round = next_round(@card)
-  @phase = next_phase(@card)
-  @pulled_back = 0.0
-  @glow = 0.0
-  @is_through_lamp = false
-  show_stage()
+  if @followed.take() is not none { address.use_plain_link(@card.show) }
+  set_scene(Scene.next_on(@card))
 }
 
-// In a short window, the player has scrolled down to reach the buttons.
-fn show_stage() { Window.scroll_into_view("stage") }
+fn set_scene(take scene: Scene) {
+  send_lamp_to.stop()
+  @phase = scene.phase
+  @is_through_lamp = scene.is_through_lamp
+  @round = take scene.round
+  motion.scroll_to_stage()
+}
 
 pub fn move_eye(right: Int, up: Int) {
   if @phase is :studying {
@@ -271,7 +236,7 @@ pub fn place_lamp(spot: Spot) {
 pub action send_lamp_to(spot: Spot) {
   restart if running
 
-  show_stage()
+  motion.scroll_to_stage()
   await glide(spot, 1.2 * glide_length(spot))
 }
 
@@ -329,18 +294,20 @@ action play_reveal() {
   restart if running
 
   @phase = :pulling_back
-  show_stage()
-  await animate(if motion.is_reduced() { 0.0 } else { 1.4 }, progress => @pulled_back = progress)
+  @progress = 0.0
+  motion.scroll_to_stage()
+  await animate(if motion.is_reduced() { 0.0 } else { 1.4 }, it => @progress = it)
   await sleep(250ms)
   @phase = :showing
+  @progress = 0.0
   sound.click_switch()
   @card.record(@round)
 
   // The verdict may push the buttons off a short window. If the page waited to scroll until one of
   // them took the focus, the dancer would jump just as she had gathered.
   Window.scroll_into_view("lamp-actions")
-  show_stage()
-  await animate(0.25, progress => @glow = progress)
+  motion.scroll_to_stage()
+  await animate(0.25, it => @progress = it)
   await sleep(2s)
   @phase = :gathering
   seconds = 3.0 * glide_length(@round.puzzle.answer)
@@ -358,8 +325,6 @@ pub fn skip_reveal() {
 }
 
 fn jump_to_answer() {
-  @pulled_back = 1.0
-  @glow = 1.0
   @round.place_lamp(@round.puzzle.answer)
   end_reveal()
 }
@@ -367,7 +332,7 @@ fn jump_to_answer() {
 // The focus goes to the next button now, which would scroll the page away from the dancer.
 fn end_reveal() {
   @phase = :exploring
-  show_stage()
+  motion.scroll_to_stage()
 }
 
 // How long a glide should take, compared with one of a meter. A longer one goes faster.
@@ -378,5 +343,5 @@ fn glide_length(to: Spot) -> F64 {
 
 fn glide(to: Spot, seconds: F64) {
   from = @round.lamp else return
-  await animate(seconds, progress => @round.place_lamp(from.toward(to, progress)))
+  await animate(seconds, it => @round.place_lamp(from.toward(to, it)))
 }

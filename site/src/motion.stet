@@ -16,3 +16,6 @@ pub fn animate(seconds: F64, step: fn(F64)) {
 fn ease(progress: F64) -> F64 { progress * progress * (3.0 - 2.0 * progress) }
 
 pub fn is_reduced() -> Bool { Window.matches_media("(prefers-reduced-motion: reduce)") }
+
+// In a short window, the player has scrolled down to reach the buttons.
+pub fn scroll_to_stage() { Window.scroll_into_view("stage") }

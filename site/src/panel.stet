@@ -1,7 +1,8 @@
 // The controls beside the stage.
 import ./chalk { no_chalk }
 import ./chart { Chart }
-import ./game { Phase }
+import ./game
+import ./scene { Phase }
 import ./scoring
 
 table heading(phase: Phase) -> Str {
