@@ -10,6 +10,7 @@ import ./preferences
 import ./rail { Spot }
 import ./round { Round }
 import ./scorecard { most_points }
+import ./standings
 
 table review(total: Int) -> Str {
   425..=500 => "A standing ovation"
@@ -33,15 +34,15 @@ pub view Finale() {
     await animate(1.6 * (to - from).abs(), progress => @gathered = from + (to - from) * progress)
   }
 
-  total = game.card.total()
+  total = standings.card.total()
 
   <section class="finale" aria-label="Curtain call">
     <hgroup>
       <h2 tabindex="-1" autofocus>{review(total)}</h2>
       <p>
-        "You scored {total} of {most_points} in show {game.card.show}. Your best is {max(total, preferences.best_total)}."
+        "You scored {total} of {most_points} in show {standings.card.show}. Your best is {max(total, preferences.best_total)}."
       </p>
-      if game.was_played_before {
+      if standings.was_played_before {
         <p>"This show has been played before, and its first tries stand."</p>
       }
     </hgroup>
@@ -54,7 +55,7 @@ pub view Finale() {
       </button>
     </div>
     <div class="cameos">
-      for i, round in game.card.rounds key i { <Cameo round={round} gathered={@gathered}/> }
+      for i, round in standings.card.rounds key i { <Cameo round={round} gathered={@gathered}/> }
     </div>
     <p class="invitation">"Choose a picture to look at its heap again."</p>
     <div class="actions">
@@ -114,8 +115,7 @@ view Cameo(round: Round, gathered: F64) {
 }
 
 fn copy_challenge() {
-  boast =
-    "I scored {game.card.total()} of {most_points} in Shadow of the Junk Pile. Try the same heaps: "
+  boast = "I scored {standings.card.total()} of {most_points} in Shadow of the Junk Pile. Try the same heaps: "
   notice = "Copied your score, and a link to these five heaps."
-  copying.copy_link("?show={game.card.show}", notice, preface: boast)
+  copying.copy_link("?show={standings.card.show}", notice, preface: boast)
 }

@@ -10,30 +10,18 @@ import ./framing
 import ./motion { animate }
 import ./opening
 import ./picking { Side }
-import ./preferences
 import ./rail { Spot }
-import ./retry
+import ./round { Round }
+import ./saving
 import ./scene { Scene }
-import ./scorecard { Scorecard, Tries }
 import ./sound
-
-pub var card = opening.start.card
+import ./standings
 
 // The link that this page opened at, until the player leaves its heap.
 var followed = opening.start.followed
 
 pub var round = opening.start.scene.round
 pub var phase = opening.start.scene.phase
-
-// Whether the show was over before this page opened.
-pub var was_played_before = @card.next_act() is none
-
-// Whether this show has tries that there was no room to save.
-var has_unsaved = false
-
-// The acts at which another tab's try has replaced this one's, until the player closes their
-// notice.
-var overruled = opening.start.overruled
 
 // The piece that the keys have stepped to, while the heap is being studied.
 pub var pointed: Int? = none
@@ -64,16 +52,16 @@ tested claim if @round.mark is none { @phase is :studying and @pulled_back == 0.
 
 // The round in play is this show's, and its mark and chalk are on the card from when the lamp is
 // lit. It's the card's latest, unless the show is over or a link led to it.
-tested claim @round.puzzle.show == @card.show
+tested claim @round.puzzle.show == standings.card.show
 
 tested claim if @phase is :studying | :pulling_back {
-  @card.next_act() == @round.puzzle.act
+  standings.card.next_act() == @round.puzzle.act
 } else {
-  @card.rounds.get(Int(@round.puzzle.act)) is some(kept)
+  standings.card.rounds.get(Int(@round.puzzle.act)) is some(kept)
     and kept.mark == @round.mark
     and kept.chalk == @round.chalk
-    and (@card.next_act() is none
-      or @card.rounds.size == Int(@round.puzzle.act) + 1
+    and (standings.card.next_act() is none
+      or standings.card.rounds.size == Int(@round.puzzle.act) + 1
       or @followed?.act == @round.puzzle.act)
 }
 
@@ -89,14 +77,14 @@ pub live shadow = if @is_lit and @round.lamp is some(spot) {
 
 // From a show's first try, history and bookmarks lead back to it.
 task put_show_in_address {
-  run while @round.mark is not none or not @card.rounds.is_empty()
+  run while @round.mark is not none or not standings.card.rounds.is_empty()
 
-  if address.linked_show() != @card.show { address.use_plain_link(@card.show) }
+  if address.linked_show() != standings.card.show { address.use_plain_link(standings.card.show) }
 }
 
 pub fn go_on() {
   if @phase is not :exploring { return }
-  _ = catch_up()
+  pass_over_tried_heaps()
   begin_next_act()
 }
 
@@ -105,73 +93,39 @@ pub fn look_again(act: Act) {
   claim never uses Storage
 
   if @phase is not :bowing { return }
-  @round = @card.rounds[Int(act)]
+  @round = standings.card.rounds[Int(act)]
   jump_to_answer()
 }
 
-// Returns true, and tells the player, if another tab has tried the heap that was due.
-fn catch_up() -> Bool {
-  was_due = @card.next_act()
-  take_in(bookmark.tries_of(@card.show))
-  due = was_due else return false
-  if @card.next_act() == due { return false }
-  toasts.show("The {due.name}'s heap has been tried already, and the first try stands.")
-  true
+// Puts other tabs' tries on the card, and tells the player if one was at the heap that was due.
+fn pass_over_tried_heaps() {
+  was_due = standings.card.next_act()
+  standings.give_way_to(bookmark.tries_of(standings.card.show))
+  if was_due is some(due) and standings.card.next_act() != due {
+    toasts.show("The {due.name}'s heap has been tried already, and the first try stands.")
+  }
 }
 
-fn take_in(remembered: Tries) {
-  // No act's points change unless the notice names it.
-  claim every i, before in old @card.rounds {
-    @card.rounds[i].points() == before.points() or @overruled.has(Act.all[i])
-  }
-
-  acts = @card.catch_up(remembered)
-  @overruled = Act.all.filter(act => acts.has(act) or @overruled.has(act))
-  if not acts.has(@round.puzzle.act) { return }
-
-  // The verdict and the chalk are now those of the try that stands, but the lamp stays put.
-  lamp = @round.lamp else panic("a marked round has a lamp")
-  @round = @card.rounds[Int(@round.puzzle.act)]
-  @round.place_lamp(lamp)
-}
-
-// This stays until it's closed, since the player may be in the other tab when it appears.
-task say_overruled {
-  run while not @overruled.is_empty()
-  restart on @overruled
-
-  names = @overruled.map(act => "{act.name}'s")
-  words = match names {
-    [only] => "The {only} heap was tried in another tab, and that try stands."
-    else => "The {names[..names.size - 1].join(", ")} and {names[names.size - 1]} heaps "
-      + "were tried in another tab, and those tries stand."
-  }
-
-  _ = await toasts.show_with_button(words, "OK", duration: 0s)
-  @overruled = []
+// The verdict and the chalk become those of the try that stands, but the lamp stays put.
+pub fn replace_try(take standing: Round) {
+  standing.place_lamp(@round.lamp else panic("a marked round has a lamp"))
+  @round = standing
 }
 
 pub fn start_show() {
-  @overruled = []
-
-  // This is the last chance for the show's tries, but its total still counts without them.
-  if @has_unsaved and not save_tries() {
-    _ = catch_up()
-    preferences.note_total(@card.total())
-  }
-
-  @has_unsaved = false
+  // This comes first, since the last save may find a try that's overruled, and has to say so.
+  standings.close_overruled_notice()
+  saving.leave_show()
 
   // A reload shouldn't go back to the show that has ended.
   address.forget_show()
-  @card = Scorecard(bookmark.pick_new_show())
-  @was_played_before = false
+  standings.start_card(bookmark.pick_new_show())
   begin_next_act()
 }
 
 fn begin_next_act() {
-  if @followed.take() is not none { address.use_plain_link(@card.show) }
-  set_scene(Scene.next_on(@card))
+  if @followed.take() is not none { address.use_plain_link(standings.card.show) }
+  set_scene(Scene.next_on(standings.card))
 }
 
 fn set_scene(take scene: Scene) {
@@ -247,47 +201,13 @@ pub fn look_through_lamp(is_wanted: Bool) {
 pub fn switch_on() {
   if @phase is not :studying or @round.lamp is none { return }
   put_chalk_down()
-  if catch_up() {
+  pass_over_tried_heaps()
+  if standings.card.next_act() != @round.puzzle.act {
     begin_next_act()
   } else if @round.switch_on() {
-    if not save_tries() { say_unsaved() }
+    saving.save_new_try()
     play_reveal()
   }
-}
-
-// A try is saved at once, though the card on show doesn't get it until the lamp is lit. Returns
-// false if storage is full.
-fn save_tries() -> Bool {
-  var marked = copy @card
-  marked.record(@round)
-  is_saved = bookmark.keep(marked.show, marked.tries())
-  if is_saved and @has_unsaved { say_unsaved.stop() }
-  @has_unsaved = not is_saved
-  if not is_saved { return false }
-
-  // Another tab may have got there first. Its tries at later heaps wait until the player asks for
-  // one.
-  remembered = bookmark.tries_of(marked.show)
-  if marked.catch_up(remembered).has(@round.puzzle.act) { skip_reveal() }
-  take_in(copy remembered[..min(remembered.size, @card.rounds.size)])
-
-  // A best total can't be taken back, so it waits until it's known which tries stand.
-  if marked.next_act() is none { preferences.note_total(marked.total()) }
-  true
-}
-
-task save_when_there_is_room {
-  run while @has_unsaved
-
-  await retry.until_saved(() => save_tries())
-}
-
-// Each notice takes the last one's place, so that they don't pile up over the stage.
-action say_unsaved() {
-  restart if running
-
-  words = "Your try couldn't be saved on this device."
-  _ = await toasts.show_with_button(words, "Play on", kind: :error, duration: 0s)
 }
 
 action play_reveal() {
@@ -301,7 +221,7 @@ action play_reveal() {
   @phase = :showing
   @progress = 0.0
   sound.click_switch()
-  @card.record(@round)
+  standings.record(@round)
 
   // The verdict may push the buttons off a short window. If the page waited to scroll until one of
   // them took the focus, the dancer would jump just as she had gathered.
@@ -320,7 +240,7 @@ pub fn skip_reveal() {
   if not @is_revealing { return }
   play_reveal.stop()
   sound.hush()
-  @card.record(@round)
+  standings.record(@round)
   jump_to_answer()
 }
 

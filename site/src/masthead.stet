@@ -4,6 +4,7 @@ import ./acts { Act }
 import ./game
 import ./help { Help }
 import ./preferences
+import ./standings
 
 pub view Masthead() {
   var shows_help = false
@@ -16,12 +17,16 @@ pub view Masthead() {
           <span>{act.title}</span>
           " "
           <b>
-            if game.card.rounds.get(Int(act)) is some(round) { "{round.points()}" } else { "–" }
+            if standings.card.rounds.get(Int(act)) is some(round) {
+              "{round.points()}"
+            } else {
+              "–"
+            }
           </b>
         </li>
       }
     </ol>
-    <p class="total">"Total " <b>{game.card.total()}</b></p>
+    <p class="total">"Total " <b>{standings.card.total()}</b></p>
     <div class="tools">
       <SoundSwitch/>
       <button

@@ -24,7 +24,7 @@ pub var start = open()
 fn open() -> Opening {
   show = address.linked_show()
   var card = old_show.card_for(show) else Scorecard(show else bookmark.pick_new_show())
-  overruled = card.catch_up(bookmark.tries_of(card.show))
+  overruled = card.merge(bookmark.tries_of(card.show))
   if address.linked_view() is some(link) and Scene.linked(link, card) is some(scene) {
     Opening { scene, followed: link, card, overruled }
   } else {

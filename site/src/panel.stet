@@ -4,6 +4,7 @@ import ./chart { Chart }
 import ./game
 import ./scene { Phase }
 import ./scoring
+import ./standings
 
 table heading(phase: Phase) -> Str {
   :studying                 => "Where does the lamp stand?"
@@ -65,7 +66,7 @@ view Actions() {
       autofocus={not game.is_revealing}
       on.click={game.go_on()}
     >
-      if game.round.puzzle.act is :encore or game.card.next_act() is none {
+      if game.round.puzzle.act is :encore or standings.card.next_act() is none {
         "Curtain call"
       } else {
         "Next heap"

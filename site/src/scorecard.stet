@@ -74,9 +74,9 @@ pub fn Scorecard.tries(self) -> Tries {
   })
 }
 
-// Takes in the tries that the browser remembers, which another tab may have made. Returns the acts
+// Merges in the tries that the browser remembers, which another tab may have made. Returns the acts
 // at which one of those has overruled the card's own.
-pub fn Scorecard.catch_up(edit self, remembered: Tries) -> List<Act> {
+pub fn Scorecard.merge(edit self, remembered: Tries) -> List<Act> {
   claim @show == old @show and @rounds.size == max(remembered.size, old @rounds.size)
   claim every i in 0..remembered.size { is_marked_by(@rounds[i], remembered[i]) }
   claim every i in remembered.size..old @rounds.size { is_marked_by(@rounds[i], (old @tries())[i]) }

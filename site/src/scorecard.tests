@@ -40,7 +40,7 @@ test "a card takes a remembered try's chalk in place of its own, and keeps its l
 
   remembered = Try { spot: rail.middle, chalk: Chalk { holders: [none, 15, 16] } }
   var card = Scorecard.replay(412, own)
-  expect card.catch_up([remembered]) == [Act.rehearsal]
+  expect card.merge([remembered]) == [Act.rehearsal]
   expect card.tries() == [remembered, own[1]]
   expect card.rounds[0].mark?.pairs == some([(2, 3)])
 }
