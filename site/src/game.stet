@@ -1,15 +1,12 @@
 // The state of play, and the only code that changes it.
-import vectors { vec2 }
 import widgets/toasts
 import ./acts { Act }
 import ./address
 import ./bookmark
-import ./camera { Camera }
-import ./chalk { no_chalk }
-import ./framing
+import ./chalk { Chalk }
+import ./chalking
 import ./motion { animate }
 import ./opening
-import ./picking { Side }
 import ./rail { Spot }
 import ./round { Round }
 import ./saving
@@ -22,9 +19,6 @@ var followed = opening.start.followed
 
 pub var round = opening.start.scene.round
 pub var phase = opening.start.scene.phase
-
-// The piece that the keys have stepped to, while the heap is being studied.
-pub var pointed: Int? = none
 
 // How far the camera has got with pulling back, or the lamp with lighting up, from 0 to 1.
 var progress = 0.0
@@ -142,39 +136,7 @@ pub fn move_eye(right: Int, up: Int) {
   }
 }
 
-pub fn point_to_next(side: Side) {
-  if @phase is not :studying { return }
-
-  // The pieces are in the same order on a stage of any size.
-  size = vec2(1.0, 1.0)
-  close_up = Camera(framing.shot_for(@round, 0.0, size), size)
-  @pointed = picking.next_to(picking.hanging_in_order(@round.puzzle.heap, close_up), @pointed, side)
-}
-
-pub fn toggle_chalk(piece: Int) {
-  if @phase is not :studying { return }
-  if @pointed != piece { @pointed = none }
-  toggled = @round.chalk.toggled(piece) else return say_chalk_is_used_up()
-  say_chalk_is_used_up.stop()
-  @round.set_chalk(toggled)
-}
-
-pub fn rub_out() {
-  put_chalk_down()
-  @round.set_chalk(no_chalk)
-}
-
-fn put_chalk_down() {
-  @pointed = none
-  say_chalk_is_used_up.stop()
-}
-
-action say_chalk_is_used_up() {
-  restart if running
-
-  words = "Only three pieces can be chalked. Rub one out first."
-  _ = await toasts.show_with_button(words, "OK", duration: 5s)
-}
+pub fn set_chalk(wanted: Chalk) { @round.set_chalk(wanted) }
 
 pub fn move_lamp(right: Int, up: Int) {
   from = @round.lamp else rail.middle
@@ -200,7 +162,7 @@ pub fn look_through_lamp(is_wanted: Bool) {
 
 pub fn switch_on() {
   if @phase is not :studying or @round.lamp is none { return }
-  put_chalk_down()
+  chalking.put_down()
   pass_over_tried_heaps()
   if standings.card.next_act() != @round.puzzle.act {
     begin_next_act()

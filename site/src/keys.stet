@@ -1,5 +1,6 @@
 // The whole game can be played from the keyboard.
 import widgets/shortcuts { Command }
+import ./chalking
 import ./game
 import ./picking { Side }
 
@@ -61,9 +62,9 @@ pub fn press(event: KeyEvent) {
   match order {
     :move_lamp(right, up) => game.move_lamp(right * lamp_stride, up * lamp_stride)
     :move_eye(right, up) => game.move_eye(right, up)
-    :point(side) => game.point_to_next(side)
-    :chalk => if not event.repeat and game.pointed is some(piece) { game.toggle_chalk(piece) }
-    :rub_out => game.rub_out()
+    :point(side) => chalking.point_to_next(side)
+    :chalk => if not event.repeat and chalking.pointed is some(piece) { chalking.toggle(piece) }
+    :rub_out => chalking.rub_out()
     :switch_on => game.switch_on()
     :skip => game.skip_reveal()
     :change_view => if not event.repeat { game.look_through_lamp(not game.is_through_lamp) }

@@ -1,5 +1,6 @@
 // The controls beside the stage.
 import ./chalk { no_chalk }
+import ./chalking
 import ./chart { Chart }
 import ./game
 import ./scene { Phase }
@@ -76,7 +77,7 @@ view Actions() {
     <button
       disabled={game.round.chalk == no_chalk}
       data-tip="Rub out all the chalk"
-      on.click={game.rub_out()}
+      on.click={chalking.rub_out()}
     >
       "Rub out"
     </button>

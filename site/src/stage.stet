@@ -2,6 +2,7 @@
 import browser
 import vectors { Vec2, vec2 }
 import ./camera { Area, Camera }
+import ./chalking
 import ./copying
 import ./framing
 import ./game
@@ -48,7 +49,7 @@ pub view Stage() {
     if game.phase is not :studying { return }
     size = vec2(event.width, event.height)
     close_up = Camera(framing.shot_for(game.round, 0.0, size), size)
-    game.toggle_chalk(picking.piece_at(game.round.puzzle.heap, close_up, pixel) else return)
+    chalking.toggle(picking.piece_at(game.round.puzzle.heap, close_up, pixel) else return)
   }
 
   task paint {
@@ -58,7 +59,7 @@ pub view Stage() {
       game.round.lamp,
       game.round.chalk,
       game.round.mark,
-      game.pointed,
+      chalking.pointed,
       game.pulled_back,
       game.glow,
       game.is_through_lamp
@@ -72,7 +73,7 @@ pub view Stage() {
       paint_studio(canvas, game.round, game.pulled_back, game.glow, clear.low.y)
     }
 
-    if game.pointed is some(piece) {
+    if chalking.pointed is some(piece) {
       marks.paint_ring(canvas, lens, game.round.puzzle.heap[piece])
     }
 
@@ -95,7 +96,7 @@ pub view Stage() {
       <p class="viewpoint">"Your viewpoint is {game.round.eye.describe()}."</p>
       <p class="chalked" aria-live="polite">{list_chalk(game.round)}</p>
       <p class="pointed" aria-live="polite">
-        if game.pointed is some(piece) { "At the {game.round.puzzle.heap[piece].describe()}." }
+        if chalking.pointed is some(piece) { "At the {game.round.puzzle.heap[piece].describe()}." }
       </p>
     </div>
   }
