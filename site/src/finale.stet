@@ -1,7 +1,7 @@
 // The curtain call: the show's five shadows side by side, which gather into their dancers.
 import browser
 import ./copying
-import ./game
+import ./flow
 import ./light { Light }
 import ./motion { animate }
 import ./paint/bill
@@ -60,7 +60,7 @@ pub view Finale() {
     <p class="invitation">"Choose a picture to look at its heap again."</p>
     <div class="actions">
       <button on.click={copy_challenge()}>"Copy a challenge"</button>
-      <button class="primary" on.click={game.start_show()}>"Start a new show"</button>
+      <button class="primary" on.click={flow.start_show()}>"Start a new show"</button>
     </div>
   </section>
 }
@@ -101,7 +101,7 @@ view Cameo(round: Round, gathered: F64) {
     <button
       class="plain"
       aria-label="Look again at {name}"
-      on.click={game.look_again(round.puzzle.act)}
+      on.click={flow.look_again(round.puzzle.act)}
     >
       <canvas
         id="cameo-{round.puzzle.act.name}"

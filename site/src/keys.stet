@@ -1,8 +1,10 @@
 // The whole game can be played from the keyboard.
 import widgets/shortcuts { Command }
 import ./chalking
+import ./flow
 import ./game
 import ./picking { Side }
+import ./revealing
 
 pub type Order =
   | move_lamp(right: Int, up: Int)
@@ -65,8 +67,8 @@ pub fn press(event: KeyEvent) {
     :point(side) => chalking.point_to_next(side)
     :chalk => if not event.repeat and chalking.pointed is some(piece) { chalking.toggle(piece) }
     :rub_out => chalking.rub_out()
-    :switch_on => game.switch_on()
-    :skip => game.skip_reveal()
+    :switch_on => flow.switch_on()
+    :skip => revealing.skip()
     :change_view => if not event.repeat { game.look_through_lamp(not game.is_through_lamp) }
   }
 }

@@ -2,6 +2,7 @@
 import ./chalk { no_chalk }
 import ./chalking
 import ./chart { Chart }
+import ./flow
 import ./game
 import ./scene { Phase }
 import ./scoring
@@ -65,7 +66,7 @@ view Actions() {
       class="primary"
       disabled={game.is_revealing}
       autofocus={not game.is_revealing}
-      on.click={game.go_on()}
+      on.click={flow.go_on()}
     >
       if game.round.puzzle.act is :encore or standings.card.next_act() is none {
         "Curtain call"
@@ -81,7 +82,7 @@ view Actions() {
     >
       "Rub out"
     </button>
-    <button class="primary" disabled={game.round.lamp is none} on.click={game.switch_on()}>
+    <button class="primary" disabled={game.round.lamp is none} on.click={flow.switch_on()}>
       "Switch on the lamp"
     </button>
   }

@@ -4,6 +4,7 @@ import ./bookmark
 import ./game
 import ./preferences
 import ./retry
+import ./revealing
 import ./scorecard { Scorecard }
 import ./standings
 
@@ -49,7 +50,7 @@ fn card_with_latest_try() -> Scorecard {
 // that: a try that's overruled has no more reveal, and a show that's over may set the best total.
 fn settle(take tried: Scorecard) {
   remembered = bookmark.tries_of(tried.show)
-  if tried.merge(remembered).has(game.round.puzzle.act) { game.skip_reveal() }
+  if tried.merge(remembered).has(game.round.puzzle.act) { revealing.skip() }
 
   // The other tab's tries at later heaps wait until the player asks for one.
   standings.give_way_to(copy remembered[..min(remembered.size, standings.card.rounds.size)])

@@ -1,4 +1,4 @@
-// What's on the stage as the player comes to a heap.
+// What's on the stage as the player comes to a heap, or to the end of its reveal.
 import ./acts { Act }
 import ./link { Link }
 import ./puzzle { Puzzle }
@@ -19,6 +19,11 @@ pub fn Scene.next_on(card: Scorecard) -> Scene {
     some(act) => Scene { round: Round(Puzzle(card.show, act)), phase: :studying }
     none => Scene { round: card.rounds[Int(Act.encore)], phase: :bowing }
   }
+}
+
+pub fn Scene.after_reveal(take round: Round) -> Scene {
+  round.place_lamp(round.puzzle.answer)
+  Scene { round, phase: :exploring }
 }
 
 // This is none if the linked heap is untried.

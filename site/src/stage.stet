@@ -13,6 +13,7 @@ import ./paint/sheet { Sheet }
 import ./paint/studio { paint_studio }
 import ./picking
 import ./pointer { Presses }
+import ./revealing
 import ./round { Round }
 
 // How far the view moves, in centimeters, for a drag across the stage's shorter side.
@@ -60,8 +61,8 @@ pub view Stage() {
       game.round.chalk,
       game.round.mark,
       chalking.pointed,
-      game.pulled_back,
-      game.glow,
+      revealing.pulled_back,
+      revealing.glow,
       game.is_through_lamp
 
     await next_draw()
@@ -70,7 +71,7 @@ pub view Stage() {
     lens = if game.is_through_lamp and game.round.mark is not none {
       paint_through_lamp(canvas, game.round, clear)
     } else {
-      paint_studio(canvas, game.round, game.pulled_back, game.glow, clear.low.y)
+      paint_studio(canvas, game.round, revealing.pulled_back, revealing.glow, clear.low.y)
     }
 
     if chalking.pointed is some(piece) {
@@ -103,7 +104,7 @@ pub view Stage() {
 
   // This is far from the other buttons, so that a double click on one of them can't land on it.
   if game.is_revealing {
-    <button class="skip" on.click={game.skip_reveal()}>"Skip"</button>
+    <button class="skip" on.click={revealing.skip()}>"Skip"</button>
   }
 
   // These are in the other corner, so that a double click on Skip can't land on them. They're

@@ -3,6 +3,7 @@ import test_tabs { BrowserTab, css, open_tab, wait }
 import ./acts { Act }
 import ./helpers { leave_heap, light_from, open_show, try_and_go_on, turn_toward }
 import ./puzzle { Puzzle, ShowNumber }
+import ./rail { Spot }
 
 with test_tabs
 
