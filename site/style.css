@@ -16,7 +16,7 @@
 
 /* The frame */
 
-.studio {
+.page {
   display: grid;
   grid-template:
     "header header" auto
@@ -28,7 +28,7 @@
   background: var(--dusk);
 }
 
-.studio > header {
+.page > header {
   grid-area: header;
   display: flex;
   align-items: center;
@@ -55,23 +55,23 @@ h1 { margin: 0; font-size: 1.4rem; color: var(--paper) }
 
 /* In their usual corner, toasts would cover the lamp's buttons. A phone has no better place. */
 @media (min-width: 46.01rem) and (min-height: 32.01rem) {
-  .studio:has(.panel) .toasts { --toasts-inset: 4rem auto auto 1rem }
-  .studio:has(.view-tools:not(.waiting)) .toasts { --toasts-inset: 8rem auto auto 1rem }
+  .page:has(.panel) .toasts { --toasts-inset: 4rem auto auto 1rem }
+  .page:has(.view-tools:not(.waiting)) .toasts { --toasts-inset: 8rem auto auto 1rem }
 }
 
 /* Here "Copy this view" may be below the switch. */
 @media (min-width: 46.01rem) and (max-width: 56rem) and (min-height: 32.01rem) {
-  .studio:has(.view-tools:not(.waiting)) .toasts { --toasts-inset: 13rem auto auto 1rem }
+  .page:has(.view-tools:not(.waiting)) .toasts { --toasts-inset: 13rem auto auto 1rem }
 }
 
 /* A notice about chalk mustn't cover "Rub out", so on an upright phone it goes over the hint. */
 @media (max-width: 46rem) and (orientation: portrait) {
-  .studio:has(.notes) .toasts { --toasts-inset: auto 1rem 17rem auto }
+  .page:has(.notes) .toasts { --toasts-inset: auto 1rem 17rem auto }
 }
 
 /* One about a copied link goes there too, clear of "Next heap", if that's well below the switch. */
 @media (max-width: 46rem) and (orientation: portrait) and (min-height: 40rem) {
-  .studio:has(.view-tools:not(.waiting)) .toasts { --toasts-inset: auto 1rem 17rem auto }
+  .page:has(.view-tools:not(.waiting)) .toasts { --toasts-inset: auto 1rem 17rem auto }
 }
 
 .help { width: min(52rem, 100vw - 2rem); max-width: none; background: var(--dusk) }
@@ -264,7 +264,7 @@ h1 { margin: 0; font-size: 1.4rem; color: var(--paper) }
 
 /* On a phone, the poster and the caption share a row under the stage. */
 @media (max-width: 46rem), (max-height: 32rem), (max-width: 64rem) and (orientation: portrait) {
-  .studio {
+  .page {
     grid-template:
       "header header" auto
       "stage stage" minmax(16rem, 1fr)
@@ -275,7 +275,7 @@ h1 { margin: 0; font-size: 1.4rem; color: var(--paper) }
     min-height: 100dvh;
   }
 
-  .studio > header { gap: 0.5rem; padding: 0.25rem 0.25rem 0.25rem 0.75rem }
+  .page > header { gap: 0.5rem; padding: 0.25rem 0.25rem 0.25rem 0.75rem }
   h1 { font-size: 1.05rem }
   .acts, .panel h2 { display: none }
   .total { margin-inline-start: auto }
@@ -303,7 +303,7 @@ h1 { margin: 0; font-size: 1.4rem; color: var(--paper) }
 
 /* An upright tablet has room for the poster beside both the caption and the panel. */
 @media (min-width: 46.01rem) and (max-width: 64rem) and (orientation: portrait) {
-  .studio {
+  .page {
     grid-template:
       "header header" auto
       "stage stage" minmax(16rem, 1fr)
@@ -317,7 +317,7 @@ h1 { margin: 0; font-size: 1.4rem; color: var(--paper) }
 
 /* If a phone is on its side, the stage goes beside them. */
 @media (max-height: 32rem) and (min-width: 40rem) {
-  .studio {
+  .page {
     grid-template:
       "header header header" auto
       "stage bill panel" minmax(8rem, 1fr)

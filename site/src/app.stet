@@ -37,7 +37,7 @@ claim never uses Clipboard except [copying.copy_link]
 with Speaker = WebAudio {}
 
 view Page() {
-  <main class="studio dark" on.keydown={keys.press(event)}>
+  <main class="page dark" on.keydown={keys.press(event)}>
     <Masthead/>
     if game.phase is :bowing {
       <Finale/>

@@ -1,7 +1,7 @@
 import test_tabs { BrowserTab, css, open_blank_tab, open_tab, wait }
 import ./helpers {
   drag_heap, expect_all_in_sight, light_from, open_show, place_lamp, rail_chart, reading, remember,
-  studio,
+  stage_canvas,
 }
 import ./rail { Spot }
 
@@ -20,7 +20,7 @@ test "the next act starts afresh, with its own poster and a narrower view" {
 
   expect tab.texts(css(".acts [aria-current]")) == ["Matinee –"]
   expect tab.texts(css(".poster figcaption")) == ["Soft Shoe"]
-  expect tab.name_of(studio) == "The heap. Your viewpoint is in the middle, 105 cm high."
+  expect tab.name_of(stage_canvas) == "The heap. Your viewpoint is in the middle, 105 cm high."
   expect tab.attribute(css(".peephole rect"), "width") == "110"
   expect tab.is_disabled("Switch on the lamp") and tab.count(css(".verdict, .tally, .pin")) == 0
 }
@@ -58,7 +58,7 @@ test "a small screen shows the heap, the poster and the controls at once" {
   tab.resize(width, height)
   light_from(tab, Spot { along: -100, height: 120 })
   tab.click("Skip")
-  expect not tab.overflows_horizontally(css("html, .studio > header, .tally"))
+  expect not tab.overflows_horizontally(css("html, .page > header, .tally"))
   boxes = tab.bounding_boxes(css("#stage, .poster, .caption, .chart, .actions"))
   for i, box in boxes {
     expect box.y + box.height <= F64(height)
@@ -81,7 +81,7 @@ test "chalk's notice and the longest verdict fit a desktop, and a phone either w
     for key in ["e", "c"] { tab.press(key) }
   }
 
-  controls = ".studio > header, .poster, .chart, .readings, .actions"
+  controls = ".page > header, .poster, .chart, .readings, .actions"
   expect_all_in_sight(tab, "{controls}, .viewpoint, .hint", width, height)
   expect tab.count(css(".toast")) == 1
   wait(1s)
@@ -101,12 +101,12 @@ test "on a short phone, the dancer isn't scrolled off the screen as it gathers" 
   tab.resize(375, 553)
   light_from(tab, Spot { along: -100, height: 120 })
   wait(5s)
-  expect tab.bounding_box(studio).y >= 0.0
+  expect tab.bounding_box(stage_canvas).y >= 0.0
 }
 
 // The page scrolls by whole pixels, so a fraction of one may be cut off.
 fn expect_stage_in_sight(tab: BrowserTab, window_height: Int) {
-  box = tab.bounding_box(studio)
+  box = tab.bounding_box(stage_canvas)
   shown = min(box.y + box.height, F64(window_height)) - max(box.y, 0.0)
   expect shown > min(box.height, F64(window_height)) - 1.0
 }
@@ -175,7 +175,7 @@ test "nothing that a person does at random breaks the page" {
 
 test "a mouse with no button down moves nothing, wherever it was last pressed" {
   set_time_limit(120s)
-  (pressed, is_lit) = (each(studio, rail_chart), each(false, true))
+  (pressed, is_lit) = (each(stage_canvas, rail_chart), each(false, true))
   tab = open_show()
   if is_lit {
     light_from(tab, first_answer)
@@ -185,7 +185,7 @@ test "a mouse with no button down moves nothing, wherever it was last pressed" {
   // No release follows this press.
   tab.fire_event(pressed, "pointerdown")
   before = tab.screen()
-  for target in [pressed, studio, rail_chart] {
+  for target in [pressed, stage_canvas, rail_chart] {
     for (x, y) in [(20.0, 141.0), (150.0, 60.0)] {
       tab.point_at(target, x, y)
       expect tab.screen() == before

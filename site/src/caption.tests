@@ -174,7 +174,7 @@ test "the matinee's hint says where to look from, and what it means if the cans 
   expect box.x >= 0.0 and box.x + box.width <= F64(width)
   expect box.y >= 0.0 and box.y + box.height <= F64(height)
   expect not tab.overflows_horizontally(words)
-  for other in tab.bounding_boxes(css(".studio > header, .poster, .chart, .actions")) {
+  for other in tab.bounding_boxes(css(".page > header, .poster, .chart, .actions")) {
     expect not other.overlaps(box) and other.y + other.height <= F64(height)
   }
 }

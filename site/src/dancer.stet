@@ -1,6 +1,7 @@
 // Generates a dancer's silhouette as tapered strokes, in the poster's coordinates.
 import random { Rng }
 import vectors { Vec2, vec2 }
+import ./angles { polar }
 import ./cells { Grid }
 import ./chance
 import ./poses { Costume, Limb, Pose, Prop }
@@ -95,10 +96,6 @@ fn fit_to_poster(strokes: [Stroke], is_mirrored: Bool) -> List<Stroke> {
 // A figure that's being drawn, with its hips at the origin.
 type Sketch { strokes: List<Stroke> = [] }
 
-pub fn toward(degrees: F64, length: F64) -> Vec2<F64> {
-  vec2(degrees.to_radians().cos(), degrees.to_radians().sin()) * length
-}
-
 // Returns where the stroke ends, so that the next can start there.
 fn Sketch.add(
   edit self,
@@ -114,14 +111,14 @@ fn Sketch.add(
 fn Sketch.add_figure(edit self, pose: Pose) {
   (back, chest, head) = pose.spine
   is_suited = pose.costume is :suit
-  waist = @add(:body, both(0.0), toward(back, 9.0), (6.0, if is_suited { 5.2 } else { 4.1 }))
-  bust = @add(:body, waist, toward(chest, 10.0), (if is_suited { 5.2 } else { 4.1 }, 6.0))
-  collar = bust + toward(chest, 3.6)
+  waist = @add(:body, both(0.0), polar(back, 9.0), (6.0, if is_suited { 5.2 } else { 4.1 }))
+  bust = @add(:body, waist, polar(chest, 10.0), (if is_suited { 5.2 } else { 4.1 }, 6.0))
+  collar = bust + polar(chest, 3.6)
   @add_head(collar, head, is_suited)
-  @add_leg(toward(back + 90.0, 2.2), pose.left_leg, is_suited)
-  @add_leg(toward(back - 90.0, 2.2), pose.right_leg, is_suited)
-  left_shoulder = @add(:limb, collar, toward(chest + 100.0, 5.0), (3.2, 2.5))
-  right_shoulder = @add(:limb, collar, toward(chest - 100.0, 5.0), (3.2, 2.5))
+  @add_leg(polar(back + 90.0, 2.2), pose.left_leg, is_suited)
+  @add_leg(polar(back - 90.0, 2.2), pose.right_leg, is_suited)
+  left_shoulder = @add(:limb, collar, polar(chest + 100.0, 5.0), (3.2, 2.5))
+  right_shoulder = @add(:limb, collar, polar(chest - 100.0, 5.0), (3.2, 2.5))
   @add_arm(left_shoulder, pose.left_arm)
   hand = @add_arm(right_shoulder, pose.right_arm)
   @add_costume(pose.costume, waist, back)
@@ -129,29 +126,29 @@ fn Sketch.add_figure(edit self, pose: Pose) {
 }
 
 fn Sketch.add_head(edit self, collar: Vec2<F64>, tilt: F64, has_hat: Bool) {
-  chin = @add(:limb, collar, toward(tilt, 9.0), (2.2, 1.8))
-  crown = @add(:head, chin, toward(tilt, 2.6), (4.0, 4.7))
+  chin = @add(:limb, collar, polar(tilt, 9.0), (2.2, 1.8))
+  crown = @add(:head, chin, polar(tilt, 2.6), (4.0, 4.7))
   if has_hat {
-    brim = crown + toward(tilt, 2.2)
-    @add(:cloth, brim + toward(tilt + 98.0, 8.0), toward(tilt - 82.0, 16.0), (1.1, 1.1))
-    @add(:body, brim + toward(tilt, 1.5), toward(tilt + 8.0, 2.0), (4.2, 4.2))
+    brim = crown + polar(tilt, 2.2)
+    @add(:cloth, brim + polar(tilt + 98.0, 8.0), polar(tilt - 82.0, 16.0), (1.1, 1.1))
+    @add(:body, brim + polar(tilt, 1.5), polar(tilt + 8.0, 2.0), (4.2, 4.2))
   } else {
-    @add(:body, crown + toward(tilt + 35.0, 4.6), toward(tilt + 35.0, 1.4), (2.5, 2.5))
+    @add(:body, crown + polar(tilt + 35.0, 4.6), polar(tilt + 35.0, 1.4), (2.5, 2.5))
   }
 }
 
 fn Sketch.add_arm(edit self, shoulder: Vec2<F64>, arm: Limb) -> ignorable Vec2<F64> {
-  elbow = @add(:limb, shoulder, toward(arm.0, 14.0), (2.5, 1.9))
-  wrist = @add(:limb, elbow, toward(arm.1, 12.5), (2.0, 1.4))
-  @add(:limb, wrist, toward(arm.2, 5.5), (1.6, 1.0))
+  elbow = @add(:limb, shoulder, polar(arm.0, 14.0), (2.5, 1.9))
+  wrist = @add(:limb, elbow, polar(arm.1, 12.5), (2.0, 1.4))
+  @add(:limb, wrist, polar(arm.2, 5.5), (1.6, 1.0))
 }
 
 fn Sketch.add_leg(edit self, hip: Vec2<F64>, leg: Limb, has_trousers: Bool) {
   (at_knee, at_calf, at_ankle) = if has_trousers { (3.1, 3.0, 2.8) } else { (2.4, 2.8, 1.5) }
-  knee = @add(:limb, hip, toward(leg.0, 22.0), (4.2, at_knee))
-  calf = @add(:limb, knee, toward(leg.1, 7.0), (at_knee, at_calf))
-  ankle = @add(:limb, calf, toward(leg.1, 14.0), (at_calf, at_ankle))
-  @add(:limb, ankle, toward(leg.2, 7.5), (2.0, 1.2))
+  knee = @add(:limb, hip, polar(leg.0, 22.0), (4.2, at_knee))
+  calf = @add(:limb, knee, polar(leg.1, 7.0), (at_knee, at_calf))
+  ankle = @add(:limb, calf, polar(leg.1, 14.0), (at_calf, at_ankle))
+  @add(:limb, ankle, polar(leg.2, 7.5), (2.0, 1.2))
 }
 
 fn Sketch.add_costume(edit self, costume: Costume, waist: Vec2<F64>, back: F64) {
@@ -162,8 +159,8 @@ fn Sketch.add_costume(edit self, costume: Costume, waist: Vec2<F64>, back: F64) 
     }
     :skirt(from, to, length) => @add_pleats(waist * 0.8, from, to, length, 3.2)
     :suit => {
-      @add(:cloth, waist, toward(back + 128.0, 22.0), (4.0, 1.0))
-      @add(:cloth, waist, toward(back + 146.0, 24.0), (4.0, 1.0))
+      @add(:cloth, waist, polar(back + 128.0, 22.0), (4.0, 1.0))
+      @add(:cloth, waist, polar(back + 146.0, 24.0), (4.0, 1.0))
     }
   }
 }
@@ -172,9 +169,9 @@ fn Sketch.add_prop(edit self, prop: Prop, hand: Vec2<F64>) {
   match prop {
     :nothing => return
     :fan => @add_pleats(hand, 5.0, 115.0, 11.0, 1.7)
-    :cane => @add(:limb, hand + toward(112.0, 6.0), toward(-68.0, 44.0), (1.3, 1.1))
+    :cane => @add(:limb, hand + polar(112.0, 6.0), polar(-68.0, 44.0), (1.3, 1.1))
     :parasol => {
-      hub = @add(:limb, hand - toward(78.0, 5.0), toward(78.0, 22.0), (1.2, 1.2))
+      hub = @add(:limb, hand - polar(78.0, 5.0), polar(78.0, 22.0), (1.2, 1.2))
       @add_pleats(hub, -12.0, 168.0, 13.0, 2.6)
     }
   }
@@ -185,6 +182,6 @@ fn Sketch.add_pleats(edit self, center: Vec2<F64>, from: F64, to: F64, length: F
   gaps = ((to - from).to_radians() * length / (hem * 1.7)).ceil().to_int_clamped(1, 20)
   for pleat in 0..=gaps {
     angle = from + (to - from) * F64(pleat) / F64(gaps)
-    @add(:cloth, center, toward(angle, length), (min(length / 9.0, 3.0), hem))
+    @add(:cloth, center, polar(angle, length), (min(length / 9.0, 3.0), hem))
   }
 }

@@ -6,8 +6,8 @@ import ./helpers {
   light_from, lone_pipe, matinee_guess, near_red_can, open_show, place_lamp, reading, remember,
   scores, try_and_go_on,
 }
+import ./paint/chalk { chalk_around, piece_under }
 import ./paint/lamp_view { expect_view_from, lamp_camera }
-import ./paint/marks { chalk_around, piece_under }
 import ./puzzle { Puzzle, ShowNumber }
 import ./rail { Spot }
 import ./ray_model { Tracer }

@@ -3,11 +3,11 @@ import test_tabs { BrowserTab, css, open_blank_tab, open_tab, wait }
 import ./acts { Act }
 import ./helpers {
   act_in_play, all_that_is_stored, chosen_view, click_at, far_red_can, findings, guess, light_from,
-  matinee_guess, near_red_can, open_show, place_lamp, played_before, reading, scores, stage_colors,
-  studio, try_and_go_on, whole_show,
+  matinee_guess, near_red_can, open_show, place_lamp, played_before, reading, scores, stage_canvas,
+  stage_colors, try_and_go_on, whole_show,
 }
+import ./paint/chalk { chalk_around, piece_under }
 import ./paint/lamp_view { expect_view_from, lamp_camera }
-import ./paint/marks { chalk_around, piece_under }
 import ./paint/scrap { expect_heap_seen_from }
 import ./puzzle { Puzzle }
 import ./rail { Spot }
@@ -172,6 +172,6 @@ test "a link's stage is in sight, however short the window" {
   tab.resize(width, height)
   tab.visit(corner_link)
   wait(1s)
-  box = tab.bounding_box(studio)
+  box = tab.bounding_box(stage_canvas)
   expect tab.is_focused("Next heap") and box.y > -1.0 and box.y + box.height < F64(height) + 1.0
 }

@@ -5,7 +5,7 @@ import ./camera { Camera, Shot }
 import ./light { position_of }
 import ./rail { Spot }
 
-pub const studio = css("#stage")
+pub const stage_canvas = css("#stage")
 pub const rail_chart = css(".chart")
 
 // In show 412, `guess` earns 77 at the rehearsal and `matinee_guess` 81 at the matinee. The five
@@ -20,9 +20,9 @@ pub const rehearsal_answer = Spot { along: 114, height: 100 }
 pub const played_before = "This show has been played before, and its first tries stand."
 
 pub fn drag_heap(tab: BrowserTab, x: F64, y: F64) {
-  tab.point_at(studio, 400.0, 300.0)
+  tab.point_at(stage_canvas, 400.0, 300.0)
   tab.pointer_down()
-  tab.point_at(studio, 400.0 + x, 300.0 + y)
+  tab.point_at(stage_canvas, 400.0 + x, 300.0 + y)
   tab.pointer_up()
 }
 
@@ -39,7 +39,7 @@ pub fn camera_at(eye: Spot) -> Camera {
 
 pub fn click_at(tab: BrowserTab, pixels: [(F64, F64)]) {
   for (x, y) in pixels {
-    tab.point_at(studio, x, y)
+    tab.point_at(stage_canvas, x, y)
     tab.pointer_down()
     tab.pointer_up()
   }
@@ -53,12 +53,12 @@ pub fn findings(tab: BrowserTab) -> Text { tab.texts(css(".findings")).join("") 
 
 // Drags the heap as far as it goes toward a spot, on a stage of any size.
 pub fn turn_toward(tab: BrowserTab, spot: Spot) {
-  box = tab.bounding_box(studio)
+  box = tab.bounding_box(stage_canvas)
   reach = min(box.width, box.height) * 0.45
-  tab.point_at(studio, box.width / 2.0, box.height / 2.0)
+  tab.point_at(stage_canvas, box.width / 2.0, box.height / 2.0)
   tab.pointer_down()
   tab.point_at(
-    studio,
+    stage_canvas,
     box.width / 2.0 + (if spot.along < 0 { reach } else { -reach }),
     box.height / 2.0 + (if spot.height < 105 { -reach } else { reach }),
   )
@@ -120,9 +120,13 @@ pub fn chosen_view(tab: BrowserTab) -> Text {
 
 // Some colors from all over the stage.
 pub fn stage_colors(tab: BrowserTab) -> List<TestColor> {
-  box = tab.bounding_box(studio)
+  box = tab.bounding_box(stage_canvas)
   List.filled_by(88, i => {
-    tab.color_at(studio, box.width * F64(1 + i % 11) / 12.0, box.height * F64(1 + i / 11) / 9.0)
+    tab.color_at(
+      stage_canvas,
+      box.width * F64(1 + i % 11) / 12.0,
+      box.height * F64(1 + i / 11) / 9.0,
+    )
   })
 }
 

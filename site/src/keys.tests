@@ -1,5 +1,5 @@
 import test_tabs { BrowserTab, css, role }
-import ./helpers { chalked, findings, open_show, place_lamp, reading, studio }
+import ./helpers { chalked, findings, open_show, place_lamp, reading, stage_canvas }
 import ./rail
 
 with test_tabs
@@ -9,7 +9,7 @@ test "an act can be played with the keys alone" {
   tab.press("l")
   expect not tab.is_visible("Skip")
   for key in ["a", "a", "a", "d", "w", "w", "s"] { tab.press(key) }
-  expect tab.name_of(studio) == "The heap. Your viewpoint is 8 cm left, 109 cm high."
+  expect tab.name_of(stage_canvas) == "The heap. Your viewpoint is 8 cm left, 109 cm high."
 
   tab.key_down("left")
   for _ in 0..33 { tab.key_repeat("left") }
@@ -30,7 +30,7 @@ test "an act can be played with the keys alone" {
 test "the keys can bring the view level with the sculptor's lamp, as a drag can" {
   tab = open_show()
   for key in ["w", "shift+s"] { tab.press(key) }
-  expect tab.name_of(studio) == "The heap. Your viewpoint is in the middle, 108 cm high."
+  expect tab.name_of(stage_canvas) == "The heap. Your viewpoint is in the middle, 108 cm high."
 }
 
 // Presses a key that the help lists, and returns how far it moved a thing on the chart.

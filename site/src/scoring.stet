@@ -6,9 +6,10 @@ pub const full_marks = 100
 pub type Count = Int where 0 <= it <= cell_count
 pub type Points = Int where 0 <= it <= full_marks
 
-pub type Verdict = covered | missed | spilled | blank
+// How a shadow falls on one cell of the poster.
+pub type CellKind = covered | missed | spilled | blank
 
-pub table judge(is_dancer: Bool, is_shadow: Bool) -> Verdict {
+pub table kind_of_cell(is_dancer: Bool, is_shadow: Bool) -> CellKind {
   true  | true  => :covered
   true  | false => :missed
   false | true  => :spilled
@@ -34,7 +35,7 @@ pub fn compare(poster: Grid, shadow: Grid) -> Tally {
 
   var covered = 0, missed = 0, spilled = 0
   for cell in 0..cell_count {
-    match judge(poster.is_dark[cell], shadow.is_dark[cell]) {
+    match kind_of_cell(poster.is_dark[cell], shadow.is_dark[cell]) {
       :covered => covered += 1
       :missed => missed += 1
       :spilled => spilled += 1

@@ -1,8 +1,9 @@
 // Builds a sculpture by cutting a dancer into short strokes, and sliding a piece of scrap for each
 // to a random depth along the rays that pass through it.
 import random { Rng }
+import ./angles { polar }
 import ./chance
-import ./dancer { Dancer, Part, Stroke, toward }
+import ./dancer { Dancer, Part, Stroke }
 import ./light { Light }
 import ./pieces { Kind, Piece, Point, paint_for }
 
@@ -99,7 +100,7 @@ fn head_cans(head: Stroke, light: Light, has_sights: Bool, edit rng: Rng) -> Lis
   radius = head.to_radius * 0.8
   var cans = List<Piece>()
   for i, depth in [sight_depth, -sight_depth, chance.within(15.0, edit rng)] {
-    half = toward([64.0, 116.0, 90.0][i], head.to_radius * 0.85)
+    half = polar([64.0, 116.0, 90.0][i], head.to_radius * 0.85)
     stroke = Stroke {
       ..head,
       from: center - half,

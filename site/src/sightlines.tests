@@ -5,7 +5,7 @@ import vectors { Vec2, vec2 }
 import ./acts { Act }
 import ./camera { Camera }
 import ./dancer
-import ./helpers { guess, light_from, reading, stage_colors, studio }
+import ./helpers { guess, light_from, reading, stage_canvas, stage_colors }
 import ./light { Light }
 import ./outline { Outline }
 import ./paint/beam { expect_shadow_from, studio_camera }
@@ -34,7 +34,7 @@ fn box_on_wall(lens: Camera, shown: Puzzle, places: [Vec2<F64>]) -> (Vec2<F64>, 
 
 fn expect_clear_of_buttons(tab: BrowserTab, bounds: (Vec2<F64>, Vec2<F64>)) {
   (low, high) = bounds
-  stage = tab.bounding_box(studio)
+  stage = tab.bounding_box(stage_canvas)
   expect low.x >= 0.0 and low.y >= 0.0 and high.x <= stage.width and high.y <= stage.height
   (corner, size) = (vec2(stage.x, stage.y) + low, high - low)
   hers = BoundingBox { x: corner.x, y: corner.y, width: size.x, height: size.y }
@@ -53,7 +53,7 @@ const poster_corners = [vec2(-50.0, 54.0), vec2(50.0, 54.0), vec2(-50.0, -54.0),
 fn expect_dancer_in_sight(tab: BrowserTab, shown: Puzzle) {
   expect reading(tab) == "The lamp is {shown.answer.describe()}."
   places = shadow_corners(shown)
-  if tab.name_of(studio).contains("as the lamp sees it") {
+  if tab.name_of(stage_canvas).contains("as the lamp sees it") {
     lens = lamp_camera(tab, shown.answer)
     expect_clear_of_buttons(tab, box_on_wall(lens, shown, places))
   } else {
@@ -121,11 +121,11 @@ test "in any of these windows, the picture doesn't move as the buttons appear" {
     expect test_tabs.becomes_true(10s, () => tab.is_visible(css(".verdict")))
     wait(1.5s)
     expect tab.is_visible("Skip") and not tab.is_visible("Copy this view")
-    (box, colors) = (tab.bounding_box(studio), stage_colors(tab))
+    (box, colors) = (tab.bounding_box(stage_canvas), stage_colors(tab))
     skip = tab.bounding_box("Skip")
 
     wait(20s)
-    expect tab.is_visible("Copy this view") and tab.bounding_box(studio) == box
+    expect tab.is_visible("Copy this view") and tab.bounding_box(stage_canvas) == box
     if spot == shown.answer { expect stage_colors(tab) == colors }
     tools = tab.bounding_box(css(".view-tools"))
     expect skip.y + skip.height <= tools.y + tools.height

@@ -7,8 +7,8 @@ import ./copying
 import ./framing
 import ./game
 import ./link { Link }
+import ./paint/chalk { paint_chalk, paint_ring }
 import ./paint/lamp_view { paint_through_lamp }
-import ./paint/marks
 import ./paint/sheet { Sheet }
 import ./paint/studio { paint_studio }
 import ./picking
@@ -74,11 +74,9 @@ pub view Stage() {
       paint_studio(canvas, game.round, revealing.pulled_back, revealing.glow, clear.low.y)
     }
 
-    if chalking.pointed is some(piece) {
-      marks.paint_ring(canvas, lens, game.round.puzzle.heap[piece])
-    }
+    if chalking.pointed is some(piece) { paint_ring(canvas, lens, game.round.puzzle.heap[piece]) }
 
-    marks.paint_chalk(canvas, lens, game.round, clear)
+    paint_chalk(canvas, lens, game.round, clear)
   }
 
   <canvas

@@ -1,8 +1,8 @@
 // Paints the lamp, its light, and the shadow that the heap casts in it.
 import browser
 import vectors { Vec2, vec2, vec3 }
+import ../angles { polar }
 import ../camera { Camera }
-import ../dancer { toward }
 import ../framing { pool_radius }
 import ../light { Light, heap_center, wall_z }
 import ../outline { Outline }
@@ -51,7 +51,7 @@ pub fn Beam.paint_shadow(self, heap: [Piece]) {
 }
 
 fn Beam.pool_edge(self) -> List<Vec2<F64>> {
-  List.filled_by(48, step => @on_wall(toward(F64(step) * 7.5, pool_radius)))
+  List.filled_by(48, step => @on_wall(polar(F64(step) * 7.5, pool_radius)))
 }
 
 // The dust in the air shows the beam.

@@ -1,7 +1,7 @@
 import test_tabs { BrowserTab, css, wait }
 import ../acts { Act }
 import ../framing
-import ../helpers { light_from, open_show, place_lamp, reading, studio }
+import ../helpers { light_from, open_show, place_lamp, reading, stage_canvas }
 import ../puzzle { Puzzle }
 import ../rail { Spot }
 import ../ray_model { Tracer, lamp_at, wall_point }
@@ -13,14 +13,14 @@ with test_tabs
 // be measured, and this is only right where they fit in one row.
 fn headroom_of(tab: BrowserTab) -> F64 {
   buttons = tab.bounding_box(css(".view-tools, .skip"))
-  buttons.y + buttons.height - tab.bounding_box(studio).y
+  buttons.y + buttons.height - tab.bounding_box(stage_canvas).y
 }
 
 // The camera that has pulled back to show the studio, with the lamp at a spot.
 pub fn studio_camera(tab: BrowserTab, shown: Puzzle, spot: Spot) -> Camera {
   var played = Round(shown)
   played.place_lamp(spot)
-  box = tab.bounding_box(studio)
+  box = tab.bounding_box(stage_canvas)
   size = vec2(box.width, box.height)
   Camera(framing.shot_for(played, 1.0, size, headroom: headroom_of(tab)), size)
 }
@@ -41,7 +41,7 @@ pub fn expect_shadow_from(tab: BrowserTab, shown: Puzzle, spot: Spot, step: Int)
       if not in_front.is_clear(lens.eye, on_wall) { continue }
       is_shaded = tracer.is_shaded(spot, place, 0.6) else continue
       pixel = lens.project(on_wall)
-      expect (tab.color_at(studio, pixel.x, pixel.y).r < 110) == is_shaded
+      expect (tab.color_at(stage_canvas, pixel.x, pixel.y).r < 110) == is_shaded
       if is_shaded { dark_places.push(place) } else { lit_count += 1 }
     }
   }

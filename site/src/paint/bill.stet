@@ -2,11 +2,12 @@
 import browser
 import math { pi }
 import vectors { Vec2, vec2 }
+import ../angles { polar }
 import ../cells { Grid, cell_size, poster_height, poster_width }
 import ../dancer { Dancer, Stroke }
 import ../light { Light }
 import ../pieces { Piece }
-import ../scoring { Verdict, judge }
+import ../scoring { CellKind, kind_of_cell }
 import ./sheet { Sheet }
 
 const paper = "#efe2c4"
@@ -18,7 +19,7 @@ pub fn paint_dancer(sheet: Sheet, figure: Dancer) {
   sheet.fill(sun, () => sheet.trace_circle(vec2(0.0, 8.0), 39.0))
   sheet.stroke(paper, 0.7, () => {
     for ray in 0..24 {
-      sheet.trace_line(vec2(0.0, 8.0), vec2(0.0, 8.0) + dancer.toward(F64(ray) * 15.0, 40.0))
+      sheet.trace_line(vec2(0.0, 8.0), vec2(0.0, 8.0) + polar(F64(ray) * 15.0, 40.0))
     }
   })
 
@@ -33,7 +34,7 @@ pub fn paint_figure(sheet: Sheet, figure: Dancer, color: Str) {
 }
 
 // The key under the chart has the same colors, in style.css.
-table color_of(verdict: Verdict) -> Str {
+table color_of(kind: CellKind) -> Str {
   :covered => ink
   :missed  => "#7fb0c4"
   :spilled => "#dc5430"
@@ -45,7 +46,7 @@ pub fn paint_cells(sheet: Sheet, poster: Grid, shadow: Grid) {
   side = cell_size * 0.9
   for cell, is_dancer in poster.is_dark {
     center = cells.center_of(cell)
-    sheet.pen.fill_style = color_of(judge(is_dancer, shadow.is_dark[cell]))
+    sheet.pen.fill_style = color_of(kind_of_cell(is_dancer, shadow.is_dark[cell]))
     sheet.pen.fill_rect(center.x - side / 2.0, center.y - side / 2.0, side, side)
   }
 }

@@ -4,12 +4,12 @@ import ../acts { Act }
 import ../cells
 import ../helpers {
   chalked, click_at, far_red_can, guess, light_from, near_red_can, open_show, place_lamp, reading,
-  rehearsal_answer, scores, studio,
+  rehearsal_answer, scores, stage_canvas,
 }
 import ../puzzle { Puzzle, ShowNumber }
 import ../rail { Spot }
 import ../ray_model { Tracer, lamp_at }
-import ./marks { chalk_around }
+import ./chalk { chalk_around }
 import ./scrap { expect_heap_seen_from }
 
 const corner = Spot { along: -200, height: 40 }
@@ -27,7 +27,7 @@ fn hidden_cells(shown: Puzzle, spot: Spot) -> List<Bool> {
   middles.map(middle => outlines.any(outline => outline.covers(middle)))
 }
 
-test "the pieces hide as many of the dancer's 436 cells as the ticket says" {
+test "the pieces hide most of the dancer's 436 cells from the sculptor's spot, and fewer elsewhere" {
   (spot, count) = each((rehearsal_answer, 418), (guess, 396), (corner, 302))
   shown = Puzzle(412, :rehearsal)
   hidden = hidden_cells(shown, spot)
@@ -42,8 +42,11 @@ test "the pieces hide just the cells that are scored" (show: ShowNumber, act: Ac
 
 // Also checks that the whole poster is on the stage, with nothing over it.
 pub fn lamp_camera(tab: BrowserTab, spot: Spot) -> Camera {
-  (stage, views, words) =
-    (tab.bounding_box(studio), tab.bounding_box(css(".views")), tab.bounding_box(css(".verdict")))
+  (stage, views, words) = (
+    tab.bounding_box(stage_canvas),
+    tab.bounding_box(css(".views")),
+    tab.bounding_box(css(".verdict")),
+  )
   bottom = if words.overlaps(stage) { words.y - stage.y } else { stage.height }
   clear = Area { low: vec2(0.0, views.y + views.height - stage.y), high: vec2(stage.width, bottom) }
   lens = Camera.through(lamp_at(spot), clear)
@@ -72,7 +75,7 @@ pub fn expect_view_from(tab: BrowserTab, shown: Puzzle, spot: Spot) {
     if around.has(not is_hers) { continue }
     is_hidden = tracer.is_shaded(spot, place, margin) else continue
     pixel = pixel_of(lens, place)
-    color = tab.color_at(studio, pixel.x, pixel.y)
+    color = tab.color_at(stage_canvas, pixel.x, pixel.y)
     expect ((color.r, color.g, color.b) == (0xdc, 0xe8, 0xf4)) == (is_hers and not is_hidden)
     if not is_hers and not is_hidden { expect (color.r, color.g, color.b) == (0x1a, 0x1f, 0x2a) }
     if is_hidden { hidden_count += 1 } else { bare_count += 1 }
@@ -98,10 +101,10 @@ test "the view follows the lamp, whatever moves it, on a stage of any size" with
   expect_view_from(tab, shown, corner)
 
   // As in the studio, a drag across the stage's shorter side is 190 cm.
-  side = min(tab.bounding_box(studio).width, tab.bounding_box(studio).height)
-  tab.point_at(studio, 100.0, 200.0)
+  side = min(tab.bounding_box(stage_canvas).width, tab.bounding_box(stage_canvas).height)
+  tab.point_at(stage_canvas, 100.0, 200.0)
   tab.pointer_down()
-  tab.point_at(studio, 100.0 + 0.5 * side, 200.0 - 0.2 * side)
+  tab.point_at(stage_canvas, 100.0 + 0.5 * side, 200.0 - 0.2 * side)
   tab.pointer_up()
   tab.press("left")
   expect_view_from(tab, shown, Spot { along: -106, height: 78 })
@@ -110,7 +113,7 @@ test "the view follows the lamp, whatever moves it, on a stage of any size" with
 
 fn is_through_lamp(tab: BrowserTab) -> Bool {
   is_pressed = tab.texts(css(".views [aria-pressed=true]")) == ["Through the lamp"]
-  expect is_pressed == tab.name_of(studio).contains("as the lamp sees it")
+  expect is_pressed == tab.name_of(stage_canvas).contains("as the lamp sees it")
   is_pressed
 }
 

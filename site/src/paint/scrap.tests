@@ -2,7 +2,7 @@ import test_tabs { BrowserTab, TestColor, wait }
 import vectors { vec2, vec3 }
 import ../acts { Act }
 import ../camera { Shot }
-import ../helpers { light_from, open_show, studio, try_and_go_on, turn_toward }
+import ../helpers { light_from, open_show, stage_canvas, try_and_go_on, turn_toward }
 import ../light { wall_z }
 import ../puzzle { Puzzle }
 import ../rail { Spot }
@@ -24,7 +24,7 @@ fn could_be_room(color: TestColor) -> Bool { color.r < 70 and color.b > color.r 
 // Compares the stage with rays traced from `eye`. The camera is made here, so that it doesn't
 // follow a mistake in the page's framing.
 pub fn expect_heap_seen_from(tab: BrowserTab, heap: [Piece], eye: Spot) {
-  box = tab.bounding_box(studio)
+  box = tab.bounding_box(stage_canvas)
   from = lamp_at(eye)
   lens = Camera(Shot.close_up(from), vec2(box.width, box.height))
   tracer = Tracer(heap)
@@ -40,7 +40,7 @@ pub fn expect_heap_seen_from(tab: BrowserTab, heap: [Piece], eye: Spot) {
     if alone.size < 2 { continue }
     expect alone.any(end => {
       pixel = lens.project(end)
-      not is_bare(tab.color_at(studio, pixel.x, pixel.y), end.y < 0.0)
+      not is_bare(tab.color_at(stage_canvas, pixel.x, pixel.y), end.y < 0.0)
     })
 
     pieces_read += 1
@@ -52,7 +52,7 @@ pub fn expect_heap_seen_from(tab: BrowserTab, heap: [Piece], eye: Spot) {
       beyond = wall_point(eye, vec2(F64(x), F64(y)))
       pixel = lens.project(beyond)
       if not tracer.is_clear(from, beyond) { continue }
-      expect could_be_room(tab.color_at(studio, pixel.x, pixel.y))
+      expect could_be_room(tab.color_at(stage_canvas, pixel.x, pixel.y))
       gaps_read += 1
     }
   }
@@ -86,7 +86,7 @@ test "each heap is drawn from the player's viewpoint, on a phone as on a desktop
 // For points all over the red cans that have another piece in front or behind, whether rays say
 // that the can shows there, and whether the stage does.
 fn red_readings(tab: BrowserTab, heap: [Piece], eye: Spot) -> List<(Bool, Bool)> {
-  box = tab.bounding_box(studio)
+  box = tab.bounding_box(stage_canvas)
   from = lamp_at(eye)
   lens = Camera(Shot.close_up(from), vec2(box.width, box.height))
   others = Tracer(heap.filter(piece => piece.paint is not :red))
@@ -102,7 +102,7 @@ fn red_readings(tab: BrowserTab, heap: [Piece], eye: Spot) -> List<(Bool, Bool)>
       hides = others.hits(from, point, margin: 0.5) == 0 and others.hits(point, beyond) > 0
       if not is_hidden and not hides { continue }
       pixel = lens.project(point)
-      color = tab.color_at(studio, pixel.x, pixel.y)
+      color = tab.color_at(stage_canvas, pixel.x, pixel.y)
       readings.push((hides, color.r > 2 * color.g))
     }
   }
@@ -139,6 +139,6 @@ test "the drum, which is mostly below the close-up, is drawn in the wide shot" {
   // These are on its foot, its core and its top, which are all brighter than the floor.
   for point in [vec3(-20.0, 2.5, 56.0), vec3(0.0, 18.0, 34.0), vec3(0.0, 39.5, 60.0)] {
     pixel = lens.project(point)
-    expect tab.color_at(studio, pixel.x, pixel.y).r > 52
+    expect tab.color_at(stage_canvas, pixel.x, pixel.y).r > 52
   }
 }

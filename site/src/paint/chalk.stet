@@ -1,8 +1,8 @@
 // Paints the chalk over everything else, so that it shows behind other pieces too.
 import browser
 import vectors { Vec2, vec2 }
+import ../angles { polar }
 import ../camera { Area, Camera }
-import ../dancer { toward }
 import ../outline { Outline }
 import ../pieces { Piece }
 import ../round { Round }
@@ -36,7 +36,7 @@ pub fn paint_chalk(sheet: Sheet, camera: Camera, round: Round, clear: Area) {
 
 // A dashed ring goes round the piece that the keys have reached, clear of any chalk on it.
 pub fn paint_ring(sheet: Sheet, camera: Camera, piece: Piece) {
-  steps = List.filled_by(8, i => toward(F64(i) * 45.0, ring_gap))
+  steps = List.filled_by(8, i => polar(F64(i) * 45.0, ring_gap))
   corners = camera.outline_of(piece).corners.flat_map(corner => steps.map(step => corner + step))
   sheet.pen.set_line_dash([6, 4])
   draw_line(sheet, "#ffffff", () => sheet.trace(Outline.around(corners).corners))

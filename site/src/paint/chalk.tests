@@ -1,6 +1,8 @@
 import test_tabs { BrowserTab }
 import ../acts { Act }
-import ../helpers { camera_at, click_at, far_red_can, lone_pipe, near_red_can, open_show, studio }
+import ../helpers {
+  camera_at, click_at, far_red_can, lone_pipe, near_red_can, open_show, stage_canvas,
+}
 import ../picking { piece_at }
 import ../pieces { Piece }
 import ../puzzle { Puzzle }
@@ -25,7 +27,7 @@ test "the numbers keep apart and in sight, wherever the pieces are" (places: [(u
 
 // The number whose chalk is at a pixel, if any is.
 pub fn chalk_at(tab: BrowserTab, pixel: Vec2<F64>) -> Int? {
-  color = tab.color_at(studio, pixel.x, pixel.y)
+  color = tab.color_at(stage_canvas, pixel.x, pixel.y)
   known = [(0xff, 0xf2, 0x7a), (0x7f, 0xf0, 0xff), (0xff, 0xa8, 0xec)]
   found = known.find_where(((r, g, b)) => {
     (color.r - r).abs() + (color.g - g).abs() + (color.b - b).abs() < 70
@@ -89,7 +91,8 @@ test "a ring shows which piece the keys have reached" with test_tabs {
   tip = corners.max_by(corner => corner.x) else panic("it has no outline")
   for (key, is_ringed) in [("q", true), ("q", false), ("e", true), ("r", false)] {
     tab.press(key)
-    colors_beside = List.filled_by(9, i => tab.color_at(studio, tip.x + 4.5, tip.y + F64(i - 4)))
+    colors_beside =
+      List.filled_by(9, i => tab.color_at(stage_canvas, tip.x + 4.5, tip.y + F64(i - 4)))
     expect colors_beside.any(color => color.b > 200) == is_ringed
   }
 }
