@@ -1,7 +1,6 @@
 // Chalking the pieces of the heap in play, by the pointer or by the keys.
 import vectors { vec2 }
 import widgets/toasts
-import ./camera { Camera }
 import ./chalk { no_chalk }
 import ./framing
 import ./game
@@ -14,8 +13,7 @@ pub fn point_to_next(side: Side) {
   if game.phase is not :studying { return }
 
   // The pieces are in the same order on a stage of any size.
-  size = vec2(1.0, 1.0)
-  close_up = Camera(framing.shot_for(game.round, 0.0, size), size)
+  close_up = framing.close_up_camera(game.round, vec2(1.0, 1.0))
   @pointed =
     picking.next_to(picking.hanging_in_order(game.round.puzzle.heap, close_up), @pointed, side)
 }

@@ -51,6 +51,11 @@ pub fn shot_for(round: Round, pulled_back: F64, size: Vec2<F64>, headroom: F64 =
   }
 }
 
+// The camera that the heap is studied through.
+pub fn close_up_camera(round: Round, size: Vec2<F64>) -> Camera {
+  Camera(shot_for(round, 0.0, size), size)
+}
+
 // What's between two views through a peephole is as far from the answer as the peephole is.
 proof fn stays_within(from: Point, to: Point, fraction: F64, reach: Int, answer: rail.Along) {
   require 0 <= reach <= 100, from.x.abs() <= F64(reach), to.x.abs() <= F64(reach)

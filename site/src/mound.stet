@@ -11,7 +11,7 @@ import ./pieces { Kind, Piece, Point, paint_for, square_to }
 const drum_top = 42.0
 const drum_radius = 60.0
 
-pub const peak = 80.0
+const peak = 80.0
 const attempts = 190
 
 pub fn pile_up(figure: Dancer, light: Light, edit rng: Rng) -> List<Piece> {
@@ -23,6 +23,12 @@ pub fn pile_up(figure: Dancer, light: Light, edit rng: Rng) -> List<Piece> {
   }
 
   heap
+}
+
+// Where a piece's thread is tied. One that's lower than the mound's peak has no thread.
+pub fn knot_on(piece: Piece) -> Point? {
+  knot = piece.center()
+  if knot.y >= peak { some(knot) } else { none }
 }
 
 // The mound must neither sink into the drum nor shade the dancer.

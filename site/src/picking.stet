@@ -20,10 +20,10 @@ pub fn piece_at(heap: [Piece], camera: Camera, pixel: Vec2<F64>) -> Int? {
 
 // The hanging pieces, from left to right by their middles.
 pub fn hanging_in_order(heap: [Piece], camera: Camera) -> List<Int> {
-  // The sculpture comes before the drum in a heap. Its foot may dip below where threads are drawn.
+  // The sculpture comes before the drum in a heap. Its foot may be too low to have a thread.
   drum = heap.find_where(piece => piece.kind is :drum) else panic("a heap has a drum")
   all = List.filled_by(heap.size, i => i)
-  hanging = all.filter(i => i < drum or heap[i].center().y >= mound.peak)
+  hanging = all.filter(i => i < drum or mound.knot_on(heap[i]) is not none)
   hanging.sorted_by(i => camera.project(heap[i].center()).x)
 }
 

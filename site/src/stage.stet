@@ -1,7 +1,7 @@
 // The big picture, where a tap chalks a piece and a drag turns the heap, or later moves the lamp.
 import browser
 import vectors { Vec2, vec2 }
-import ./camera { Area, Camera }
+import ./camera { Area }
 import ./chalking
 import ./copying
 import ./framing
@@ -48,8 +48,7 @@ pub view Stage() {
   fn lift(event: PointerEvent) {
     pixel = @presses.lift(event) else return
     if game.phase is not :studying { return }
-    size = vec2(event.width, event.height)
-    close_up = Camera(framing.shot_for(game.round, 0.0, size), size)
+    close_up = framing.close_up_camera(game.round, vec2(event.width, event.height))
     chalking.toggle(picking.piece_at(game.round.puzzle.heap, close_up, pixel) else return)
   }
 

@@ -32,8 +32,7 @@ pub fn Painter.paint_all(self, heap: [Piece]) {
 fn Painter.paint_threads(self, heap: [Piece]) {
   @sheet.stroke("rgb(200 215 235 / 0.07)", 0.7, () => {
     for piece in heap {
-      knot = piece.center()
-      if knot.y < mound.peak { continue }
+      knot = mound.knot_on(piece) else continue
       @sheet.trace_line(@camera.project(knot), @camera.project(Point { ..knot, y: ceiling }))
     }
   })
