@@ -50,30 +50,6 @@ h1 { margin: 0; font-size: 1.4rem; color: var(--paper) }
 
 .tools { display: flex }
 
-/* A link has no spaces to break at. */
-.toast { overflow-wrap: anywhere }
-
-/* In their usual corner, toasts would cover the lamp's buttons. A phone has no better place. */
-@media (min-width: 46.01rem) and (min-height: 32.01rem) {
-  .page:has(.panel) .toasts { --toasts-inset: 4rem auto auto 1rem }
-  .page:has(.view-tools:not(.waiting)) .toasts { --toasts-inset: 8rem auto auto 1rem }
-}
-
-/* Here "Copy this view" may be below the switch. */
-@media (min-width: 46.01rem) and (max-width: 56rem) and (min-height: 32.01rem) {
-  .page:has(.view-tools:not(.waiting)) .toasts { --toasts-inset: 13rem auto auto 1rem }
-}
-
-/* A notice about chalk mustn't cover "Rub out", so on an upright phone it goes over the hint. */
-@media (max-width: 46rem) and (orientation: portrait) {
-  .page:has(.notes) .toasts { --toasts-inset: auto 1rem 17rem auto }
-}
-
-/* One about a copied link goes there too, clear of "Next heap", if that's well below the switch. */
-@media (max-width: 46rem) and (orientation: portrait) and (min-height: 40rem) {
-  .page:has(.view-tools:not(.waiting)) .toasts { --toasts-inset: auto 1rem 17rem auto }
-}
-
 .help { width: min(52rem, 100vw - 2rem); max-width: none; background: var(--dusk) }
 .help h2 { font: 700 1.5rem var(--font-heading); color: var(--paper); outline: none }
 .help b { color: var(--glow) }
@@ -255,6 +231,46 @@ h1 { margin: 0; font-size: 1.4rem; color: var(--paper) }
 .cameos canvas { display: block; width: 100%; height: auto; aspect-ratio: 100 / 108; border-radius: 0.6rem }
 .cameos figcaption { margin-top: 0.5rem; font: 1.1rem var(--font-heading); color: var(--paper) }
 .cameos b { display: block; color: var(--glow); font-size: 1.5rem }
+
+/* Notices
+
+   They're in the bottom right corner, except in the two kinds of window below. No two of these
+   rules set the same thing at once, so their order doesn't matter. */
+
+/* A link has no spaces to break at. */
+.toast { overflow-wrap: anywhere }
+
+/* In a large window that corner has the lamp's buttons, so beside a heap the notices go at the top
+   left. They keep below the header, and below each row of the view's buttons that's showing. */
+@media (min-width: 46.01rem) and (min-height: 32.01rem) {
+  .page:has(.panel) .toasts {
+    --header-room: 4rem;
+    --toasts-inset: calc(var(--header-room) + var(--view-tools-room, 0rem)) auto auto 1rem;
+  }
+
+  .page:has(.view-tools:not(.waiting)) {
+    --switch-row: 4rem;
+    --view-tools-room: calc(var(--switch-row) + var(--copy-row, 0rem));
+  }
+
+  /* Here "Copy this view" may be in a second row, below the switch. */
+  @media (max-width: 56rem) {
+    .page { --copy-row: 5rem }
+  }
+}
+
+/* On an upright phone they go up by the panel's height, to keep off its buttons. */
+@media (max-width: 46rem) and (orientation: portrait) {
+  .page { --above-panel: auto 1rem 17rem auto }
+
+  /* Before the try, that keeps one about chalk off "Rub out". */
+  .page:has(.notes) .toasts { --toasts-inset: var(--above-panel) }
+
+  /* After the reveal it keeps them off "Next heap", but on a short phone they'd reach the switch. */
+  @media (min-height: 40rem) {
+    .page:has(.view-tools:not(.waiting)) .toasts { --toasts-inset: var(--above-panel) }
+  }
+}
 
 /* Small screens */
 
