@@ -83,6 +83,7 @@ pub fn start_show() {
 }
 
 fn begin_next_act() {
+  game.send_lamp_to.stop()
   if @followed.take() is not none { address.use_plain_link(standings.card.show) }
   game.set_scene(Scene.next_on(standings.card))
 }

@@ -25,7 +25,6 @@ pub live shadow = if @is_lit and @round.lamp is some(spot) {
 }
 
 pub fn set_scene(take scene: Scene) {
-  send_lamp_to.stop()
   @phase = scene.phase
   @is_through_lamp = scene.is_through_lamp
   @round = take scene.round
