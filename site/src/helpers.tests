@@ -17,7 +17,9 @@ pub const whole_show = [guess, matinee_guess, guess, guess, guess]
 // The sculptor's spot for that show's rehearsal.
 pub const rehearsal_answer = Spot { along: 114, height: 100 }
 
+// What the page says of a finished show, and of a rehearsal whose try has been replaced.
 pub const played_before = "This show has been played before, and its first tries stand."
+pub const overruled = "The rehearsal's heap was tried in another tab, and that try stands."
 
 pub fn drag_heap(tab: BrowserTab, x: F64, y: F64) {
   tab.point_at(stage_canvas, 400.0, 300.0)

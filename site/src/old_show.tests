@@ -1,14 +1,13 @@
 // A tab that still has a show from an earlier version, in the page.
 import test_tabs { css, open_blank_tab, open_tab }
 import ./helpers {
-  chosen_view, guess, notices, open_show, played_before, rehearsal_answer, remember, scores,
-  spots_json, store_old_show,
+  chosen_view, guess, notices, open_show, overruled, played_before, rehearsal_answer, remember,
+  scores, spots_json, store_old_show,
 }
 
 with test_tabs
 
 const link_to_rehearsal = "/?show=412&heap=1&along=130&height=90&view=lamp"
-const overruled = "The rehearsal's heap was tried in another tab, and that try stands."
 
 test "a link opens a heap that was tried in an earlier version, and other tabs get that try" {
   tab = open_blank_tab()

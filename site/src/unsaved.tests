@@ -5,7 +5,7 @@ import test_tabs { BrowserTab, css, open_blank_tab, open_tab, wait }
 import ./acts { Act }
 import ./helpers {
   act_in_play, chosen_view, click_at, far_red_can, findings, guess, leave_heap, light_from,
-  matinee_guess, near_red_can, notices, open_show, place_lamp, played_before, reading,
+  matinee_guess, near_red_can, notices, open_show, overruled, place_lamp, played_before, reading,
   rehearsal_answer, remember, scores, spots_json, store_old_show, try_and_go_on, whole_show,
 }
 import ./puzzle { Puzzle }
@@ -178,7 +178,6 @@ test "an earlier version's tries are saved once there's room" {
 }
 
 const wrong_side = Spot { along: -100, height: 100 }
-const overruled = "The rehearsal's heap was tried in another tab, and that try stands."
 
 fn stored_spots(tab: BrowserTab) -> List<Spot> {
   saved = tab.stored(:local, "junk-pile-tries/412") else return []
